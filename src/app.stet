@@ -1,0 +1,11 @@
+// The state of the interface, and what the game master can do to it.
+import ./common/board { Zoom }
+import ./common/hex { Direction, Hex }
+
+pub data App { party: Hex = hex.origin, zoom: Zoom = :near }
+
+pub fn App.march(edit self, direction: Direction) { @party = @party.neighbor(direction) }
+
+pub fn App.switch_zoom(edit self) {
+  @zoom = if @zoom is :near { :far } else { :near }
+}

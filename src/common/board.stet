@@ -1,0 +1,84 @@
+// Draws hexes on the screen. It's told what each cell holds, and knows nothing else of a journey.
+pub module
+
+import extra/tui { Color, Frame, Style }
+import ./hex { Hex }
+
+// The colors that terrain can have. They're dark, so that marks stand out against them.
+pub table Tint | rgb: (u8, u8, u8) {
+  grey         | (92, 92, 98)
+  white        | (138, 144, 156)
+  green        | (28, 84, 44)
+  lime         | (88, 120, 52)
+  yellow       | (142, 120, 62)
+  brown        | (108, 78, 48)
+  red          | (124, 48, 40)
+  purple       | (88, 58, 116)
+  blue         | (34, 70, 132)
+  teal         | (38, 96, 96)
+}
+
+// What a kind of terrain looks like.
+pub data Ground { name: Text, symbol: Char, tint: Tint }
+
+// Something that's drawn on top of the ground.
+pub data Mark { symbol: Char, color: Color }
+
+pub const party_mark: Mark = Mark { symbol: '@', color: :rgb(255, 255, 255) }
+
+// The most important mark comes first, since there may be no room for the rest.
+pub data Tile { ground: Ground? = none, marks: List<Mark> = [] }
+
+// How many columns and rows of the screen a cell takes.
+pub table Zoom | columns: Int | rows: Int {
+  near         | 4            | 2
+  far          | 2            | 1
+}
+
+// Fills the frame with the cells around `center`.
+pub fn draw(edit frame: Frame, center: Hex, zoom: Zoom, tile_at: fn(Hex) -> Tile) {
+  reach_down = frame.rows / zoom.rows / 2 + 1
+  reach_across = frame.columns / zoom.columns / 2 + 1
+  for r in -reach_down..=reach_down {
+    for across in -reach_across..=reach_across {
+      offset = Hex { q: across - r.floor_div(2), r }
+      cell = center.plus(offset)
+      column = (frame.columns + (offset.half_columns() - 1) * zoom.columns).floor_div(2)
+      row = (frame.rows - zoom.rows) / 2 + r * zoom.rows
+      draw_tile(edit frame, column, row, zoom, tile_at(cell), shade(cell))
+    }
+  }
+}
+
+// A brightness in percent that no neighbor shares, so cells of one terrain can be told apart.
+fn shade(cell: Hex) -> Int { 80 + 10 * (cell.q - cell.r).floor_mod(3) }
+
+fn draw_tile(edit frame: Frame, column: Int, row: Int, zoom: Zoom, tile: Tile, brightness: Int) {
+  var paper = Style {}
+  if tile.ground is some(ground) {
+    paper = Style {
+      color: ground.tint.color(brightness * 7 / 4),
+      background: ground.tint.color(brightness),
+    }
+
+    for down in 0..zoom.rows {
+      frame.put(column, row + down, " ".repeat(zoom.columns), paper)
+    }
+
+    frame.put(column + zoom.columns / 2 - 1, row, "{ground.symbol}", paper)
+  }
+
+  // From near, the marks have a row of their own. From far, they cover the ground's symbol.
+  indent = zoom.columns / 2 - 1
+  for index, mark in tile.marks.first_items(zoom.columns - indent) {
+    style = Style { ..paper, color: mark.color, bold: true }
+    frame.put(column + indent + index, row + zoom.rows - 1, "{mark.symbol}", style)
+  }
+}
+
+fn Tint.color(self, percent: Int) -> Color {
+  (red, green, blue) = @rgb
+  :rgb(scaled(red, percent), scaled(green, percent), scaled(blue, percent))
+}
+
+fn scaled(level: u8, percent: Int) -> u8 { u8((Int(level) * percent / 100).clamp(0, 255)) }

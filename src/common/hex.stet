@@ -1,0 +1,43 @@
+// The geometry of a map of hexes, which lie in rows from west to east.
+pub module
+
+// A cell, or the way from one cell to another. `q` counts steps east, and `r` steps southeast.
+pub data Hex { q: Int, r: Int }
+
+pub const origin: Hex = Hex { q: 0, r: 0 }
+
+pub table Direction | title: Str  | offset: Hex {
+  east              | "east"      | Hex { q: 1, r: 0 }
+  north_east        | "northeast" | Hex { q: 1, r: -1 }
+  north_west        | "northwest" | Hex { q: 0, r: -1 }
+  west              | "west"      | Hex { q: -1, r: 0 }
+  south_west        | "southwest" | Hex { q: -1, r: 1 }
+  south_east        | "southeast" | Hex { q: 0, r: 1 }
+}
+
+pub fn Hex.plus(self, offset: Hex) -> Hex { Hex { q: @q + offset.q, r: @r + offset.r } }
+
+pub fn Hex.minus(self, other: Hex) -> Hex { Hex { q: @q - other.q, r: @r - other.r } }
+
+pub fn Hex.neighbor(self, direction: Direction) -> Hex { @plus(direction.offset) }
+
+// The fewest steps that lead from this cell to the other.
+pub fn Hex.distance(self, other: Hex) -> Int {
+  way = other.minus(self)
+  max(max(way.q.abs(), way.r.abs()), (way.q + way.r).abs())
+}
+
+// How far east of the origin this cell lies, in halves of a cell, since each row is shifted by half
+// a cell from the one above.
+pub fn Hex.half_columns(self) -> Int { 2 * @q + @r }
+
+// A cell's column and row as a map file has them. Both start at 1, and even rows are shifted east.
+pub fn from_grid(column: Int, row: Int) -> Hex {
+  Hex { q: column - 1 - (row - 1).floor_div(2), r: row - 1 }
+}
+
+pub fn Hex.column(self) -> Int { @q + @r.floor_div(2) + 1 }
+
+pub fn Hex.row(self) -> Int { @r + 1 }
+
+pub fn Hex.grid_name(self) -> Text { "{@column()},{@row()}" }
