@@ -1,16 +1,25 @@
-// travel-log
+// travel-log --map FILE --tables FILE
 //
 // Walks a party across a wilderness, one key at a time.
 import cli
 import io
 import screen_io { ScreenIo }
+import system
 import terminal
 import extra/term_ui as ui
 import ./app { App }
+import ./campaign/campaign { Campaign }
 import ./view
 
 // Walks a party across a wilderness.
-data Options is cli.Cli {}
+data Options {
+  map: cli.File,     // the map of the wilderness
+  tables: cli.File,  // the travel tables
+}
+
+Options is cli.Cli
+
+type Failure { message: Text }
 
 // How long the program has to finish after a signal such as SIGTERM.
 const time_to_stop = 5s
@@ -18,9 +27,11 @@ const time_to_stop = 5s
 // Takes over the terminal, runs the view until it ends, and then puts the terminal back.
 fn run_on_screen(edit app: App) -> ui.Ending {
   (ending, received) = terminal.full_screen(time_to_stop, screen => with ScreenIo = screen.io() {
-    ui.run(edit app, (edit draft, edit provider) => with ui.View = edit provider {
-      view.show(edit draft)
-    })
+    // `ui.run` would copy the whole map at each key.
+    ui.run_without_undo(
+      ui.Options { uses_mouse: false, uses_alt: false },
+      (edit provider) => with ui.View = edit provider { view.show(edit app) },
+    )
   })
 
   // If a signal stopped the program, it exits by that signal once main has returned.
@@ -28,14 +39,28 @@ fn run_on_screen(edit app: App) -> ui.Ending {
   ending
 }
 
+fn load(options: Options) -> Campaign {
+  campaign.parse(io.read_text(options.map.path()), io.read_text(options.tables.path())) catch e {
+    fail Failure {
+      message: match e {
+        io.Error(problem) => "{problem}"
+        campaign.Invalid(invalid) => invalid.describe(options.map.text(), options.tables.text())
+      },
+    }
+  }
+}
+
+fn run(options: Options) -> ui.Ending {
+  var app = App.new(load(options))
+  run_on_screen(edit app) catch e { fail Failure { message: "can't use the terminal: {e}" } }
+}
+
 fn main() -> u8 {
-  _ = cli.read<Options>("travel-log") catch e { return cli.report(e) }
-  var app = App {}
-  ending = run_on_screen(edit app) catch e {
-    return io.report(1, "travel-log: can't use the terminal: {e}")
+  options = cli.read<Options>("travel-log") catch e { return cli.report(e) }
+  ending = run(options) catch failure {
+    return io.report(1, "travel-log: {system.unquoted_line(failure.message)}")
   }
 
-  // Save the user's work however it ended, but act on what they chose only after a quit.
   match ending {
     :quit => 0
     :interrupted => 130  // as a shell reports Ctrl-C

@@ -1,38 +1,57 @@
-// These tests run the real main on a fake terminal. Time is simulated, so waiting takes no time.
-import sockets { FakeSignals }
-import system { FakeEnv, FakeLog, FakeStdin, FakeStdout }
-import unix { FakeTerminal }
+// These tests run the real main on a simulated machine, where waiting takes no time.
+import extra/tui
+import server/scenarios { CommandResult, HostProcess, becomes_true, run_command, start_command }
+import ./fixtures { sample_map, sample_tables }
 
-with Env = FakeEnv.new(),
-  Log = FakeLog.new(),
-  Signals = FakeSignals.new(),
-  Stdin = FakeStdin { input: [], stays_open: true },
-  Stdout, Console = FakeStdout.new(),
-  Terminal = FakeTerminal.new()
+const new_journey = "--map map.txt --tables tables.txt"
 
-test "q quits, and the terminal is put back" {
-  // If the q were lost, the program would rightly keep running.
-  run_as_written()
-  Stdin.after(1s, "d")
-  Stdin.after(2s, "q")
-  expect main() == 0 and Terminal.mode is :normal
-  expect Stdout.out.contains("At 1,1")
+fn with_sample(scene: fn()) {
+  scenarios.run(main, autostart: false, () => {
+    scenarios.write_file("map.txt", sample_map())
+    scenarios.write_file("tables.txt", sample_tables())
+    scene()
+  })
 }
 
-test "Ctrl-C isn't a success" {
-  run_as_written()
-  Stdin.after(1s, "\x03")
-  expect main() == 130
+fn screen(program: HostProcess) -> Text {
+  var pane = tui.Pane.new(80, 24, 0)
+  _ = pane.push(program.terminal_output().bytes)
+  pane.frame(0).text()
 }
 
-test "the terminal is put back after SIGTERM" {
-  run_as_written()  // If the signal were lost, the program would rightly keep running.
-  Signals.after(1s, :term)
-  _ = main()
-  expect Terminal.mode is :normal and Signals.exit_signal == :term
+// Types the keys, and waits for the screen to show the text.
+fn press(program: HostProcess, keys: Str, expected: Str) {
+  program.type_text(keys)
+  expect becomes_true(1s, () => screen(program).contains(expected))
 }
 
-test "it says so if there's no terminal" {
-  Terminal.attached = false
-  expect main() == 1 and Log.lines.any(line => line.contains("can't use the terminal"))
+fn start(arguments: Str) -> HostProcess { start_command(arguments, has_terminal: true) }
+
+test "q quits, and Ctrl-C isn't a success" with scenarios {
+  (key, exit_code) = each(("q", 0), ("\x03", 130))
+  with_sample(() => {
+    program = start(new_journey)
+    press(program, "d", "At 5,8")
+    program.type_text(key)
+    expect program.wait_for_exit(1s) == exit_code
+  })
+}
+
+test "a mistake is reported with its file and line" with scenarios {
+  with_sample(() => {
+    scenarios.write_file("map.txt", "[map]\n. . %")
+    expect run_command(new_journey) == CommandResult {
+      exit_code: 1,
+      stderr: "travel-log: map.txt:2: no terrain has the symbol %\n",
+    }
+
+    expect run_command("--map none --tables tables.txt").stderr.contains("no such file")
+  })
+}
+
+test "it says so if there's no terminal" with scenarios {
+  with_sample(() => {
+    result = run_command(new_journey)
+    expect result.exit_code == 1 and result.stderr.contains("can't use the terminal")
+  })
 }

@@ -1,7 +1,7 @@
 // What the screen shows, and what each key does.
 import extra/term_ui as ui
 import ./app { App }
-import ./common/board { Ground, Tile }
+import ./common/board { Tile }
 import ./common/hex { Direction }
 
 // These keys surround S on the keyboard as a hex's neighbors surround it.
@@ -19,7 +19,7 @@ table march_key(direction: Direction) -> Char {
 pub fn show(edit app: App) {
   ui.panel("At {app.party.grid_name()}", height: :fill, () => ui.canvas((edit frame) => {
     board.draw(edit frame, app.party, app.zoom, cell => Tile {
-      ground: Ground { name: "plains", symbol: '.', tint: :lime },
+      ground: app.campaign.land.terrain_at(cell)?.ground,
       marks: if cell == app.party { [board.party_mark] } else { [] },
     })
   }))

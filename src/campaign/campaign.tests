@@ -1,0 +1,53 @@
+import ../fixtures { sample, sample_map, sample_tables }
+
+// Returns what's said of the sample when a piece of one of its files is replaced.
+fn complaint(piece: Str, replacement: Str) -> Text {
+  expect sample_map().contains(piece) != sample_tables().contains(piece)
+  _ = parse(
+    sample_map().replace(piece, replacement),
+    sample_tables().replace(piece, replacement),
+  ) catch e {
+    return "{e.document.name}: {e.mistake.message}"
+  }
+
+  "none"
+}
+
+test "each symbol of the map is its terrain" {
+  country = sample().land
+  expect country.terrain_at(hex.from_grid(4, 8))?.ground.name == "road"
+  expect country.hours_to_enter(hex.from_grid(7, 3)) == 4
+  expect country.hours_to_enter(hex.from_grid(20, 16)) is none
+  (column, row) = each((0, 1), (1, 0), (21, 2), (1, 17))
+  expect country.terrain_at(hex.from_grid(column, row)) is none
+}
+
+test "mistakes in the terrain table" {
+  expect complaint("| f  ", "| n") == "tables: symbol: an earlier terrain also uses n"
+  expect complaint("| f  ", "| {each("ff", "#", "@", "森")}").contains("one narrow character")
+  expect complaint("lime", "pink").starts_with("tables: color: expected one of: grey, white")
+  expect complaint("yellow | 2", "yellow | 0")
+    == "tables: hours: expected a number from 1 to 1,000,000"
+  expect parse(sample_map(), "") fails Invalid { document: :tables, .. }
+}
+
+test "mistakes in the map" {
+  expect complaint("~ . . = =", "~ . % = =") == "map: no terrain has the symbol %"
+  expect complaint("~ . . = =", "~ . = =") == "map: this row has 19 cells, but the first has 20"
+  expect complaint("start\n4,8", "start\n4") == "map: start: expected a column and a row, as in 4,8"
+  expect complaint("start\n4,8", "start\n4,17") == "map: start: 4,17 is off the map"
+  expect complaint("start\n4,8", "start\n1,1") == "map: start: that cell is impassable"
+  expect parse("", sample_tables()) fails Invalid { document: :map, .. }
+}
+
+fn damaged(text: Str, position: u16, byte: u8?) -> Text {
+  var bytes = copy text.bytes
+  index = Int(position) % bytes.size
+  if byte is some(new_byte) { bytes[index] = new_byte } else { bytes.truncate(index) }
+  bytes.utf8_lossy()
+}
+
+test "a damaged file is read or refused, without a panic" (position: u16, byte: u8?) {
+  _ = parse(damaged(sample_map(), position, byte), sample_tables()) catch _ {}
+  _ = parse(sample_map(), damaged(sample_tables(), position, byte)) catch _ {}
+}

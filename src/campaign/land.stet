@@ -1,0 +1,55 @@
+// The true lie of the land: which terrain is in each cell.
+import ../common/hex { Hex }
+import ./sheet { Line, Mistake, Row }
+import ./tables { Terrain }
+
+// `rows` holds positions in `terrains`.
+pub type Land { terrains: List<Terrain>, rows: List<List<Size>> }
+
+// Reads a line of symbols for each row. Spaces are only there for the eye.
+pub fn parse(lines: [Line], terrains: [Terrain]) -> Land {
+  var rows = List<List<Size>>()
+  for line in lines {
+    var cells = List<Size>()
+    for symbol in line.text.chars {
+      if symbol.is_space() { continue }
+      terrain = terrains.find_where(each_terrain => each_terrain.ground.symbol == symbol)
+        else fail line.mistake("no terrain has the symbol {symbol}")
+      cells.push(terrain)
+    }
+
+    if rows.first() is some(first) and first.size != cells.size {
+      fail line.mistake("this row has {cells.size} cells, but the first has {first.size}")
+    }
+
+    rows.push(cells)
+  }
+
+  if rows.is_empty() {
+    fail Mistake { message: "expected a [map] with at least one row" }
+  }
+
+  Land { terrains, rows }
+}
+
+// Returns none beyond the edge of the map.
+pub fn Land.terrain_at(self, cell: Hex) -> read Terrain? {
+  row = try @rows.get(cell.row() - 1)
+  @terrains[try row.get(cell.column() - 1)]
+}
+
+// Returns none if nobody can enter the cell.
+pub fn Land.hours_to_enter(self, cell: Hex) -> sheet.Amount? { (try @terrain_at(cell)).hours }
+
+// Reads a cell of this map that's written as "column,row", from the given column of a table.
+pub fn Land.parse_cell(self, text: Str, row: Row, column: Str) -> Hex {
+  cell =
+    parse_grid_name(text) else fail row.mistake(column, "expected a column and a row, as in 4,8")
+  if @terrain_at(cell) is none { fail row.mistake(column, "{text} is off the map") }
+  cell
+}
+
+fn parse_grid_name(text: Str) -> Hex? {
+  (column, row) = text.cut(',')
+  hex.from_grid(try sheet.parse_amount(column.trim()), try sheet.parse_amount((try row).trim()))
+}
