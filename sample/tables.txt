@@ -1,5 +1,9 @@
 # Travel tables for a temperate borderland.
 
+[day]
+dawn | dusk
+6    | 20
+
 [terrain]
 name      | symbol | color  | hours
 road      | =      | yellow | 2

@@ -9,6 +9,7 @@ import terminal
 import extra/term_ui as ui
 import ./app { App }
 import ./campaign/campaign { Campaign }
+import ./journey { Journey }
 import ./view
 
 // Walks a party across a wilderness.
@@ -51,7 +52,7 @@ fn load(options: Options) -> Campaign {
 }
 
 fn run(options: Options) -> ui.Ending {
-  var app = App.new(load(options))
+  var app = App { journey: Journey.new(load(options)) }
   run_on_screen(edit app) catch e { fail Failure { message: "can't use the terminal: {e}" } }
 }
 

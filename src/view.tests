@@ -1,9 +1,10 @@
 // A Session runs the view with no terminal.
 import ./fixtures { sample }
+import ./journey { Journey }
 
 // Returns the text on the screen after these keys are typed.
 fn screen_after(keys: Str) -> Text {
-  var app = App.new(sample()), session = ui.Session.new((80, 24))
+  var app = App { journey: Journey.new(sample()) }, session = ui.Session.new((80, 24))
   session.send_keys(keys)
   frame = session.render((edit provider) => with ui.View = edit provider { show(edit app) })
   frame.text()
@@ -16,3 +17,8 @@ test "six keys move the party" {
 }
 
 test "m zooms out" { expect screen_after("m").contains("~ . . @ = . f") }
+
+test "the screen shows the time and the log" {
+  screen = screen_after("dsc")
+  expect screen.contains("Day 2, 06:00") and screen.contains("1/08:00 We march east: road.")
+}

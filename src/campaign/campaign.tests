@@ -31,6 +31,10 @@ test "mistakes in the terrain table" {
   expect parse(sample_map(), "") fails Invalid { document: :tables, .. }
 }
 
+test "dusk comes after dawn" {
+  expect complaint("6    | 20", "6 | 6") == "tables: dusk: expected a number from 7 to 23"
+}
+
 test "mistakes in the map" {
   expect complaint("~ . . = =", "~ . % = =") == "map: no terrain has the symbol %"
   expect complaint("~ . . = =", "~ . = =") == "map: this row has 19 cells, but the first has 20"

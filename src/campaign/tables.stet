@@ -9,11 +9,20 @@ pub data Terrain {
   hours: Amount?,
 }
 
-pub data Tables { terrains: List<Terrain> }
+// `dawn` and `dusk` are hours of the clock.
+pub data Day { dawn: Amount, dusk: Amount }
+
+pub data Tables { day: Day, terrains: List<Terrain> }
 
 pub fn parse(text: Str) -> Tables {
-  file = sheet.parse(text, ["terrain"])
-  Tables { terrains: parse_terrains(file) }
+  file = sheet.parse(text, ["day", "terrain"])
+  Tables { day: parse_day(file), terrains: parse_terrains(file) }
+}
+
+fn parse_day(file: sheet.Sheet) -> Day {
+  row = file.only_row("day", ["dawn", "dusk"])
+  dawn = row.number("dawn", high: 22)
+  Day { dawn, dusk: row.number("dusk", low: dawn + 1, high: 23) }
 }
 
 fn parse_terrains(file: sheet.Sheet) -> List<Terrain> {

@@ -1,0 +1,15 @@
+// Which key gives which order.
+import ./journey { Order }
+
+// The six keys that march surround S on the keyboard as a hex's neighbors surround it.
+pub table order_for(key: Char) -> Order? {
+  'w'  => :spend_time(:march(:north_west))
+  'e'  => :spend_time(:march(:north_east))
+  'a'  => :spend_time(:march(:west))
+  'd'  => :spend_time(:march(:east))
+  'z'  => :spend_time(:march(:south_west))
+  'x'  => :spend_time(:march(:south_east))
+  's'  => :spend_time(:wait)
+  'c'  => :spend_time(:camp)
+  else => none
+}
