@@ -1,4 +1,4 @@
-import ./fixtures { Scene, play }
+import ./fixtures { Scene, play, sample }
 
 test "a march takes the hours of the terrain that it enters" {
   journey = play(Scene { map: ". . f ." }, "dd")
@@ -17,4 +17,22 @@ test "finding the way blocked takes an hour, and goes nowhere" {
 test "a wait is an hour, and a camp lasts until the next dawn" {
   expect play(Scene {}, "ss").world.hour == 8
   expect play(Scene {}, each("c", "sc", "s".repeat(23) + "c")).world.hour == 30
+}
+
+test "undo goes back through every step, and each then repeats exactly" (orders: List<Order>) {
+  var journey = Journey.new(sample())
+  var history: List<Journey> = [journey]
+  for order in orders.first_items(30) {
+    journey.give(order)
+    history.push(journey)
+  }
+
+  for index, order in reverse orders.first_items(30) {
+    expect journey.undo() and journey == history[index]
+    var again = copy journey
+    again.give(order)
+    expect again == history[index + 1]
+  }
+
+  expect not journey.undo() and journey == history[0]
 }

@@ -1,5 +1,6 @@
 // What the screen shows, and what each key does.
 import extra/term_ui as ui
+import extra/tui { Style }
 import ./app { App }
 import ./keys
 import ./master/screen as master_screen
@@ -8,7 +9,14 @@ import ./master/screen as master_screen
 // `if ui.is_pressed(…)` or `if ui.every(…)`.
 pub fn show(edit app: App) {
   master_screen.show(app.journey, app.zoom)
-  ui.label("weadzx march  s wait  c camp  m zoom  q quit")
+  ui.label(app.notice, style: Style { color: :yellow, bold: true })
+  ui.label("weadzx march  s wait  c camp  u undo  m zoom  q quit", style: Style { dim: true })
+
+  // A notice lasts until the next key.
+  ui.intercept_keys(_ => {
+    app.notice.clear()
+    false
+  })
 
   ui.on_event(event => {
     :key(:char(key), :plain) = event else return false
@@ -17,6 +25,7 @@ pub fn show(edit app: App) {
     true
   })
 
+  if ui.is_pressed(:char('u')) { app.undo() }
   if ui.is_pressed(:char('m')) { app.switch_zoom() }
   if ui.is_pressed(:char('q')) { ui.quit() }
 }

@@ -22,3 +22,8 @@ test "the screen shows the time and the log" {
   screen = screen_after("dsc")
   expect screen.contains("Day 2, 06:00") and screen.contains("1/08:00 We march east: road.")
 }
+
+test "u undoes a step, and says so until the next key" {
+  expect screen_after("ddu").contains("Undone.") and screen_after("ddum") == screen_after("dm")
+  expect screen_after("u").contains("nothing to undo")
+}
