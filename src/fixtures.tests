@@ -13,7 +13,12 @@ pub fn sample_tables() -> Text { sample_tables_bytes.utf8_lossy() }
 pub fn sample() -> Campaign { campaign.parse(sample_map(), sample_tables()) }
 
 // A small campaign in which nothing happens by chance, unless a test says so.
-pub data Scene { map: Text = ". . . . . . .", start: Text = "1,1" }
+pub data Scene {
+  map: Text = ". . . . . . .",
+  start: Text = "1,1",
+  weather: Text = "clear | 1000 | clear 1",
+  seed: Int = 1,
+}
 
 pub fn Scene.campaign(self) -> Campaign {
   campaign.parse(
@@ -27,13 +32,16 @@ pub fn Scene.campaign(self) -> Campaign {
       plains | .      | 2
       forest | f      | 4
       water  | ~      | impassable
+      [weather]
+      name | lasts | next | slows
+      {@weather}
       """,
   )
 }
 
 // Starts a journey, and gives the orders that these keys stand for.
 pub fn play(scene: Scene, typed: Str) -> Journey {
-  var journey = Journey.new(scene.campaign())
+  var journey = Journey.new(scene.campaign(), scene.seed)
   for key in typed.chars {
     journey.give(keys.order_for(key) else panic("{key} isn't an order"))
   }

@@ -19,7 +19,9 @@ pub type Journey {
   steps: List<Step> = [],
 }
 
-pub fn Journey.new(take campaign: Campaign) -> Journey { Journey { world: World.new(campaign) } }
+pub fn Journey.new(take campaign: Campaign, seed: Int) -> Journey {
+  Journey { world: World.new(campaign, seed) }
+}
 
 pub fn Journey.give(edit self, order: Order) {
   @steps.push(Step { order, world: @world, log_size: @log.size })

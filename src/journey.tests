@@ -19,8 +19,19 @@ test "a wait is an hour, and a camp lasts until the next dawn" {
   expect play(Scene {}, each("c", "sc", "s".repeat(23) + "c")).world.hour == 30
 }
 
-test "undo goes back through every step, and each then repeats exactly" (orders: List<Order>) {
-  var journey = Journey.new(sample())
+// The dice can't be compared, but they show in what happens next.
+fn is_alike(a: Journey, b: Journey) -> Bool {
+  a.log == b.log
+    and a.world.hour == b.world.hour
+    and a.world.at == b.world.at
+    and a.world.weather() == b.world.weather()
+}
+
+test "undo goes back through every step, and each then repeats exactly" (
+  seed: Int,
+  orders: List<Order>,
+) {
+  var journey = Journey.new(sample(), seed)
   var history: List<Journey> = [journey]
   for order in orders.first_items(30) {
     journey.give(order)
@@ -28,11 +39,11 @@ test "undo goes back through every step, and each then repeats exactly" (orders:
   }
 
   for index, order in reverse orders.first_items(30) {
-    expect journey.undo() and journey == history[index]
+    expect journey.undo() and is_alike(journey, history[index])
     var again = copy journey
     again.give(order)
-    expect again == history[index + 1]
+    expect is_alike(again, history[index + 1])
   }
 
-  expect not journey.undo() and journey == history[0]
+  expect not journey.undo() and is_alike(journey, history[0])
 }

@@ -1,4 +1,4 @@
-// travel-log --map FILE --tables FILE
+// travel-log --map FILE --tables FILE [--seed N]
 //
 // Walks a party across a wilderness, one key at a time.
 import cli
@@ -16,6 +16,7 @@ import ./view
 data Options {
   map: cli.File,     // the map of the wilderness
   tables: cli.File,  // the travel tables
+  seed: Int?,        // fixes the dice, to repeat a journey
 }
 
 Options is cli.Cli
@@ -52,7 +53,8 @@ fn load(options: Options) -> Campaign {
 }
 
 fn run(options: Options) -> ui.Ending {
-  var app = App { journey: Journey.new(load(options)) }
+  seed = options.seed else Random.below(1 << 48)
+  var app = App { journey: Journey.new(load(options), seed) }
   run_on_screen(edit app) catch e { fail Failure { message: "can't use the terminal: {e}" } }
 }
 

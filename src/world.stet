@@ -1,5 +1,7 @@
 // The truth about a journey at one moment, and the rules that move it on.
+import random { Rng }
 import ./campaign/campaign { Campaign }
+import ./campaign/weather { Weather }
 import ./common/board { Ground }
 import ./common/calendar
 import ./common/hex { Direction, Hex }
@@ -16,6 +18,10 @@ pub type World {
   pub readonly hour: Int,
   // The cell that the party is in. On a march, it stays there until the last hour is up.
   pub readonly at: Hex,
+  weather_kind: Size = 0,
+  weather_ends: Int,
+  // Every roll comes from here, so an earlier copy of the world rolls the same again.
+  rng: Rng,
   events: List<Event> = [],
 }
 
@@ -24,16 +30,24 @@ const hours_to_turn_back = 1
 
 const beyond_the_map = Ground { name: "the edge of the map", symbol: '×', tint: :grey }
 
-pub fn World.new(take campaign: Campaign) -> World {
-  World { hour: campaign.tables.day.dawn, at: campaign.start, campaign: Frozen.of(campaign) }
+pub fn World.new(take campaign: Campaign, seed: Int) -> World {
+  var rng = random.new(seed)
+  hour = campaign.tables.day.dawn
+  weather_ends = hour + campaign.tables.weathers[0].lasts.roll(edit rng)
+  World { hour, at: campaign.start, weather_ends, rng, campaign: Frozen.of(campaign) }
 }
+
+pub fn World.weather(self) -> read Weather { @campaign.tables.weathers[@weather_kind] }
 
 // Returns what has happened since the last call.
 pub fn World.take_events(edit self) -> List<Event> { replace(edit @events, []) }
 
 pub fn World.work_at(edit self, activity: Activity) {
-  @hour += @begin(activity)
-  @complete(activity)
+  for hours_left in reverse 0..@begin(activity) {
+    @hour += 1
+    if hours_left == 0 { @complete(activity) }
+    if @hour >= @weather_ends { @turn_weather() }
+  }
 }
 
 // Returns how many hours the activity will take.
@@ -57,7 +71,8 @@ fn World.complete(edit self, activity: Activity) {
 }
 
 fn World.hours_to_march(self, direction: Direction) -> Int {
-  @campaign.land.hours_to_enter(@at.neighbor(direction)) else hours_to_turn_back
+  hours = @campaign.land.hours_to_enter(@at.neighbor(direction)) else return hours_to_turn_back
+  hours + @weather().slows
 }
 
 fn World.arrive(edit self, direction: Direction) {
@@ -69,6 +84,13 @@ fn World.arrive(edit self, direction: Direction) {
 
   @at = destination
   @observe(:moved(direction, ground))
+}
+
+fn World.turn_weather(edit self) {
+  earlier = @weather_kind
+  @weather_kind = @campaign.tables.weathers[earlier].roll_next(edit @rng)
+  @weather_ends = @hour + @campaign.tables.weathers[@weather_kind].lasts.roll(edit @rng)
+  if @weather_kind != earlier { @observe(:weather_turned(@weather().name)) }
 }
 
 fn World.observe(edit self, take observation: Observation) {

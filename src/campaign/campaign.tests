@@ -35,6 +35,16 @@ test "dusk comes after dawn" {
   expect complaint("6    | 20", "6 | 6") == "tables: dusk: expected a number from 7 to 23"
 }
 
+test "mistakes in the weather table" {
+  expect complaint("1d6+3", "1d6-1") == "tables: lasts: weather has to last at least an hour"
+  expect complaint("1d6+3", "long") == "tables: lasts: expected a number, or dice such as 2d6+1"
+  expect complaint("rain 2; clear 1", "rain 0") == "tables: next: some weather has to follow"
+  expect complaint("rain 2; clear 1", "rain") == "tables: next: expected an amount after rain"
+  expect complaint("rain 2; clear 1", "rain x") == "tables: next: expected a weight after rain"
+  expect complaint("rain 2; clear 1", "rain 1; rain 2") == "tables: next: rain appears twice"
+  expect complaint("rain 2; clear 1", "hail 1").contains(`"hail" isn't one of: clear, overcast`)
+}
+
 test "mistakes in the map" {
   expect complaint("~ . . = =", "~ . % = =") == "map: no terrain has the symbol %"
   expect complaint("~ . . = =", "~ . = =") == "map: this row has 19 cells, but the first has 20"

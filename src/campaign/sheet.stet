@@ -133,4 +133,25 @@ pub fn Row.items(self, column: Str) -> List<Text> {
   cell.split(';').map(item => "{item.trim()}").filter(item => not item.is_empty())
 }
 
+// Reads a cell such as "light rain 2; fog 1". Returns each item's position in `names`, and the word
+// that follows it.
+pub fn Row.pairs(self, column: Str, names: [Text]) -> List<(Size, Text)> {
+  var pairs = List<(Size, Text)>()
+  for item in @items(column) {
+    (name, some(value)) =
+      item.cut_last(' ') else fail @mistake(column, "expected an amount after {item}")
+    position = @find_name(column, name.trim(), names)
+    if pairs.any(pair => pair.0 == position) { fail @mistake(column, "{name} appears twice") }
+    pairs.push((position, value))
+  }
+
+  pairs
+}
+
+// Returns the position in `names` of a name that's written in this column.
+pub fn Row.find_name(self, column: Str, name: Str, names: [Text]) -> Size {
+  names.find_where(known => known == name)
+    else fail @mistake(column, "\"{name}\" isn't one of: {names.join(", ")}")
+}
+
 pub fn parse_amount(text: Str) -> Amount? { Amount.of(try text.parse_digits(10)) }

@@ -2,6 +2,7 @@
 import extra/tui
 import ../common/board { Ground, Tint }
 import ./sheet { Amount, Mistake, Row }
+import ./weather { Weather }
 
 pub data Terrain {
   ground: Ground,
@@ -12,11 +13,15 @@ pub data Terrain {
 // `dawn` and `dusk` are hours of the clock.
 pub data Day { dawn: Amount, dusk: Amount }
 
-pub data Tables { day: Day, terrains: List<Terrain> }
+pub data Tables { day: Day, terrains: List<Terrain>, weathers: List<Weather> }
 
 pub fn parse(text: Str) -> Tables {
-  file = sheet.parse(text, ["day", "terrain"])
-  Tables { day: parse_day(file), terrains: parse_terrains(file) }
+  file = sheet.parse(text, ["day", "terrain", "weather"])
+  Tables {
+    day: parse_day(file),
+    terrains: parse_terrains(file),
+    weathers: weather.parse_table(file),
+  }
 }
 
 fn parse_day(file: sheet.Sheet) -> Day {

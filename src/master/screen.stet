@@ -11,7 +11,11 @@ pub fn show(journey: Journey, zoom: Zoom) {
   widgets.page(
     () => widgets.map_panel("The truth", now.at, zoom, cell => tile_at(journey, cell)),
     () => {
-      ui.panel(calendar.text(now.hour), () => ui.label("At {now.at.grid_name()}"))
+      ui.panel(calendar.text(now.hour), () => {
+        ui.label("Weather: {now.weather().name}")
+        ui.label("At {now.at.grid_name()}")
+      })
+
       log_panel(journey)
     },
   )

@@ -6,7 +6,12 @@ import ../common/board { Ground }
 import ../common/hex { Direction }
 
 // A direction here is the one that the party meant to take.
-pub type Observation = moved(Direction, Ground) | blocked(Direction, Ground) | waited | camped
+pub type Observation =
+  | moved(Direction, Ground)
+  | blocked(Direction, Ground)
+  | waited
+  | camped
+  | weather_turned(Text)
 
 // What the party would write of it.
 pub fn Observation.sentence(self) -> Text {
@@ -15,5 +20,6 @@ pub fn Observation.sentence(self) -> Text {
     :blocked(direction, ground) => "We can't go {direction.title}: {ground.name}."
     :waited => "We wait an hour."
     :camped => "We make camp."
+    :weather_turned(name) => "The weather turns: {name}."
   }
 }
