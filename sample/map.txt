@@ -19,5 +19,5 @@
  ~ ~ ~ ~ ~ ~ ~ ~ " " " " . . . n n ^ ^ A
 
 [party]
-start
-4,8
+start | supplies
+4,8   | food 28; water 20

@@ -1,17 +1,22 @@
 # Travel tables for a temperate borderland.
 
 [day]
-dawn | dusk
-6    | 20
+dawn | dusk | forage hours
+6    | 20   | 4
+
+[supplies]
+name  | daily | slows
+food  | 4     | 1
+water | 4     | 2
 
 [terrain]
-name      | symbol | color  | hours
-road      | =      | yellow | 2
-plains    | .      | lime   | 3
-forest    | f      | green  | 4
-hills     | n      | brown  | 4
-marsh     | "      | teal   | 5
-mountains | ^      | grey   | 7
+name      | symbol | color  | hours      | forage
+road      | =      | yellow | 2          | water 2d6
+plains    | .      | lime   | 3          | food 1d6; water 2d6
+forest    | f      | green  | 4          | food 2d6; water 3d6
+hills     | n      | brown  | 4          | food 1d6-1; water 3d6
+marsh     | "      | teal   | 5          | food 1d8; water 1d6
+mountains | ^      | grey   | 7          | food 1d4-2; water 2d6
 peaks     | A      | white  | impassable
 water     | ~      | blue   | impassable
 

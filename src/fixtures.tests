@@ -17,20 +17,25 @@ pub data Scene {
   map: Text = ". . . . . . .",
   start: Text = "1,1",
   weather: Text = "clear | 1000 | clear 1",
+  supplies: Text = "food 100; water 100",
   seed: Int = 1,
 }
 
 pub fn Scene.campaign(self) -> Campaign {
   campaign.parse(
-    "[map]\n{@map}\n[party]\nstart\n{@start}",
+    "[map]\n{@map}\n[party]\nstart | supplies\n{@start} | {@supplies}",
     """
       [day]
-      dawn | dusk
-      6    | 20
+      dawn | dusk | forage hours
+      6    | 20   | 3
+      [supplies]
+      name  | daily | slows
+      food  | 4     | 1
+      water | 2     | 2
       [terrain]
-      name   | symbol | hours
+      name   | symbol | hours | forage
       plains | .      | 2
-      forest | f      | 4
+      forest | f      | 4     | food 5; water 1d6
       water  | ~      | impassable
       [weather]
       name | lasts | next | slows

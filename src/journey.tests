@@ -23,6 +23,7 @@ test "a wait is an hour, and a camp lasts until the next dawn" {
 fn is_alike(a: Journey, b: Journey) -> Bool {
   a.log == b.log
     and a.world.hour == b.world.hour
+    and a.world.pack == b.world.pack
     and a.world.at == b.world.at
     and a.world.weather() == b.world.weather()
 }

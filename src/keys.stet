@@ -11,5 +11,6 @@ pub table order_for(key: Char) -> Order? {
   'x'  => :spend_time(:march(:south_east))
   's'  => :spend_time(:wait)
   'c'  => :spend_time(:camp)
+  'f'  => :spend_time(:forage)
   else => none
 }

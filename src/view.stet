@@ -10,7 +10,9 @@ import ./master/screen as master_screen
 pub fn show(edit app: App) {
   master_screen.show(app.journey, app.zoom)
   ui.label(app.notice, style: Style { color: :yellow, bold: true })
-  ui.label("weadzx march  s wait  c camp  u undo  m zoom  q quit", style: Style { dim: true })
+  ui.label("weadzx march  s wait  c camp  f forage  u undo  m zoom  q quit", style: Style {
+    dim: true,
+  })
 
   // A notice lasts until the next key.
   ui.intercept_keys(_ => {

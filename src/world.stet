@@ -1,14 +1,16 @@
 // The truth about a journey at one moment, and the rules that move it on.
 import random { Rng }
 import ./campaign/campaign { Campaign }
+import ./campaign/tables { Terrain }
 import ./campaign/weather { Weather }
 import ./common/board { Ground }
 import ./common/calendar
 import ./common/hex { Direction, Hex }
+import ./common/pack { Pack }
 import ./players/observation { Observation }
 
 // What the party can spend time on.
-pub type Activity = march(Direction) | wait | camp
+pub type Activity = march(Direction) | wait | camp | forage
 
 // Something that happened, with the time and the cell that the party was really in.
 pub data Event { hour: Int, at: Hex, observation: Observation }
@@ -18,6 +20,7 @@ pub type World {
   pub readonly hour: Int,
   // The cell that the party is in. On a march, it stays there until the last hour is up.
   pub readonly at: Hex,
+  pub readonly pack: Pack,
   weather_kind: Size = 0,
   weather_ends: Int,
   // Every roll comes from here, so an earlier copy of the world rolls the same again.
@@ -34,10 +37,22 @@ pub fn World.new(take campaign: Campaign, seed: Int) -> World {
   var rng = random.new(seed)
   hour = campaign.tables.day.dawn
   weather_ends = hour + campaign.tables.weathers[0].lasts.roll(edit rng)
-  World { hour, at: campaign.start, weather_ends, rng, campaign: Frozen.of(campaign) }
+  World {
+    hour,
+    at: campaign.start,
+    pack: campaign.pack,
+    weather_ends,
+    rng,
+    campaign: Frozen.of(campaign),
+  }
 }
 
 pub fn World.weather(self) -> read Weather { @campaign.tables.weathers[@weather_kind] }
+
+// The terrain that the party is in.
+pub fn World.terrain(self) -> read Terrain {
+  @campaign.land.terrain_at(@at) else panic("the party never leaves the map")
+}
 
 // Returns what has happened since the last call.
 pub fn World.take_events(edit self) -> List<Event> { replace(edit @events, []) }
@@ -47,6 +62,7 @@ pub fn World.work_at(edit self, activity: Activity) {
     @hour += 1
     if hours_left == 0 { @complete(activity) }
     if @hour >= @weather_ends { @turn_weather() }
+    if calendar.hour_of_day(@hour) == @campaign.tables.day.dusk { @eat() }
   }
 }
 
@@ -55,6 +71,7 @@ fn World.begin(edit self, activity: Activity) -> Int {
   match activity {
     :march(direction) => @hours_to_march(direction)
     :wait => 1
+    :forage => @campaign.tables.day.forage_hours
     :camp => {
       @observe(:camped)
       calendar.hours_until(@hour, @campaign.tables.day.dawn)
@@ -66,13 +83,14 @@ fn World.complete(edit self, activity: Activity) {
   match activity {
     :march(direction) => @arrive(direction)
     :wait => @observe(:waited)
+    :forage => @gather()
     :camp => {}
   }
 }
 
 fn World.hours_to_march(self, direction: Direction) -> Int {
   hours = @campaign.land.hours_to_enter(@at.neighbor(direction)) else return hours_to_turn_back
-  hours + @weather().slows
+  hours + @weather().slows + @pack.slows()
 }
 
 fn World.arrive(edit self, direction: Direction) {
@@ -84,6 +102,21 @@ fn World.arrive(edit self, direction: Direction) {
 
   @at = destination
   @observe(:moved(direction, ground))
+}
+
+fn World.gather(edit self) {
+  before = @pack
+  forage = @terrain().forage
+  for (supply, dice) in forage { @pack.stocks[supply].amount += dice.roll(edit @rng) }
+  @observe(:foraged(@pack.gains_since(before)))
+}
+
+fn World.eat(edit self) {
+  before = @pack
+  @pack.eat()
+  if @pack != before or not @pack.shortages().is_empty() {
+    @observe(:ate(@pack.gains_since(before), @pack.shortages()))
+  }
 }
 
 fn World.turn_weather(edit self) {

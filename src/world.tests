@@ -1,5 +1,5 @@
-import ./fixtures { Scene, play }
-import ./journey { Journey }
+import ./fixtures { Scene, play, sample }
+import ./journey { Journey, Order }
 
 fn logged(journey: Journey) -> List<(Int, Text)> {
   journey.log.map(entry => (entry.hour, entry.text))
@@ -27,4 +27,43 @@ test "the next weather comes up as often as its weight says" {
   [b, c, d] = ["b", "c", "d"].map(name => log.count(entry => entry.text.ends_with(": {name}.")))
     else panic("there are three")
   expect b + c == 1200 and 250 < b < 350 and d == 0
+}
+
+fn amounts(journey: Journey) -> List<Int> { journey.world.pack.stocks.map(stock => stock.amount) }
+
+test "the party eats once a day, at dusk, whatever it's doing" {
+  expect amounts(play(Scene {}, "s".repeat(13))) == [100, 100]
+  expect amounts(play(Scene {}, each("s".repeat(14), "ddddddaa", "fffff", "c"))) == [96, 98]
+  expect logged(play(Scene {}, "c")).last() == (20, "Supper: -4 food, -2 water.")
+}
+
+test "going short slows a march until the next full meal" {
+  scene = Scene { map: "f . .", supplies: "food 3; water 100" }
+  expect logged(play(scene, "c")).last() == (20, "Supper: -3 food, -2 water. We go short of food.")
+  expect play(scene, "cd").world.hour == 30 + 2 + 1
+  expect play(scene, "cfcd").world.hour == 54 + 2
+  expect play(Scene { supplies: "" }, "cd").world.hour == 30 + 2 + 1 + 2
+}
+
+test "foraging takes its hours, and finds what the terrain has" {
+  journey = play(Scene { map: "f" }, "f")
+  expect journey.world.hour == 9 and amounts(journey)[0] == 105
+  expect 101 <= amounts(journey)[1] <= 106
+  expect logged(play(Scene {}, "f")) == [(9, "We forage: nothing.")]
+}
+
+test "the log accounts for every ration, with a meal each dusk" (seed: Int, orders: List<Order>) {
+  var journey = Journey.new(sample(), seed)
+  for order in orders.first_items(40) { journey.give(order) }
+
+  var food = 28
+  for entry in journey.log {
+    words = entry.text.words().list()
+    index = words.find_where(word => word.starts_with("food")) else continue
+    if words[index - 1].to_int() is some(change) { food += change }
+  }
+
+  expect food == amounts(journey)[0]
+  meals = journey.log.filter(entry => entry.text.starts_with("Supper")).map(entry => entry.hour)
+  expect meals == List.filled_by((journey.world.hour + 4) / 24, day => 24 * day + 20)
 }

@@ -1,10 +1,11 @@
 // All that the game master has prepared. None of it changes during a journey.
 import ../common/hex { Hex }
+import ../common/pack { Pack, Stock, Supply }
 import ./land { Land }
-import ./sheet { Mistake }
+import ./sheet { Mistake, Row }
 import ./tables { Tables }
 
-pub data Campaign { tables: Tables, land: Land, start: Hex }
+pub data Campaign { tables: Tables, land: Land, start: Hex, pack: Pack }
 
 pub type Document = map | tables
 
@@ -32,11 +33,22 @@ pub fn parse(map_text: Str, tables_text: Str) -> Campaign {
 fn parse_map(text: Str, take travel_tables: Tables) -> Campaign {
   file = sheet.parse(text, ["map", "party"])
   country = land.parse(file.lines("map"), travel_tables.terrains)
-  party = file.only_row("party", ["start"])
+  party = file.only_row("party", ["start", "supplies"])
   start = country.parse_cell(party.text("start"), party, "start")
   if country.hours_to_enter(start) is none {
     fail party.mistake("start", "that cell is impassable")
   }
 
-  Campaign { tables: travel_tables, land: country, start }
+  pack = parse_pack(party, travel_tables.supplies)
+  Campaign { tables: travel_tables, land: country, start, pack }
+}
+
+fn parse_pack(party: Row, supplies: [Supply]) -> Pack {
+  var stocks = supplies.map(supply => Stock { supply, amount: 0 })
+  for (index, amount) in party.pairs("supplies", supplies.map(supply => supply.name)) {
+    stocks[index].amount = sheet.parse_amount(amount)
+      else fail party.mistake("supplies", "expected an amount after {supplies[index].name}")
+  }
+
+  Pack { stocks }
 }

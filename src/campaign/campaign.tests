@@ -45,12 +45,20 @@ test "mistakes in the weather table" {
   expect complaint("rain 2; clear 1", "hail 1").contains(`"hail" isn't one of: clear, overcast`)
 }
 
+test "mistakes about supplies" {
+  expect complaint("food 28", "ale 28") == `map: supplies: "ale" isn't one of: food, water`
+  expect complaint("food 28", "food 2d6") == "map: supplies: expected an amount after food"
+  expect complaint("food 1d8", "food lots")
+    .starts_with("tables: forage: expected a number, or dice")
+}
+
 test "mistakes in the map" {
   expect complaint("~ . . = =", "~ . % = =") == "map: no terrain has the symbol %"
   expect complaint("~ . . = =", "~ . = =") == "map: this row has 19 cells, but the first has 20"
-  expect complaint("start\n4,8", "start\n4") == "map: start: expected a column and a row, as in 4,8"
-  expect complaint("start\n4,8", "start\n4,17") == "map: start: 4,17 is off the map"
-  expect complaint("start\n4,8", "start\n1,1") == "map: start: that cell is impassable"
+  expect complaint("4,8   | food", "4 | food")
+    == "map: start: expected a column and a row, as in 4,8"
+  expect complaint("4,8   | food", "4,17 | food") == "map: start: 4,17 is off the map"
+  expect complaint("4,8   | food", "1,1 | food") == "map: start: that cell is impassable"
   expect parse("", sample_tables()) fails Invalid { document: :map, .. }
 }
 

@@ -1,6 +1,8 @@
 // The game master's travel tables, which can serve for any number of maps.
 import extra/tui
 import ../common/board { Ground, Tint }
+import ../common/pack { Supply }
+import ./dice { Dice }
 import ./sheet { Amount, Mistake, Row }
 import ./weather { Weather }
 
@@ -8,31 +10,52 @@ pub data Terrain {
   ground: Ground,
   // How long it takes to enter a cell, or none if nobody can.
   hours: Amount?,
+  // What foraging here finds, by the supply's position in its table.
+  forage: List<(Size, Dice)>,
 }
 
 // `dawn` and `dusk` are hours of the clock.
-pub data Day { dawn: Amount, dusk: Amount }
+pub data Day { dawn: Amount, dusk: Amount, forage_hours: Amount }
 
-pub data Tables { day: Day, terrains: List<Terrain>, weathers: List<Weather> }
+pub data Tables {
+  day: Day,
+  supplies: List<Supply>,
+  terrains: List<Terrain>,
+  weathers: List<Weather>,
+}
 
 pub fn parse(text: Str) -> Tables {
-  file = sheet.parse(text, ["day", "terrain", "weather"])
+  file = sheet.parse(text, ["day", "supplies", "terrain", "weather"])
+  supplies = parse_supplies(file)
   Tables {
     day: parse_day(file),
-    terrains: parse_terrains(file),
+    terrains: parse_terrains(file, supplies.map(supply => supply.name)),
+    supplies,
     weathers: weather.parse_table(file),
   }
 }
 
 fn parse_day(file: sheet.Sheet) -> Day {
-  row = file.only_row("day", ["dawn", "dusk"])
+  row = file.only_row("day", ["dawn", "dusk", "forage hours"])
   dawn = row.number("dawn", high: 22)
-  Day { dawn, dusk: row.number("dusk", low: dawn + 1, high: 23) }
+  Day {
+    dawn,
+    dusk: row.number("dusk", low: dawn + 1, high: 23),
+    forage_hours: row.number("forage hours", low: 1),
+  }
 }
 
-fn parse_terrains(file: sheet.Sheet) -> List<Terrain> {
+fn parse_supplies(file: sheet.Sheet) -> List<Supply> {
+  file.named_rows("supplies", ["name", "daily", "slows"]).map(row => Supply {
+    name: row.text("name"),
+    daily: row.number_or("daily", 0),
+    slows: row.number_or("slows", 0),
+  })
+}
+
+fn parse_terrains(file: sheet.Sheet, supply_names: [Text]) -> List<Terrain> {
   var terrains = List<Terrain>()
-  for row in file.named_rows("terrain", ["name", "symbol", "color", "hours"]) {
+  for row in file.named_rows("terrain", ["name", "symbol", "color", "hours", "forage"]) {
     ground = Ground { name: row.text("name"), symbol: parse_symbol(row), tint: parse_tint(row) }
     if terrains.any(earlier => earlier.ground.symbol == ground.symbol) {
       fail row.mistake("symbol", "an earlier terrain also uses {ground.symbol}")
@@ -42,6 +65,8 @@ fn parse_terrains(file: sheet.Sheet) -> List<Terrain> {
     terrains.push(Terrain {
       ground,
       hours: if is_impassable { none } else { row.number("hours", low: 1) },
+      forage: row.pairs("forage", supply_names)
+        .map(((supply, text)) => { (supply, dice.parse_in(text, row, "forage")) }),
     })
   }
 

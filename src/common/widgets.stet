@@ -6,6 +6,7 @@ import extra/tui { Style }
 import ./board { Tile, Zoom }
 import ./calendar
 import ./hex { Hex }
+import ./pack { Pack }
 
 // Lays out maps on the left, and a column of panels beside them.
 pub fn page(maps: fn(), sidebar: fn()) {
@@ -33,4 +34,11 @@ pub fn entry(hour: Int, text: Str, style: Style = Style {}) {
     ui.label("{calendar.day(hour)}/{calendar.clock_text(hour)}", style: Style { dim: true })
     ui.text(text, style: style, width: :fill)
   })
+}
+
+pub fn supplies(pack: Pack) {
+  for stock in pack.stocks {
+    is_low = stock.is_short or stock.amount < stock.supply.daily
+    ui.label(stock.summary(), style: Style { color: if is_low { :red } else { :usual } })
+  }
 }

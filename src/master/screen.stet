@@ -13,6 +13,7 @@ pub fn show(journey: Journey, zoom: Zoom) {
     () => {
       ui.panel(calendar.text(now.hour), () => {
         ui.label("Weather: {now.weather().name}")
+        widgets.supplies(now.pack)
         ui.label("At {now.at.grid_name()}")
       })
 

@@ -4,6 +4,7 @@ pub module
 
 import ../common/board { Ground }
 import ../common/hex { Direction }
+import ../common/pack { Portion }
 
 // A direction here is the one that the party meant to take.
 pub type Observation =
@@ -12,6 +13,8 @@ pub type Observation =
   | waited
   | camped
   | weather_turned(Text)
+  | ate(gains: List<Portion>, shortages: List<Text>)
+  | foraged(List<Portion>)
 
 // What the party would write of it.
 pub fn Observation.sentence(self) -> Text {
@@ -21,5 +24,13 @@ pub fn Observation.sentence(self) -> Text {
     :waited => "We wait an hour."
     :camped => "We make camp."
     :weather_turned(name) => "The weather turns: {name}."
+    :ate(gains, []) => "Supper: {amounts(gains)}."
+    :ate(gains, shortages) => "Supper: {amounts(gains)}. We go short of {shortages.join(" and ")}."
+    :foraged(gains) => "We forage: {amounts(gains)}."
   }
+}
+
+fn amounts(gains: [Portion]) -> Text {
+  if gains.is_empty() { return "nothing" }
+  gains.map(gain => "{if gain.amount > 0 { "+" } else { "" }}{gain.amount} {gain.name}").join(", ")
 }
