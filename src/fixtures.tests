@@ -33,12 +33,13 @@ pub fn Scene.campaign(self) -> Campaign {
       food  | 4     | 1
       water | 2     | 2
       [terrain]
-      name   | symbol | hours | forage
+      name   | symbol | hours | sight | forage
       plains | .      | 2
-      forest | f      | 4     | food 5; water 1d6
+      forest | f      | 4     | 0     | food 5; water 1d6
+      hills  | n      | 3     | 2
       water  | ~      | impassable
       [weather]
-      name | lasts | next | slows
+      name | lasts | next | slows | sight
       {@weather}
       """,
   )

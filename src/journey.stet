@@ -1,36 +1,59 @@
 // A journey from its start: the orders that were given, where they led, and the record of it.
 import ./campaign/campaign { Campaign }
 import ./common/hex { Hex }
+import ./players/knowledge { Entry, Knowledge }
 import ./world { Activity, World }
 
 // One step of a journey.
 pub type Order = spend_time(Activity)
 
-// A line of the game master's log.
+// A line of the game master's log. `at` is a cell of the true map.
 pub data LogEntry { hour: Int, at: Hex, text: Text }
 
-// An order that was given, and what undoing it goes back to. The log only grows, so its size is
-// enough.
-type Step { order: Order, world: World, log_size: Size }
+// An order that was given, and what undoing it goes back to. The log and the diary only grow, so
+// their sizes are enough.
+type Step { order: Order, world: World, knowledge: Knowledge, log_size: Size, diary_size: Size }
 
 pub type Journey {
+  // These two are the game master's.
   pub readonly world: World,
   pub readonly log: List<LogEntry> = [],
+  // These two are the players'.
+  pub readonly knowledge: Knowledge,
+  pub readonly diary: List<Entry> = [],
   steps: List<Step> = [],
 }
 
 pub fn Journey.new(take campaign: Campaign, seed: Int) -> Journey {
-  Journey { world: World.new(campaign, seed) }
+  start = World.new(campaign, seed)
+  var journey = Journey { knowledge: Knowledge.new(start.sight()), world: start }
+  journey.record_events()
+  journey
 }
 
 pub fn Journey.give(edit self, order: Order) {
-  @steps.push(Step { order, world: @world, log_size: @log.size })
+  @steps.push(Step {
+    order,
+    world: @world,
+    knowledge: @knowledge,
+    log_size: @log.size,
+    diary_size: @diary.size,
+  })
+
   match order {
     :spend_time(activity) => @world.work_at(activity)
   }
 
+  @record_events()
+}
+
+// Tells the party what they've observed. The log has their diary too, set in the true cells.
+fn Journey.record_events(edit self) {
   for event in @world.take_events() {
-    @log.push(LogEntry { hour: event.hour, at: event.at, text: event.observation.sentence() })
+    for entry in @knowledge.learn(event.hour, event.observation) {
+      @log.push(LogEntry { hour: event.hour, at: event.at, text: entry.text })
+      @diary.push(entry)
+    }
   }
 }
 
@@ -38,7 +61,9 @@ pub fn Journey.give(edit self, order: Order) {
 pub fn Journey.undo(edit self) -> Bool {
   step = @steps.pop() else return false
   @world = step.world
+  @knowledge = step.knowledge
   @log.truncate(step.log_size)
+  @diary.truncate(step.diary_size)
   true
 }
 

@@ -3,14 +3,14 @@ import ./fixtures { Scene, play, sample }
 test "a march takes the hours of the terrain that it enters" {
   journey = play(Scene { map: ". . f ." }, "dd")
   expect journey.world.at.grid_name() == "3,1"
-  expect journey.log.map(entry => (entry.hour, entry.at.grid_name(), entry.text))
+  expect journey.log[1..].map(entry => (entry.hour, entry.at.grid_name(), entry.text))
     == [(8, "2,1", "We march east: plains."), (12, "3,1", "We march east: forest.")]
 }
 
 test "finding the way blocked takes an hour, and goes nowhere" {
   journey = play(Scene { map: ". ~" }, "da")
   expect journey.world.at.grid_name() == "1,1" and journey.world.hour == 8
-  expect journey.log.map(entry => entry.text)
+  expect journey.log[1..].map(entry => entry.text)
     == ["We can't go east: water.", "We can't go west: the edge of the map."]
 }
 
@@ -24,6 +24,8 @@ fn is_alike(a: Journey, b: Journey) -> Bool {
   a.log == b.log
     and a.world.hour == b.world.hour
     and a.world.pack == b.world.pack
+    and a.knowledge == b.knowledge
+    and a.diary == b.diary
     and a.world.at == b.world.at
     and a.world.weather() == b.world.weather()
 }

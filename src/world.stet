@@ -7,7 +7,8 @@ import ./common/board { Ground }
 import ./common/calendar
 import ./common/hex { Direction, Hex }
 import ./common/pack { Pack }
-import ./players/observation { Observation }
+import ./lookout { Lookout }
+import ./players/observation { Observation, Sight }
 
 // What the party can spend time on.
 pub type Activity = march(Direction) | wait | camp | forage
@@ -37,7 +38,7 @@ pub fn World.new(take campaign: Campaign, seed: Int) -> World {
   var rng = random.new(seed)
   hour = campaign.tables.day.dawn
   weather_ends = hour + campaign.tables.weathers[0].lasts.roll(edit rng)
-  World {
+  var world = World {
     hour,
     at: campaign.start,
     pack: campaign.pack,
@@ -45,6 +46,10 @@ pub fn World.new(take campaign: Campaign, seed: Int) -> World {
     rng,
     campaign: Frozen.of(campaign),
   }
+
+  world.observe(:set_out)
+  world.look_around()
+  world
 }
 
 pub fn World.weather(self) -> read Weather { @campaign.tables.weathers[@weather_kind] }
@@ -52,6 +57,23 @@ pub fn World.weather(self) -> read Weather { @campaign.tables.weathers[@weather_
 // The terrain that the party is in.
 pub fn World.terrain(self) -> read Terrain {
   @campaign.land.terrain_at(@at) else panic("the party never leaves the map")
+}
+
+pub fn World.is_dark(self) -> Bool { @campaign.tables.day.is_dark(@hour) }
+
+pub fn World.lookout(self) -> Lookout {
+  Lookout { at: @at, range: if @is_dark() { 0 } else { min(@terrain().sight, @weather().sight) } }
+}
+
+// What the party would see if it looked around now.
+pub fn World.sight(self) -> Sight {
+  Sight {
+    hour: @hour,
+    is_dark: @is_dark(),
+    weather: @weather().name,
+    pack: @pack,
+    glimpses: @lookout().glimpses(@campaign.land),
+  }
 }
 
 // Returns what has happened since the last call.
@@ -63,6 +85,7 @@ pub fn World.work_at(edit self, activity: Activity) {
     if hours_left == 0 { @complete(activity) }
     if @hour >= @weather_ends { @turn_weather() }
     if calendar.hour_of_day(@hour) == @campaign.tables.day.dusk { @eat() }
+    @look_around()
   }
 }
 
@@ -125,6 +148,8 @@ fn World.turn_weather(edit self) {
   @weather_ends = @hour + @campaign.tables.weathers[@weather_kind].lasts.roll(edit @rng)
   if @weather_kind != earlier { @observe(:weather_turned(@weather().name)) }
 }
+
+fn World.look_around(edit self) { @observe(:looked(@sight())) }
 
 fn World.observe(edit self, take observation: Observation) {
   @events.push(Event { hour: @hour, at: @at, observation })

@@ -1,8 +1,9 @@
 import ./fixtures { Scene, play, sample }
 import ./journey { Journey, Order }
 
+// What the log says after the party has set out.
 fn logged(journey: Journey) -> List<(Int, Text)> {
-  journey.log.map(entry => (entry.hour, entry.text))
+  journey.log[1..].map(entry => (entry.hour, entry.text))
 }
 
 const showers = "clear | 3 | rain 1\nrain | 5 | clear 1 | 2"

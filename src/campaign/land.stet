@@ -41,6 +41,9 @@ pub fn Land.terrain_at(self, cell: Hex) -> read Terrain? {
 // Returns none if nobody can enter the cell.
 pub fn Land.hours_to_enter(self, cell: Hex) -> sheet.Amount? { (try @terrain_at(cell)).hours }
 
+// No two cells of the map are further apart than this.
+pub fn Land.span(self) -> Int { @rows.size + @rows[0].size }
+
 // Reads a cell of this map that's written as "column,row", from the given column of a table.
 pub fn Land.parse_cell(self, text: Str, row: Row, column: Str) -> Hex {
   cell =

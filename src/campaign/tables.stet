@@ -1,6 +1,7 @@
 // The game master's travel tables, which can serve for any number of maps.
 import extra/tui
 import ../common/board { Ground, Tint }
+import ../common/calendar
 import ../common/pack { Supply }
 import ./dice { Dice }
 import ./sheet { Amount, Mistake, Row }
@@ -10,12 +11,16 @@ pub data Terrain {
   ground: Ground,
   // How long it takes to enter a cell, or none if nobody can.
   hours: Amount?,
+  // How many cells away the party can see from here.
+  sight: Amount,
   // What foraging here finds, by the supply's position in its table.
   forage: List<(Size, Dice)>,
 }
 
 // `dawn` and `dusk` are hours of the clock.
 pub data Day { dawn: Amount, dusk: Amount, forage_hours: Amount }
+
+pub fn Day.is_dark(self, hour: Int) -> Bool { not @dawn <= calendar.hour_of_day(hour) < @dusk }
 
 pub data Tables {
   day: Day,
@@ -55,7 +60,7 @@ fn parse_supplies(file: sheet.Sheet) -> List<Supply> {
 
 fn parse_terrains(file: sheet.Sheet, supply_names: [Text]) -> List<Terrain> {
   var terrains = List<Terrain>()
-  for row in file.named_rows("terrain", ["name", "symbol", "color", "hours", "forage"]) {
+  for row in file.named_rows("terrain", ["name", "symbol", "color", "hours", "sight", "forage"]) {
     ground = Ground { name: row.text("name"), symbol: parse_symbol(row), tint: parse_tint(row) }
     if terrains.any(earlier => earlier.ground.symbol == ground.symbol) {
       fail row.mistake("symbol", "an earlier terrain also uses {ground.symbol}")
@@ -65,6 +70,7 @@ fn parse_terrains(file: sheet.Sheet, supply_names: [Text]) -> List<Terrain> {
     terrains.push(Terrain {
       ground,
       hours: if is_impassable { none } else { row.number("hours", low: 1) },
+      sight: row.number_or("sight", 1),
       forage: row.pairs("forage", supply_names)
         .map(((supply, text)) => { (supply, dice.parse_in(text, row, "forage")) }),
     })
