@@ -1,15 +1,31 @@
 // The state of the interface, and what the game master can do to it.
-import ./common/board { Zoom }
+import ./common/board { Camera }
+import ./common/hex
 import ./journey { Journey, Order }
 
-pub data App { journey: Journey, zoom: Zoom = :near, notice: Text = "" }
+// Who may be looking at the screen.
+pub type Audience = master | players
 
-pub fn App.give(edit self, order: Order) { @journey.give(order) }
+pub data App {
+  journey: Journey,
+  audience: Audience = :master,
+  camera: Camera = Camera {},
+  // The players may read this, so it never has a secret.
+  notice: Text = "",
+}
+
+pub fn App.give(edit self, order: Order) {
+  @journey.give(order)
+  @camera.pan = hex.origin
+}
 
 pub fn App.undo(edit self) {
   @notice = if @journey.undo() { "Undone." } else { "There's nothing to undo." }
+  @camera.pan = hex.origin
 }
 
-pub fn App.switch_zoom(edit self) {
-  @zoom = if @zoom is :near { :far } else { :near }
+// The camera goes back to the party, so that it can't point the players at what she was studying.
+pub fn App.show_to(edit self, audience: Audience) {
+  @audience = audience
+  @camera.pan = hex.origin
 }

@@ -1,19 +1,47 @@
 // What the screen shows, and what each key does.
 import extra/term_ui as ui
 import extra/tui { Style }
-import ./app { App }
+import ./app { App, Audience }
+import ./common/hex { Hex }
 import ./keys
 import ./master/screen as master_screen
+import ./players/screen as players_screen
 
 // This runs again after every key or timer, so change the state only inside a handler, such as
 // `if ui.is_pressed(…)` or `if ui.every(…)`.
 pub fn show(edit app: App) {
-  master_screen.show(app.journey, app.zoom)
-  ui.label(app.notice, style: Style { color: :yellow, bold: true })
-  ui.label("weadzx march  s wait  c camp  f forage  u undo  m zoom  q quit", style: Style {
-    dim: true,
-  })
+  banner(app.audience, app.notice)
+  match app.audience {
+    :master => master_screen.show(app.journey, app.camera)
+    :players => players_screen.show(app.journey.knowledge, app.journey.diary, app.camera)
+  }
 
+  ui.label(key_hints(app.audience), style: Style { dim: true })
+  handle_keys(edit app)
+}
+
+fn banner(audience: Audience, notice: Str) {
+  (title, color) = match audience {
+    :master => (" GAME MASTER ONLY ", tui.Color.red)
+    :players => (" PLAYERS' VIEW ", tui.Color.green)
+  }
+
+  ui.row(gap: 1, () => {
+    ui.label(title, style: Style { color, reverse: true, bold: true })
+    ui.label(notice, style: Style { color: :yellow, bold: true }, width: :fill)
+  })
+}
+
+fn key_hints(audience: Audience) -> Text {
+  switch = match audience {
+    :master => "p players"
+    :players => "G master"
+  }
+
+  "weadzx march  s wait  c camp  f forage  u undo  {switch}  q quit"
+}
+
+fn handle_keys(edit app: App) {
   // A notice lasts until the next key.
   ui.intercept_keys(_ => {
     app.notice.clear()
@@ -28,6 +56,15 @@ pub fn show(edit app: App) {
   })
 
   if ui.is_pressed(:char('u')) { app.undo() }
-  if ui.is_pressed(:char('m')) { app.switch_zoom() }
   if ui.is_pressed(:char('q')) { ui.quit() }
+
+  // Going back takes a capital, so that a slip or a repeated key can't show the players the truth.
+  if ui.is_pressed(:char('p')) { app.show_to(:players) }
+  if ui.is_pressed(:char('G')) { app.show_to(:master) }
+
+  if ui.is_pressed(:char('m')) { app.camera.switch_zoom() }
+  if ui.is_pressed(:left) { app.camera.move(Hex { q: -2, r: 0 }) }
+  if ui.is_pressed(:right) { app.camera.move(Hex { q: 2, r: 0 }) }
+  if ui.is_pressed(:up) { app.camera.move(Hex { q: 1, r: -2 }) }
+  if ui.is_pressed(:down) { app.camera.move(Hex { q: -1, r: 2 }) }
 }

@@ -3,8 +3,8 @@ import ./fixtures { sample }
 import ./journey { Journey }
 
 // Returns the text on the screen after these keys are typed.
-fn screen_after(keys: Str) -> Text {
-  var app = App { journey: Journey.new(sample(), 1) }, session = ui.Session.new((80, 24))
+fn screen_after(keys: Str, size: (Int, Int) = (80, 24)) -> Text {
+  var app = App { journey: Journey.new(sample(), 1) }, session = ui.Session.new(size)
   session.send_keys(keys)
   frame = session.render((edit provider) => with ui.View = edit provider { show(edit app) })
   frame.text()
@@ -26,4 +26,32 @@ test "the screen shows the time and the log" {
 test "u undoes a step, and says so until the next key" {
   expect screen_after("ddu").contains("Undone.") and screen_after("ddum") == screen_after("dm")
   expect screen_after("u").contains("nothing to undo")
+}
+
+test "the players' view has their map and their reckoning, and no true cell" {
+  screen = screen_after("ddmp")
+  expect screen.contains("PLAYERS' VIEW") and screen.contains("Our reckoning: 2E")
+  expect screen.contains(". • • @ f") and not screen.contains("~") and not screen.contains("6,8")
+}
+
+test "only G leaves the players' view" (key: Char) {
+  expect screen_after("pG").contains("GAME MASTER")
+  if key != 'G' { expect screen_after("p{key}").contains("PLAYERS' VIEW") }
+}
+
+test "arrows pan the map, until the next order or change of view" {
+  right = "\x1b[C"
+  expect screen_after(right) != screen_after("")
+  expect screen_after(right + "\x1b[D") == screen_after("")
+  key = each("d", "p")
+  expect screen_after(right + key) == screen_after(key)
+}
+
+test "a wide screen shows the game master both maps" {
+  expect screen_after("", (140, 40)).contains("Their map")
+  expect not screen_after("").contains("Their map")
+}
+
+test "any size of screen can be drawn" (columns: u8, rows: u8) {
+  _ = screen_after(each("d", "dp"), (columns, rows % 64))
 }

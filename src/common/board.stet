@@ -26,6 +26,8 @@ pub data Mark { symbol: Char, color: Color }
 
 pub const party_mark: Mark = Mark { symbol: '@', color: :rgb(255, 255, 255) }
 
+pub const trail_mark: Mark = Mark { symbol: '•', color: :rgb(235, 225, 190) }
+
 // The most important mark comes first, since there may be no room for the rest.
 pub data Tile { ground: Ground? = none, marks: List<Mark> = [] }
 
@@ -34,6 +36,15 @@ pub table Zoom | columns: Int | rows: Int {
   near         | 4            | 2
   far          | 2            | 1
 }
+
+// How a map is looked at. `pan` leads from the party to the middle of the picture.
+pub data Camera { zoom: Zoom = :near, pan: Hex = hex.origin }
+
+pub fn Camera.switch_zoom(edit self) {
+  @zoom = if @zoom is :near { :far } else { :near }
+}
+
+pub fn Camera.move(edit self, offset: Hex) { @pan = @pan.plus(offset) }
 
 // Fills the frame with the cells around `center`.
 pub fn draw(edit frame: Frame, center: Hex, zoom: Zoom, tile_at: fn(Hex) -> Tile) {

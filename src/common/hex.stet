@@ -41,3 +41,16 @@ pub fn Hex.column(self) -> Int { @q + @r.floor_div(2) + 1 }
 pub fn Hex.row(self) -> Int { @r + 1 }
 
 pub fn Hex.grid_name(self) -> Text { "{@column()},{@row()}" }
+
+// Where this cell lies from the origin, in rows north or south and cells east or west.
+pub fn Hex.bearing(self) -> Text {
+  var parts = List<Text>()
+  if @r != 0 { parts.push("{@r.abs()}{if @r < 0 { "N" } else { "S" }}") }
+  halves = @half_columns()
+  if halves != 0 {
+    fraction = if halves % 2 == 0 { "" } else { ".5" }
+    parts.push("{halves.abs() / 2}{fraction}{if halves < 0 { "W" } else { "E" }}")
+  }
+
+  if parts.is_empty() { "start" } else { parts.join(" ") }
+}

@@ -15,3 +15,8 @@ test "even rows are shifted east" {
 }
 
 expect from_grid(1, 1).distance(from_grid(4, 5)) == 5
+
+test "a bearing counts rows and cells" {
+  expect origin.bearing() == "start" and Hex { q: -2, r: 0 }.bearing() == "2W"
+  expect Hex { q: 1, r: -2 }.bearing() == "2N" and Hex { q: 1, r: 1 }.bearing() == "1S 1.5E"
+}

@@ -3,22 +3,35 @@ pub module
 
 import extra/term_ui as ui
 import extra/tui { Style }
-import ./board { Tile, Zoom }
+import ./board { Camera, Tile }
 import ./calendar
 import ./hex { Hex }
 import ./pack { Pack }
 
-// Lays out maps on the left, and a column of panels beside them.
-pub fn page(maps: fn(), sidebar: fn()) {
+// A map shows where the party was for this many of the latest entries.
+pub const trail_entries = 40
+
+// Lays out maps on the left, and a column of panels beside them. `maps` is told its width.
+pub fn page(maps: fn(Size), sidebar: fn()) {
   ui.with_size((columns, _) => ui.row(height: :fill, () => {
-    maps()
-    ui.column(width: :fixed(max(38, columns / 3)), sidebar)
+    sidebar_columns = min(max(38, columns / 3), columns)
+    maps(columns - sidebar_columns)
+    ui.column(width: :fixed(sidebar_columns), sidebar)
   }))
 }
 
-pub fn map_panel(title: Str, center: Hex, zoom: Zoom, tile_at: fn(Hex) -> Tile) {
+pub fn map_panel(title: Str, party: Hex, camera: Camera, tile_at: fn(Hex) -> Tile) {
   ui.panel(title, width: :fill, height: :fill, () => {
-    ui.canvas((edit frame) => board.draw(edit frame, center, zoom, tile_at))
+    ui.canvas((edit frame) => board.draw(edit frame, party.plus(camera.pan), camera.zoom, tile_at))
+  })
+}
+
+// Shows the time, the weather and the supplies, and then whatever `details` adds.
+pub fn status_panel(hour: Int, is_dark: Bool, weather: Str, pack: Pack, details: fn()) {
+  ui.panel("{calendar.text(hour)}{if is_dark { ", night" } else { "" }}", () => {
+    ui.label("Weather: {weather}")
+    supplies(pack)
+    details()
   })
 }
 
@@ -36,7 +49,7 @@ pub fn entry(hour: Int, text: Str, style: Style = Style {}) {
   })
 }
 
-pub fn supplies(pack: Pack) {
+fn supplies(pack: Pack) {
   for stock in pack.stocks {
     is_low = stock.is_short or stock.amount < stock.supply.daily
     ui.label(stock.summary(), style: Style { color: if is_low { :red } else { :usual } })

@@ -1,32 +1,45 @@
 // The game master's view, which shows the truth.
 import extra/term_ui as ui
-import ../common/board { Tile, Zoom }
-import ../common/calendar
+import ../common/board { Camera, Tile }
 import ../common/hex { Hex }
 import ../common/widgets
 import ../journey { Journey }
+import ../players/screen as players_screen
 
-pub fn show(journey: Journey, zoom: Zoom) {
-  now = journey.world
+// With this much room, the party's map is shown beside the true one.
+const columns_for_two_maps = 88
+
+pub fn show(journey: Journey, camera: Camera) {
   widgets.page(
-    () => widgets.map_panel("The truth", now.at, zoom, cell => tile_at(journey, cell)),
+    columns => map_panels(journey, camera, columns),
     () => {
-      ui.panel(calendar.text(now.hour), () => {
-        ui.label("Weather: {now.weather().name}")
-        widgets.supplies(now.pack)
-        ui.label("At {now.at.grid_name()}")
-      })
-
+      status_panel(journey)
       log_panel(journey)
     },
   )
 }
 
-fn tile_at(journey: Journey, cell: Hex) -> Tile {
-  Tile {
-    ground: journey.world.campaign.land.terrain_at(cell)?.ground,
-    marks: if cell == journey.world.at { [board.party_mark] } else { [] },
+fn map_panels(journey: Journey, camera: Camera, columns: Size) {
+  trail = Set.of(journey.log.last_items(widgets.trail_entries).map(entry => entry.at))
+  widgets.map_panel("The truth", journey.world.at, camera, cell => tile_at(journey, trail, cell))
+  if columns >= columns_for_two_maps {
+    players_screen.map_panel("Their map", journey.knowledge, journey.diary, camera)
   }
+}
+
+pub fn tile_at(journey: Journey, trail: Set<Hex>, cell: Hex) -> Tile {
+  now = journey.world
+  var tile = Tile { ground: now.campaign.land.terrain_at(cell)?.ground }
+  if cell == now.at { tile.marks.push(board.party_mark) }
+  if tile.marks.is_empty() and trail.has(cell) { tile.marks.push(board.trail_mark) }
+  tile
+}
+
+fn status_panel(journey: Journey) {
+  now = journey.world
+  widgets.status_panel(now.hour, now.is_dark(), now.weather().name, now.pack, () => {
+    ui.text("At {now.at.grid_name()}, {now.terrain().ground.name}.")
+  })
 }
 
 fn log_panel(journey: Journey) {
