@@ -18,6 +18,7 @@ pub data Scene {
   start: Text = "1,1",
   weather: Text = "clear | 1000 | clear 1",
   supplies: Text = "food 100; water 100",
+  maze_lost: Int = 100,
   seed: Int = 1,
 }
 
@@ -26,20 +27,21 @@ pub fn Scene.campaign(self) -> Campaign {
     "[map]\n{@map}\n[party]\nstart | supplies\n{@start} | {@supplies}",
     """
       [day]
-      dawn | dusk | forage hours
-      6    | 20   | 3
+      dawn | dusk | forage hours | night lost
+      6    | 20   | 3            | 30
       [supplies]
       name  | daily | slows
       food  | 4     | 1
       water | 2     | 2
       [terrain]
-      name   | symbol | hours | sight | forage
+      name   | symbol | hours | sight | forage            | lost
       plains | .      | 2
       forest | f      | 4     | 0     | food 5; water 1d6
       hills  | n      | 3     | 2
+      maze   | m      | 2     | 0     |                   | {@maze_lost}
       water  | ~      | impassable
       [weather]
-      name | lasts | next | slows | sight
+      name | lasts | next | slows | sight | lost
       {@weather}
       """,
   )

@@ -2,13 +2,13 @@
 import ./campaign/campaign { Campaign }
 import ./common/hex { Hex }
 import ./players/knowledge { Entry, Knowledge }
-import ./world { Activity, World }
+import ./world { Activity, Event, World }
 
 // One step of a journey.
 pub type Order = spend_time(Activity)
 
-// A line of the game master's log. `at` is a cell of the true map.
-pub data LogEntry { hour: Int, at: Hex, text: Text }
+// A line of the game master's log. `at` and `believed` are cells of the true map.
+pub data LogEntry { hour: Int, at: Hex, believed: Hex, text: Text, is_secret: Bool }
 
 // An order that was given, and what undoing it goes back to. The log and the diary only grow, so
 // their sizes are enough.
@@ -31,6 +31,12 @@ pub fn Journey.new(take campaign: Campaign, seed: Int) -> Journey {
   journey
 }
 
+// The cell of the true map that the party thinks it's in.
+pub fn Journey.believed(self) -> Hex { @world.campaign.start.plus(@knowledge.at) }
+
+// By how many cells the party's reckoning is wrong.
+pub fn Journey.gap(self) -> Int { @world.at.distance(@believed()) }
+
 pub fn Journey.give(edit self, order: Order) {
   @steps.push(Step {
     order,
@@ -50,11 +56,18 @@ pub fn Journey.give(edit self, order: Order) {
 // Tells the party what they've observed. The log has their diary too, set in the true cells.
 fn Journey.record_events(edit self) {
   for event in @world.take_events() {
-    for entry in @knowledge.learn(event.hour, event.observation) {
-      @log.push(LogEntry { hour: event.hour, at: event.at, text: entry.text })
-      @diary.push(entry)
+    match event.what {
+      :secret(secret) => @add_to_log(event, secret.sentence(), is_secret: true)
+      :observed(observation) => for entry in @knowledge.learn(event.hour, observation) {
+        @add_to_log(event, entry.text, is_secret: false)
+        @diary.push(entry)
+      }
     }
   }
+}
+
+fn Journey.add_to_log(edit self, event: Event, text: Str, is_secret: Bool) {
+  @log.push(LogEntry { hour: event.hour, at: event.at, believed: @believed(), text, is_secret })
 }
 
 // Takes back the latest order. Returns false if there's none.

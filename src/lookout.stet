@@ -2,9 +2,13 @@
 import ./campaign/land { Land }
 import ./common/hex { Hex }
 import ./players/observation { Glimpse }
+import ./veer { Veer }
 
 // `range` is how many cells away they can see.
-pub data Lookout { at: Hex, range: Size }
+pub data Lookout { at: Hex, veer: Veer, range: Size }
+
+// The cell that seems to the party to lie at `offset`.
+pub fn Lookout.true_cell(self, offset: Hex) -> Hex { @at.plus(@veer.true_offset(offset)) }
 
 // Returns the ground of each cell of the map that's in range.
 pub fn Lookout.glimpses(self, land: Land) -> List<Glimpse> {
@@ -14,7 +18,7 @@ pub fn Lookout.glimpses(self, land: Land) -> List<Glimpse> {
     for q in -reach..=reach {
       offset = Hex { q, r }
       if hex.origin.distance(offset) > @range { continue }
-      terrain = land.terrain_at(@at.plus(offset)) else continue
+      terrain = land.terrain_at(@true_cell(offset)) else continue
       glimpses.push(Glimpse { offset, ground: terrain.ground })
     }
   }

@@ -1,10 +1,14 @@
 // A Session runs the view with no terminal.
-import ./fixtures { sample }
+import ./fixtures { Scene, play, sample }
 import ./journey { Journey }
 
 // Returns the text on the screen after these keys are typed.
 fn screen_after(keys: Str, size: (Int, Int) = (80, 24)) -> Text {
-  var app = App { journey: Journey.new(sample(), 1) }, session = ui.Session.new(size)
+  screen_of(Journey.new(sample(), 1), keys, size)
+}
+
+fn screen_of(take journey: Journey, keys: Str, size: (Int, Int) = (80, 24)) -> Text {
+  var app = App { journey }, session = ui.Session.new(size)
   session.send_keys(keys)
   frame = session.render((edit provider) => with ui.View = edit provider { show(edit app) })
   frame.text()
@@ -54,4 +58,11 @@ test "a wide screen shows the game master both maps" {
 
 test "any size of screen can be drawn" (columns: u8, rows: u8) {
   _ = screen_after(each("d", "dp"), (columns, rows % 64))
+}
+
+test "the game master sees where a lost party is, where it thinks it is, and its chart's errors" {
+  scene = Scene { map: "f f f\nf m .\nf f f", start: "2,2" }
+  screen = screen_of(play(scene, "d"), "")
+  expect screen.contains("They think 3,2: 1 cell off.") and screen.contains("Veering")
+  expect screen.contains("?≠")
 }

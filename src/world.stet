@@ -9,18 +9,25 @@ import ./common/hex { Direction, Hex }
 import ./common/pack { Pack }
 import ./lookout { Lookout }
 import ./players/observation { Observation, Sight }
+import ./secret { Secret }
+import ./veer { Veer }
 
 // What the party can spend time on.
 pub type Activity = march(Direction) | wait | camp | forage
 
 // Something that happened, with the time and the cell that the party was really in.
-pub data Event { hour: Int, at: Hex, observation: Observation }
+pub data Event { hour: Int, at: Hex, what: Happening }
+
+pub type Happening = observed(Observation) | secret(Secret)
 
 pub type World {
   pub readonly campaign: Frozen<Campaign>,
   pub readonly hour: Int,
   // The cell that the party is in. On a march, it stays there until the last hour is up.
   pub readonly at: Hex,
+  pub readonly veer: Veer = :straight,
+  // The veer of the latest march, which only becomes the party's own when they arrive.
+  course: Veer = :straight,
   pub readonly pack: Pack,
   weather_kind: Size = 0,
   weather_ends: Int,
@@ -62,7 +69,11 @@ pub fn World.terrain(self) -> read Terrain {
 pub fn World.is_dark(self) -> Bool { @campaign.tables.day.is_dark(@hour) }
 
 pub fn World.lookout(self) -> Lookout {
-  Lookout { at: @at, range: if @is_dark() { 0 } else { min(@terrain().sight, @weather().sight) } }
+  Lookout {
+    at: @at,
+    veer: @veer,
+    range: if @is_dark() { 0 } else { min(@terrain().sight, @weather().sight) },
+  }
 }
 
 // What the party would see if it looked around now.
@@ -92,7 +103,10 @@ pub fn World.work_at(edit self, activity: Activity) {
 // Returns how many hours the activity will take.
 fn World.begin(edit self, activity: Activity) -> Int {
   match activity {
-    :march(direction) => @hours_to_march(direction)
+    :march(direction) => {
+      @set_course()
+      @hours_to_march(direction)
+    }
     :wait => 1
     :forage => @campaign.tables.day.forage_hours
     :camp => {
@@ -107,17 +121,44 @@ fn World.complete(edit self, activity: Activity) {
     :march(direction) => @arrive(direction)
     :wait => @observe(:waited)
     :forage => @gather()
-    :camp => {}
+    :camp => @straighten()
   }
 }
 
+// A party that's already veering carries on, unless it's where nobody gets lost, as on a road.
+fn World.set_course(edit self) {
+  if @terrain().lost == 0 { @straighten() }
+  @course = @veer
+  if @terrain().lost == 0 or @veer is not :straight { return }
+
+  night = if @is_dark() { @campaign.tables.day.night_lost } else { 0 }
+  chance = @terrain().lost + @weather().lost + night
+  roll = @rng.between(1, 100)
+  if roll <= chance {
+    @course = if @rng.below(2) == 0 { :left } else { :right }
+  }
+
+  @keep_secret(:navigated(roll, chance, @course))
+}
+
+fn World.straighten(edit self) {
+  if @veer is not :straight { @keep_secret(:straightened) }
+  @veer = :straight
+}
+
+// The cell that a march on the present course really leads to.
+fn World.destination(self, direction: Direction) -> Hex {
+  @at.plus(@course.true_offset(direction.offset))
+}
+
 fn World.hours_to_march(self, direction: Direction) -> Int {
-  hours = @campaign.land.hours_to_enter(@at.neighbor(direction)) else return hours_to_turn_back
+  hours = @campaign.land.hours_to_enter(@destination(direction)) else return hours_to_turn_back
   hours + @weather().slows + @pack.slows()
 }
 
 fn World.arrive(edit self, direction: Direction) {
-  destination = @at.neighbor(direction)
+  @veer = @course
+  destination = @destination(direction)
   ground = @campaign.land.terrain_at(destination)?.ground else beyond_the_map
   if @campaign.land.hours_to_enter(destination) is none {
     return @observe(:blocked(direction, ground))
@@ -152,5 +193,9 @@ fn World.turn_weather(edit self) {
 fn World.look_around(edit self) { @observe(:looked(@sight())) }
 
 fn World.observe(edit self, take observation: Observation) {
-  @events.push(Event { hour: @hour, at: @at, observation })
+  @events.push(Event { hour: @hour, at: @at, what: :observed(observation) })
+}
+
+fn World.keep_secret(edit self, take secret: Secret) {
+  @events.push(Event { hour: @hour, at: @at, what: :secret(secret) })
 }

@@ -11,14 +11,16 @@ pub data Terrain {
   ground: Ground,
   // How long it takes to enter a cell, or none if nobody can.
   hours: Amount?,
+  // The chance in percent of veering on a march from here.
+  lost: Amount,
   // How many cells away the party can see from here.
   sight: Amount,
   // What foraging here finds, by the supply's position in its table.
   forage: List<(Size, Dice)>,
 }
 
-// `dawn` and `dusk` are hours of the clock.
-pub data Day { dawn: Amount, dusk: Amount, forage_hours: Amount }
+// `dawn` and `dusk` are hours of the clock. `night_lost` is added to the chance of veering.
+pub data Day { dawn: Amount, dusk: Amount, forage_hours: Amount, night_lost: Amount }
 
 pub fn Day.is_dark(self, hour: Int) -> Bool { not @dawn <= calendar.hour_of_day(hour) < @dusk }
 
@@ -41,12 +43,13 @@ pub fn parse(text: Str) -> Tables {
 }
 
 fn parse_day(file: sheet.Sheet) -> Day {
-  row = file.only_row("day", ["dawn", "dusk", "forage hours"])
+  row = file.only_row("day", ["dawn", "dusk", "forage hours", "night lost"])
   dawn = row.number("dawn", high: 22)
   Day {
     dawn,
     dusk: row.number("dusk", low: dawn + 1, high: 23),
     forage_hours: row.number("forage hours", low: 1),
+    night_lost: row.number_or("night lost", 0, high: 100),
   }
 }
 
@@ -60,7 +63,9 @@ fn parse_supplies(file: sheet.Sheet) -> List<Supply> {
 
 fn parse_terrains(file: sheet.Sheet, supply_names: [Text]) -> List<Terrain> {
   var terrains = List<Terrain>()
-  for row in file.named_rows("terrain", ["name", "symbol", "color", "hours", "sight", "forage"]) {
+  for row in file.named_rows("terrain", [
+    "name", "symbol", "color", "hours", "lost", "sight", "forage",
+  ]) {
     ground = Ground { name: row.text("name"), symbol: parse_symbol(row), tint: parse_tint(row) }
     if terrains.any(earlier => earlier.ground.symbol == ground.symbol) {
       fail row.mistake("symbol", "an earlier terrain also uses {ground.symbol}")
@@ -70,6 +75,7 @@ fn parse_terrains(file: sheet.Sheet, supply_names: [Text]) -> List<Terrain> {
     terrains.push(Terrain {
       ground,
       hours: if is_impassable { none } else { row.number("hours", low: 1) },
+      lost: row.number_or("lost", 0, high: 100),
       sight: row.number_or("sight", 1),
       forage: row.pairs("forage", supply_names)
         .map(((supply, text)) => { (supply, dice.parse_in(text, row, "forage")) }),

@@ -9,6 +9,8 @@ pub data Weather {
   lasts: Dice,
   // The hours that it adds to a march.
   slows: Amount,
+  // What it adds to the chance of veering, in percent.
+  lost: Amount,
   // How many cells away the party can see in it, at most.
   sight: Amount,
   // The chance of each kind coming next, as a weight for each row of the table.
@@ -27,13 +29,14 @@ pub fn Weather.roll_next(self, edit rng: Rng) -> Size {
 }
 
 pub fn parse_table(file: Sheet) -> List<Weather> {
-  rows = file.named_rows("weather", ["name", "lasts", "slows", "sight", "next"])
+  rows = file.named_rows("weather", ["name", "lasts", "slows", "lost", "sight", "next"])
   if rows.is_empty() { fail Mistake { message: "expected a [weather] table" } }
   names = rows.map(row => row.text("name"))
   rows.map(row => Weather {
     name: row.text("name"),
     lasts: parse_lasts(row),
     slows: row.number_or("slows", 0),
+    lost: row.number_or("lost", 0, high: 100),
     sight: row.number_or("sight", sheet.max_amount),
     next: parse_weights(row, names),
   })

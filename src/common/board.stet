@@ -29,7 +29,7 @@ pub const party_mark: Mark = Mark { symbol: '@', color: :rgb(255, 255, 255) }
 pub const trail_mark: Mark = Mark { symbol: '•', color: :rgb(235, 225, 190) }
 
 // The most important mark comes first, since there may be no room for the rest.
-pub data Tile { ground: Ground? = none, marks: List<Mark> = [] }
+pub data Tile { ground: Ground? = none, is_faded: Bool = false, marks: List<Mark> = [] }
 
 // How many columns and rows of the screen a cell takes.
 pub table Zoom | columns: Int | rows: Int {
@@ -64,7 +64,8 @@ pub fn draw(edit frame: Frame, center: Hex, zoom: Zoom, tile_at: fn(Hex) -> Tile
 // A brightness in percent that no neighbor shares, so cells of one terrain can be told apart.
 fn shade(cell: Hex) -> Int { 80 + 10 * (cell.q - cell.r).floor_mod(3) }
 
-fn draw_tile(edit frame: Frame, column: Int, row: Int, zoom: Zoom, tile: Tile, brightness: Int) {
+fn draw_tile(edit frame: Frame, column: Int, row: Int, zoom: Zoom, tile: Tile, shading: Int) {
+  brightness = if tile.is_faded { shading * 3 / 5 } else { shading }
   var paper = Style {}
   if tile.ground is some(ground) {
     paper = Style {

@@ -21,8 +21,13 @@ pub fn Hex.minus(self, other: Hex) -> Hex { Hex { q: @q - other.q, r: @r - other
 
 pub fn Hex.neighbor(self, direction: Direction) -> Hex { @plus(direction.offset) }
 
+// How many steps it takes to go `q` east and `r` southeast.
+pub spec fn steps(q: Int, r: Int) -> Int { (q.abs() + r.abs() + (q + r).abs()) / 2 }
+
 // The fewest steps that lead from this cell to the other.
 pub fn Hex.distance(self, other: Hex) -> Int {
+  claim result == steps(other.q - @q, other.r - @r)
+
   way = other.minus(self)
   max(max(way.q.abs(), way.r.abs()), (way.q + way.r).abs())
 }

@@ -1,10 +1,16 @@
 // The game master's view, which shows the truth.
 import extra/term_ui as ui
-import ../common/board { Camera, Tile }
+import extra/tui { Style }
+import ../common/board { Camera, Mark, Tile }
 import ../common/hex { Hex }
 import ../common/widgets
 import ../journey { Journey }
 import ../players/screen as players_screen
+
+pub const belief_mark: Mark = Mark { symbol: '?', color: :rgb(255, 130, 255) }
+pub const error_mark: Mark = Mark { symbol: '≠', color: :rgb(255, 130, 255) }
+
+const secret_style = Style { color: :magenta }
 
 // With this much room, the party's map is shown beside the true one.
 const columns_for_two_maps = 88
@@ -29,8 +35,15 @@ fn map_panels(journey: Journey, camera: Camera, columns: Size) {
 
 pub fn tile_at(journey: Journey, trail: Set<Hex>, cell: Hex) -> Tile {
   now = journey.world
-  var tile = Tile { ground: now.campaign.land.terrain_at(cell)?.ground }
+  ground = now.campaign.land.terrain_at(cell)?.ground
+  charted = journey.knowledge.chart.get(cell.minus(now.campaign.start))
+  var tile = Tile { ground, is_faded: charted is none }
   if cell == now.at { tile.marks.push(board.party_mark) }
+  if cell == journey.believed() and journey.gap() > 0 { tile.marks.push(belief_mark) }
+  if charted is not none and ground is not none and charted != ground {
+    tile.marks.push(error_mark)
+  }
+
   if tile.marks.is_empty() and trail.has(cell) { tile.marks.push(board.trail_mark) }
   tile
 }
@@ -39,12 +52,18 @@ fn status_panel(journey: Journey) {
   now = journey.world
   widgets.status_panel(now.hour, now.is_dark(), now.weather().name, now.pack, () => {
     ui.text("At {now.at.grid_name()}, {now.terrain().ground.name}.")
+    if journey.gap() > 0 {
+      off = journey.gap().with_noun("cell", "cells")
+      ui.text("They think {journey.believed().grid_name()}: {off} off.", style: secret_style)
+    }
+
+    if now.veer is not :straight { ui.text("Veering {now.veer.name}.", style: secret_style) }
   })
 }
 
 fn log_panel(journey: Journey) {
   widgets.entries_panel("Your log", journey.log.size, index => {
     entry = journey.log[index]
-    widgets.entry(entry.hour, entry.text)
+    widgets.entry(entry.hour, entry.text, if entry.is_secret { secret_style } else { Style {} })
   })
 }

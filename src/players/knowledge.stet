@@ -33,7 +33,13 @@ pub fn Knowledge.learn(edit self, hour: Int, observation: Observation) -> List<E
   sentences.map(text => Entry { hour, at: @at, text })
 }
 
+// The party trusts its chart over a distant view. Otherwise the map would turn before the players'
+// eyes as soon as they veered.
 fn Knowledge.survey(edit self, sight: Sight) {
-  for glimpse in sight.glimpses { @chart.put(@at.plus(glimpse.offset), glimpse.ground) }
+  for glimpse in sight.glimpses {
+    cell = @at.plus(glimpse.offset)
+    if cell == @at or @chart.get(cell) is none { @chart.put(cell, glimpse.ground) }
+  }
+
   @sight = sight
 }

@@ -1,0 +1,12 @@
+// What happens without the party knowing. It goes in the game master's log alone.
+import ./veer { Veer }
+
+pub type Secret = navigated(roll: Int, chance: Int, veer: Veer) | straightened
+
+pub fn Secret.sentence(self) -> Text {
+  match self {
+    :navigated(roll, chance, :straight) => "On course (rolled {roll}, lost on {chance})."
+    :navigated(roll, chance, veer) => "They veer {veer.name} (rolled {roll}, lost on {chance})."
+    :straightened => "They stop veering."
+  }
+}

@@ -1,0 +1,27 @@
+// How a lost party's sense of direction is turned from the truth.
+import ./common/hex { Hex }
+
+// A party that veers is wrong by one side of a hex about every direction, whether it's walking or
+// looking.
+pub type Veer = straight | left | right
+
+// Returns where something really lies, if it seems to the party to lie at `offset`.
+pub fn Veer.true_offset(self, offset: Hex) -> Hex {
+  // A veer changes which way things seem to lie, and never how far off they are.
+  claim hex.steps(result.q, result.r) == hex.steps(offset.q, offset.r)
+
+  match self {
+    :straight => offset
+    :left => Hex { q: offset.q + offset.r, r: -offset.q }
+    :right => Hex { q: -offset.r, r: offset.q + offset.r }
+  }
+}
+
+test "a veer turns each direction to the one beside it" {
+  // The directions are listed counterclockwise.
+  directions = hex.Direction.all
+  for index, direction in directions {
+    expect Veer.left.true_offset(direction.offset) == directions[(index + 1) % 6].offset
+    expect Veer.right.true_offset(direction.offset) == directions[(index + 5) % 6].offset
+  }
+}
