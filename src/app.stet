@@ -15,6 +15,8 @@ pub data App {
 }
 
 pub fn App.give(edit self, order: Order) {
+  // In front of the players, a slip of the finger mustn't tell them where they are.
+  if @audience is :players and order is not :spend_time(_) { return }
   @journey.give(order)
   @camera.pan = hex.origin
 }

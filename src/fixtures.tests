@@ -18,13 +18,23 @@ pub data Scene {
   start: Text = "1,1",
   weather: Text = "clear | 1000 | clear 1",
   supplies: Text = "food 100; water 100",
+  places: Text = "",
   maze_lost: Int = 100,
   seed: Int = 1,
 }
 
 pub fn Scene.campaign(self) -> Campaign {
   campaign.parse(
-    "[map]\n{@map}\n[party]\nstart | supplies\n{@start} | {@supplies}",
+    """
+      [map]
+      {@map}
+      [party]
+      start    | supplies
+      {@start} | {@supplies}
+      [places]
+      name | symbol | at | kind | note
+      {@places}
+      """,
     """
       [day]
       dawn | dusk | forage hours | night lost

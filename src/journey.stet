@@ -5,7 +5,7 @@ import ./players/knowledge { Entry, Knowledge }
 import ./world { Activity, Event, World }
 
 // One step of a journey.
-pub type Order = spend_time(Activity)
+pub type Order = spend_time(Activity) | guide
 
 // A line of the game master's log. `at` and `believed` are cells of the true map.
 pub data LogEntry { hour: Int, at: Hex, believed: Hex, text: Text, is_secret: Bool }
@@ -48,6 +48,7 @@ pub fn Journey.give(edit self, order: Order) {
 
   match order {
     :spend_time(activity) => @world.work_at(activity)
+    :guide => @world.guide()
   }
 
   @record_events()

@@ -12,5 +12,6 @@ pub table order_for(key: Char) -> Order? {
   's'  => :spend_time(:wait)
   'c'  => :spend_time(:camp)
   'f'  => :spend_time(:forage)
+  'r'  => :guide
   else => none
 }

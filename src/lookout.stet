@@ -1,7 +1,8 @@
 // Works out what can be seen from where the party really stands.
 import ./campaign/land { Land }
+import ./campaign/places { Place }
 import ./common/hex { Hex }
-import ./players/observation { Glimpse }
+import ./players/observation { Glimpse, Sighting, Sign }
 import ./veer { Veer }
 
 // `range` is how many cells away they can see.
@@ -24,4 +25,21 @@ pub fn Lookout.glimpses(self, land: Land) -> List<Glimpse> {
   }
 
   glimpses
+}
+
+// Returns the landmarks that are in range, and the sites in the party's own cell.
+pub fn Lookout.places_seen(self, places: [Place]) -> List<Sighting> {
+  places.filter(place => @can_see_place(place)).map(place => @sighting(place.at, place.sign))
+}
+
+fn Lookout.can_see_place(self, place: Place) -> Bool {
+  match place.visibility {
+    :landmark => @at.distance(place.at) <= @range
+    :site => place.at == @at
+    :secret => false
+  }
+}
+
+fn Lookout.sighting(self, cell: Hex, sign: Sign) -> Sighting {
+  Sighting { offset: @veer.seeming_offset(cell.minus(@at)), sign }
 }

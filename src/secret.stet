@@ -1,12 +1,15 @@
 // What happens without the party knowing. It goes in the game master's log alone.
+import ./campaign/places { Place }
 import ./veer { Veer }
 
-pub type Secret = navigated(roll: Int, chance: Int, veer: Veer) | straightened
+pub type Secret = navigated(roll: Int, chance: Int, veer: Veer) | straightened | entered(Place)
 
 pub fn Secret.sentence(self) -> Text {
   match self {
     :navigated(roll, chance, :straight) => "On course (rolled {roll}, lost on {chance})."
     :navigated(roll, chance, veer) => "They veer {veer.name} (rolled {roll}, lost on {chance})."
     :straightened => "They stop veering."
+    :entered(place) if place.visibility is :secret => "Hidden here: {place.sign.name}. {place.note}"
+    :entered(place) => "{place.sign.name}: {place.note}"
   }
 }

@@ -17,6 +17,17 @@ pub fn Veer.true_offset(self, offset: Hex) -> Hex {
   }
 }
 
+// Returns where something seems to the party to lie, if it really lies at `offset`.
+pub fn Veer.seeming_offset(self, offset: Hex) -> Hex {
+  claim @true_offset(result) == offset
+
+  match self {
+    :straight => offset
+    :left => Veer.right.true_offset(offset)
+    :right => Veer.left.true_offset(offset)
+  }
+}
+
 test "a veer turns each direction to the one beside it" {
   // The directions are listed counterclockwise.
   directions = hex.Direction.all

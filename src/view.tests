@@ -20,7 +20,7 @@ test "six keys move the party" {
   expect screen_after("dxzawe").contains("At 4,8")
 }
 
-test "m zooms out" { expect screen_after("m").contains("~ . . @ = . f") }
+test "m zooms out" { expect screen_after("m").contains("~ . . @G= . f") }
 
 test "the screen shows the time and the log" {
   screen = screen_after("dsc")
@@ -35,7 +35,7 @@ test "u undoes a step, and says so until the next key" {
 test "the players' view has their map and their reckoning, and no true cell" {
   screen = screen_after("ddmp")
   expect screen.contains("PLAYERS' VIEW") and screen.contains("Our reckoning: 2E")
-  expect screen.contains(". • • @ f") and not screen.contains("~") and not screen.contains("6,8")
+  expect screen.contains(". G • @ f") and not screen.contains("~") and not screen.contains("6,8")
 }
 
 test "only G leaves the players' view" (key: Char) {
@@ -65,4 +65,10 @@ test "the game master sees where a lost party is, where it thinks it is, and its
   screen = screen_of(play(scene, "d"), "")
   expect screen.contains("They think 3,2: 1 cell off.") and screen.contains("Veering")
   expect screen.contains("?≠")
+}
+
+test "the players' view ignores the key that would tell them where they are" {
+  lost = play(Scene { map: "f f f\nf m .\nf f f", start: "2,2" }, "d")
+  expect screen_of(lost, "pr") == screen_of(lost, "p")
+  expect screen_of(lost, "rp").contains("We learn where we are")
 }

@@ -55,6 +55,7 @@ pub fn World.new(take campaign: Campaign, seed: Int) -> World {
   }
 
   world.observe(:set_out)
+  world.visit_places()
   world.look_around()
   world
 }
@@ -84,6 +85,7 @@ pub fn World.sight(self) -> Sight {
     weather: @weather().name,
     pack: @pack,
     glimpses: @lookout().glimpses(@campaign.land),
+    places: @lookout().places_seen(@campaign.places),
   }
 }
 
@@ -98,6 +100,13 @@ pub fn World.work_at(edit self, activity: Activity) {
     if calendar.hour_of_day(@hour) == @campaign.tables.day.dusk { @eat() }
     @look_around()
   }
+}
+
+// Someone tells the party where it is, which takes no time.
+pub fn World.guide(edit self) {
+  @straighten()
+  @observe(:guided(@at.minus(@campaign.start)))
+  @look_around()
 }
 
 // Returns how many hours the activity will take.
@@ -166,6 +175,18 @@ fn World.arrive(edit self, direction: Direction) {
 
   @at = destination
   @observe(:moved(direction, ground))
+  @visit_places()
+}
+
+fn World.visit_places(edit self) {
+  for place in @campaign.places.filter(place => place.at == @at) {
+    if place.visibility is not :secret {
+      @observe(:reached(place.sign.name))
+      @straighten()
+    }
+
+    if place.visibility is :secret or not place.note.is_empty() { @keep_secret(:entered(place)) }
+  }
 }
 
 fn World.gather(edit self) {

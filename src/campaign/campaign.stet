@@ -2,10 +2,11 @@
 import ../common/hex { Hex }
 import ../common/pack { Pack, Stock, Supply }
 import ./land { Land }
+import ./places { Place }
 import ./sheet { Mistake, Row }
 import ./tables { Tables }
 
-pub data Campaign { tables: Tables, land: Land, start: Hex, pack: Pack }
+pub data Campaign { tables: Tables, land: Land, start: Hex, pack: Pack, places: List<Place> }
 
 pub type Document = map | tables
 
@@ -31,7 +32,7 @@ pub fn parse(map_text: Str, tables_text: Str) -> Campaign {
 }
 
 fn parse_map(text: Str, take travel_tables: Tables) -> Campaign {
-  file = sheet.parse(text, ["map", "party"])
+  file = sheet.parse(text, ["map", "party", "places"])
   country = land.parse(file.lines("map"), travel_tables.terrains)
   party = file.only_row("party", ["start", "supplies"])
   start = country.parse_cell(party.text("start"), party, "start")
@@ -40,7 +41,13 @@ fn parse_map(text: Str, take travel_tables: Tables) -> Campaign {
   }
 
   pack = parse_pack(party, travel_tables.supplies)
-  Campaign { tables: travel_tables, land: country, start, pack }
+  Campaign {
+    places: places.parse_table(file, country),
+    tables: travel_tables,
+    land: country,
+    start,
+    pack,
+  }
 }
 
 fn parse_pack(party: Row, supplies: [Supply]) -> Pack {

@@ -52,6 +52,11 @@ test "mistakes about supplies" {
     .starts_with("tables: forage: expected a number, or dice")
 }
 
+test "a place has to say whether it's secret" {
+  expect complaint("| secret ", "| ") == "map: kind: this can't be blank"
+  expect complaint("| secret ", "| hidden") == "map: kind: expected landmark, site or secret"
+}
+
 test "mistakes in the map" {
   expect complaint("~ . . = =", "~ . % = =") == "map: no terrain has the symbol %"
   expect complaint("~ . . = =", "~ . = =") == "map: this row has 19 cells, but the first has 20"

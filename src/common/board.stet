@@ -28,6 +28,8 @@ pub const party_mark: Mark = Mark { symbol: '@', color: :rgb(255, 255, 255) }
 
 pub const trail_mark: Mark = Mark { symbol: '•', color: :rgb(235, 225, 190) }
 
+pub fn place_mark(symbol: Char) -> Mark { Mark { symbol, color: :rgb(255, 220, 70) } }
+
 // The most important mark comes first, since there may be no room for the rest.
 pub data Tile { ground: Ground? = none, is_faded: Bool = false, marks: List<Mark> = [] }
 

@@ -40,6 +40,10 @@ pub fn tile_at(journey: Journey, trail: Set<Hex>, cell: Hex) -> Tile {
   var tile = Tile { ground, is_faded: charted is none }
   if cell == now.at { tile.marks.push(board.party_mark) }
   if cell == journey.believed() and journey.gap() > 0 { tile.marks.push(belief_mark) }
+  for place in now.campaign.places {
+    if place.at == cell { tile.marks.push(board.place_mark(place.sign.symbol)) }
+  }
+
   if charted is not none and ground is not none and charted != ground {
     tile.marks.push(error_mark)
   }

@@ -3,15 +3,23 @@ pub module
 
 import ../common/hex { Hex }
 import ./chart { Chart }
-import ./observation { Observation, Sight }
+import ./observation { Observation, Sight, Sign }
+import ./wording
 
 // A line of the party's diary. `at` is a cell of their chart.
 pub data Entry { hour: Int, at: Hex, text: Text }
+
+// A place, and the cell of their chart that they've drawn it in.
+pub data Pin { sign: Sign, at: Hex }
 
 pub type Knowledge {
   // The cell of their chart that they think they're in.
   pub readonly at: Hex = hex.origin,
   pub readonly chart: Chart = Chart.new(),
+  // The places that they know, by name.
+  pub readonly pins: Frozen<Map<Text, Pin>> = Frozen.of(Map()),
+  // Whether they've been able to check where they are since they last moved.
+  is_sure: Bool = false,
   // What they saw when they last looked around.
   pub readonly sight: Sight,
 }
@@ -22,10 +30,12 @@ pub fn Knowledge.new(take sight: Sight) -> Knowledge { Knowledge { sight } }
 
 // Takes in an observation, and returns what the party writes of it.
 pub fn Knowledge.learn(edit self, hour: Int, observation: Observation) -> List<Entry> {
-  sentences = observation.sentences()
+  sentences = wording.sentences(self, observation)
   match observation {
     :looked(sight) => @survey(sight)
-    :moved(direction, _) => @at = @at.neighbor(direction)
+    :moved(direction, _) => (@at, @is_sure) = (@at.neighbor(direction), false)
+    :reached(place) => if @pins.value.get(place) is some(pin) { (@at, @is_sure) = (pin.at, true) }
+    :guided(cell) => (@at, @is_sure) = (cell, true)
     :blocked(direction, ground) => @chart.put(@at.neighbor(direction), ground)
     :set_out | :waited | :camped | :weather_turned(_) | :ate(_, _) | :foraged(_) => {}
   }
@@ -33,12 +43,19 @@ pub fn Knowledge.learn(edit self, hour: Int, observation: Observation) -> List<E
   sentences.map(text => Entry { hour, at: @at, text })
 }
 
-// The party trusts its chart over a distant view. Otherwise the map would turn before the players'
-// eyes as soon as they veered.
+// Unless it's sure where it is, the party trusts its chart over a distant view. Otherwise the map
+// would turn before the players' eyes as soon as they veered.
 fn Knowledge.survey(edit self, sight: Sight) {
   for glimpse in sight.glimpses {
     cell = @at.plus(glimpse.offset)
-    if cell == @at or @chart.get(cell) is none { @chart.put(cell, glimpse.ground) }
+    if @is_sure or cell == @at or @chart.get(cell) is none { @chart.put(cell, glimpse.ground) }
+  }
+
+  for place in sight.places {
+    if @is_sure or not @pins.value.has(place.sign.name) {
+      pin = Pin { sign: place.sign, at: @at.plus(place.offset) }
+      @pins.edit_value(pins => pins[place.sign.name] = pin)
+    }
   }
 
   @sight = sight

@@ -31,6 +31,17 @@ pub fn map_panel(title: Str, known: Knowledge, diary: [Entry], camera: Camera) {
 pub fn tile_at(known: Knowledge, trail: Set<Hex>, cell: Hex) -> Tile {
   var tile = Tile { ground: known.chart.get(cell) }
   if cell == known.at { tile.marks.push(board.party_mark) }
+  for _, pin in known.pins.value {
+    if pin.at == cell { tile.marks.push(board.place_mark(pin.sign.symbol)) }
+  }
+
+  // A landmark may be in plain sight somewhere other than where they drew it.
+  for place in known.sight.places {
+    if known.at.plus(place.offset) == cell {
+      tile.marks.push_unique(board.place_mark(place.sign.symbol))
+    }
+  }
+
   if tile.marks.is_empty() and trail.has(cell) { tile.marks.push(board.trail_mark) }
   tile
 }

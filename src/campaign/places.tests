@@ -1,0 +1,65 @@
+import ../common/hex
+import ../fixtures { Scene, play }
+import ../journey { Journey }
+
+fn diary(journey: Journey) -> List<Text> { journey.diary[1..].map(entry => entry.text) }
+
+fn pinned(journey: Journey, name: Str) -> Hex? { journey.knowledge.pins.value.get(name)?.at }
+
+const three_kinds = """
+  Tower | T | 3,1 | landmark | has a ghost
+  Ruin  | R | 2,1 | site
+  Hoard | H | 2,1 | secret   | 900 gold
+  """
+
+test "a landmark is seen from afar, a site on entering, and a secret never" {
+  scene = Scene { map: "n . .", places: three_kinds }
+  expect play(scene, "").knowledge.pins.value.keys() == ["Tower"]
+
+  journey = play(scene, "dd")
+  expect pinned(journey, "Ruin") == Hex { q: 1, r: 0 } and pinned(journey, "Hoard") is none
+  expect diary(journey) == [
+    "We sight Tower, at 2E.",
+    "We march east: plains.",
+    "We are at Ruin.",
+    "We march east: plains.",
+    "We are at Tower.",
+  ]
+  expect journey.log.filter(entry => entry.is_secret).map(entry => entry.text)
+    == ["Hidden here: Hoard. 900 gold", "Tower: has a ghost"]
+}
+
+// They leave the inn, veer out of the maze, and come back to the inn from the side.
+const inn_by_maze = Scene {
+  map: ". . . .\n. m . .\n. . . .",
+  start: "3,2",
+  places: "Inn | I | 3,2 | site",
+}
+
+test "coming on a place that they've charted tells them where they are" (seed: Int) {
+  scene = Scene { ..inn_by_maze, seed }
+  lost = play(scene, "ad")
+  expect lost.gap() == 1 and lost.knowledge.at == hex.origin
+
+  home = play(scene, if lost.world.veer is :left { "adx" } else { "ade" })
+  expect home.gap() == 0
+  expect diary(home).last() == "We are at Inn! We aren't where we thought we were."
+  expect home.knowledge.chart.get(hex.origin)?.name == "plains"
+}
+
+test "a place that's found while lost is charted where they believe they are" (seed: Int) {
+  places = "Cave | C | 3,1 | site\nPit | P | 3,3 | site"
+  journey = play(Scene { ..inn_by_maze, start: "2,2", places, seed }, "d")
+  expect journey.knowledge.pins.value.values().map(pin => pin.at) == [Hex { q: 1, r: 0 }]
+  expect journey.gap() == 1 and journey.world.veer is :straight
+}
+
+test "a guide closes the gap, and they redraw what's in sight" (seed: Int) {
+  places = "Cave | C | 3,1 | site\nPit | P | 3,3 | site"
+  journey = play(Scene { ..inn_by_maze, start: "2,2", places, seed }, "dr")
+  expect journey.gap() == 0 and journey.world.hour == 8
+  expect journey.knowledge.pins.value.values().map(pin => pin.at) == [journey.knowledge.at]
+  for glimpse in journey.knowledge.sight.glimpses {
+    expect journey.knowledge.chart.get(journey.knowledge.at.plus(glimpse.offset)) == glimpse.ground
+  }
+}

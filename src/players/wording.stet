@@ -1,0 +1,44 @@
+// How the party words its diary.
+import ../common/hex
+import ../common/pack { Portion }
+import ./knowledge { Knowledge }
+import ./observation { Observation, Sight }
+
+// What a party that knew this much would write of the observation.
+pub fn sentences(known: Knowledge, observation: Observation) -> List<Text> {
+  match observation {
+    :looked(sight) => news_in(known, sight)
+    :set_out => ["We set out."]
+    :moved(direction, ground) => ["We march {direction.title}: {ground.name}."]
+    :blocked(direction, ground) => ["We can't go {direction.title}: {ground.name}."]
+    :reached(place) if known.pins.value.get(place) is some(pin) and pin.at != known.at => [
+      "We are at {place}! We aren't where we thought we were.",
+    ]
+    :reached(place) => ["We are at {place}."]
+    :guided(cell) => ["We learn where we are: {cell.bearing()}."]
+    :waited => ["We wait an hour."]
+    :camped => ["We make camp."]
+    :weather_turned(name) => ["The weather turns: {name}."]
+    :ate(gains, []) => ["Supper: {amounts(gains)}."]
+    :ate(gains, shortages) => [
+      "Supper: {amounts(gains)}. We go short of {shortages.join(" and ")}.",
+    ]
+    :foraged(gains) => ["We forage: {amounts(gains)}."]
+  }
+}
+
+fn news_in(known: Knowledge, sight: Sight) -> List<Text> {
+  var news = List<Text>()
+  for place in sight.places {
+    if place.offset != hex.origin and not known.pins.value.has(place.sign.name) {
+      news.push("We sight {place.sign.name}, at {known.at.plus(place.offset).bearing()}.")
+    }
+  }
+
+  news
+}
+
+fn amounts(gains: [Portion]) -> Text {
+  if gains.is_empty() { return "nothing" }
+  gains.map(gain => "{if gain.amount > 0 { "+" } else { "" }}{gain.amount} {gain.name}").join(", ")
+}
