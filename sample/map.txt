@@ -31,3 +31,12 @@ Witch's Hut  | H      | 7,6   | site     | She'll tell them where they are, for 
 Sunken Abbey | S      | 11,12 | site     | The surveyors are in the crypt, alive.
 Old Mine     | M      | 13,2  | site     | The wyvern's hoard is on the second level.
 Vorn's cache | V      | 12,5  | secret   | 600 gold, under a split oak.
+
+[groups]
+name          | symbol | looks                 | stealthy | at    | pace | terrain                 | hunts | route       | note
+Salt caravan  | c      | three ox carts        |          | 13,9  | 4    | road                    |       | 4,8; 19,7   | Trades food. Nervous about Vorn.
+Vorn's riders | v      | six riders in grey    |          | 10,5  | 3    |                         |       | 11,10; 15,6 | They ask a toll of 50 gold.
+Wolf pack     | w      | lean wolves           | yes      | 8,7   | 3    | forest; hills           | 3     |             | Seven. They flee once two fall.
+Lizardfolk    | l      | scaled spear-bearers  | yes      | 10,12 | 5    | marsh; water            |       |             | They want the abbey's bell back.
+Wyvern        | y      | a great winged shape  |          | 13,2  | 2    | mountains; peaks; hills | 2     |             | Goes for the pack animals first.
+Bridge troll  | t      | a mossy giant         | yes      | 14,8  |      |                         |       |             | Takes riddles as payment.

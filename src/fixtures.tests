@@ -19,6 +19,7 @@ pub data Scene {
   weather: Text = "clear | 1000 | clear 1",
   supplies: Text = "food 100; water 100",
   places: Text = "",
+  groups: Text = "",
   maze_lost: Int = 100,
   seed: Int = 1,
 }
@@ -34,6 +35,9 @@ pub fn Scene.campaign(self) -> Campaign {
       [places]
       name | symbol | at | kind | note
       {@places}
+      [groups]
+      name | symbol | looks | at | pace | terrain | hunts | route | stealthy | note
+      {@groups}
       """,
     """
       [day]

@@ -26,6 +26,7 @@ fn is_alike(a: Journey, b: Journey) -> Bool {
     and a.world.pack == b.world.pack
     and a.knowledge == b.knowledge
     and a.diary == b.diary
+    and a.world.roamers == b.world.roamers
     and a.world.at == b.world.at
     and a.world.weather() == b.world.weather()
 }

@@ -1,9 +1,14 @@
 // Works out what can be seen from where the party really stands.
+import ./campaign/groups { Group }
 import ./campaign/land { Land }
 import ./campaign/places { Place }
 import ./common/hex { Hex }
 import ./players/observation { Glimpse, Sighting, Sign }
+import ./roamer { Roamer }
 import ./veer { Veer }
+
+// A group's own symbol might give away who it is.
+const stranger = '!'
 
 // `range` is how many cells away they can see.
 pub data Lookout { at: Hex, veer: Veer, range: Size }
@@ -38,6 +43,20 @@ fn Lookout.can_see_place(self, place: Place) -> Bool {
     :site => place.at == @at
     :secret => false
   }
+}
+
+// Returns the groups that are in range, as they look to the party.
+pub fn Lookout.groups_seen(self, roamers: [Roamer], groups: [Group]) -> List<Sighting> {
+  roamers
+    .filter(roamer => @can_see_group(roamer.at, groups[roamer.group].is_stealthy))
+    .map(roamer => @sighting(roamer.at, Sign {
+      name: groups[roamer.group].looks,
+      symbol: stranger,
+    }))
+}
+
+fn Lookout.can_see_group(self, cell: Hex, is_stealthy: Bool) -> Bool {
+  @at.distance(cell) <= if is_stealthy { 0 } else { @range }
 }
 
 fn Lookout.sighting(self, cell: Hex, sign: Sign) -> Sighting {

@@ -15,9 +15,10 @@ fn screen_of(take journey: Journey, keys: Str, size: (Int, Int) = (80, 24)) -> T
 }
 
 test "six keys move the party" {
-  expect screen_after("").contains("At 4,8")
-  expect screen_after("dxx").contains("At 6,10")
-  expect screen_after("dxzawe").contains("At 4,8")
+  (key, cell) =
+    each(("w", "2,1"), ("e", "3,1"), ("a", "1,2"), ("d", "3,2"), ("z", "2,3"), ("x", "3,3"))
+  journey = play(Scene { map: ". . .\n".repeat(3), start: "2,2" }, "")
+  expect screen_of(journey, key).contains("At {cell}")
 }
 
 test "m zooms out" { expect screen_after("m").contains("~ . . @G= . f") }

@@ -1,6 +1,7 @@
 // The truth about a journey at one moment, and the rules that move it on.
 import random { Rng }
 import ./campaign/campaign { Campaign }
+import ./campaign/groups { Group }
 import ./campaign/tables { Terrain }
 import ./campaign/weather { Weather }
 import ./common/board { Ground }
@@ -9,6 +10,7 @@ import ./common/hex { Direction, Hex }
 import ./common/pack { Pack }
 import ./lookout { Lookout }
 import ./players/observation { Observation, Sight }
+import ./roamer { Roamer }
 import ./secret { Secret }
 import ./veer { Veer }
 
@@ -29,6 +31,7 @@ pub type World {
   // The veer of the latest march, which only becomes the party's own when they arrive.
   course: Veer = :straight,
   pub readonly pack: Pack,
+  pub readonly roamers: List<Roamer>,
   weather_kind: Size = 0,
   weather_ends: Int,
   // Every roll comes from here, so an earlier copy of the world rolls the same again.
@@ -45,10 +48,15 @@ pub fn World.new(take campaign: Campaign, seed: Int) -> World {
   var rng = random.new(seed)
   hour = campaign.tables.day.dawn
   weather_ends = hour + campaign.tables.weathers[0].lasts.roll(edit rng)
+  roamers = List.filled_by(campaign.groups.size, group => {
+    Roamer { group, at: campaign.groups[group].start, since: hour }
+  })
+
   var world = World {
     hour,
     at: campaign.start,
     pack: campaign.pack,
+    roamers,
     weather_ends,
     rng,
     campaign: Frozen.of(campaign),
@@ -66,6 +74,8 @@ pub fn World.weather(self) -> read Weather { @campaign.tables.weathers[@weather_
 pub fn World.terrain(self) -> read Terrain {
   @campaign.land.terrain_at(@at) else panic("the party never leaves the map")
 }
+
+pub fn World.group_of(self, roamer: Roamer) -> read Group { @campaign.groups[roamer.group] }
 
 pub fn World.is_dark(self) -> Bool { @campaign.tables.day.is_dark(@hour) }
 
@@ -86,6 +96,7 @@ pub fn World.sight(self) -> Sight {
     pack: @pack,
     glimpses: @lookout().glimpses(@campaign.land),
     places: @lookout().places_seen(@campaign.places),
+    groups: @lookout().groups_seen(@roamers, @campaign.groups),
   }
 }
 
@@ -98,6 +109,7 @@ pub fn World.work_at(edit self, activity: Activity) {
     if hours_left == 0 { @complete(activity) }
     if @hour >= @weather_ends { @turn_weather() }
     if calendar.hour_of_day(@hour) == @campaign.tables.day.dusk { @eat() }
+    @move_groups()
     @look_around()
   }
 }
@@ -209,6 +221,10 @@ fn World.turn_weather(edit self) {
   @weather_kind = @campaign.tables.weathers[earlier].roll_next(edit @rng)
   @weather_ends = @hour + @campaign.tables.weathers[@weather_kind].lasts.roll(edit @rng)
   if @weather_kind != earlier { @observe(:weather_turned(@weather().name)) }
+}
+
+fn World.move_groups(edit self) {
+  for edit roamer in @roamers { _ = roamer.roam(@campaign.value, @at, @hour, edit @rng) }
 }
 
 fn World.look_around(edit self) { @observe(:looked(@sight())) }

@@ -1,12 +1,20 @@
 // All that the game master has prepared. None of it changes during a journey.
 import ../common/hex { Hex }
 import ../common/pack { Pack, Stock, Supply }
+import ./groups { Group }
 import ./land { Land }
 import ./places { Place }
 import ./sheet { Mistake, Row }
 import ./tables { Tables }
 
-pub data Campaign { tables: Tables, land: Land, start: Hex, pack: Pack, places: List<Place> }
+pub data Campaign {
+  tables: Tables,
+  land: Land,
+  start: Hex,
+  pack: Pack,
+  places: List<Place>,
+  groups: List<Group>,
+}
 
 pub type Document = map | tables
 
@@ -32,7 +40,7 @@ pub fn parse(map_text: Str, tables_text: Str) -> Campaign {
 }
 
 fn parse_map(text: Str, take travel_tables: Tables) -> Campaign {
-  file = sheet.parse(text, ["map", "party", "places"])
+  file = sheet.parse(text, ["map", "party", "places", "groups"])
   country = land.parse(file.lines("map"), travel_tables.terrains)
   party = file.only_row("party", ["start", "supplies"])
   start = country.parse_cell(party.text("start"), party, "start")
@@ -41,7 +49,9 @@ fn parse_map(text: Str, take travel_tables: Tables) -> Campaign {
   }
 
   pack = parse_pack(party, travel_tables.supplies)
+  terrain_names = travel_tables.terrains.map(terrain => terrain.ground.name)
   Campaign {
+    groups: groups.parse_table(file, country, terrain_names),
     places: places.parse_table(file, country),
     tables: travel_tables,
     land: country,

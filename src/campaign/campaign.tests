@@ -57,6 +57,17 @@ test "a place has to say whether it's secret" {
   expect complaint("| secret ", "| hidden") == "map: kind: expected landmark, site or secret"
 }
 
+test "mistakes about groups" {
+  expect complaint("lean wolves", "") == "map: looks: this can't be blank"
+  expect complaint("forest; hills", "hills") == "map: at: it can't enter that terrain"
+  expect complaint("forest; hills", "woods").starts_with(`map: terrain: "woods" isn't one of`)
+  expect complaint("4,8; 19,7", "3,8") == "map: route: it has no way to 3,8"
+  expect complaint("4,8; 19,7", "13,9") == "map: route: expected a stop other than its start"
+  expect complaint("|       | 4,8;", "| 2 | 4,8;").contains("can't also hunt")
+  expect complaint("8,7   | 3", "8,7 |").contains("needs a pace")
+  expect complaint("| yes      | 8,7", "| very | 8,7").contains("isn't one of: no, yes")
+}
+
 test "mistakes in the map" {
   expect complaint("~ . . = =", "~ . % = =") == "map: no terrain has the symbol %"
   expect complaint("~ . . = =", "~ . = =") == "map: this row has 19 cells, but the first has 20"

@@ -30,6 +30,8 @@ pub const trail_mark: Mark = Mark { symbol: '•', color: :rgb(235, 225, 190) }
 
 pub fn place_mark(symbol: Char) -> Mark { Mark { symbol, color: :rgb(255, 220, 70) } }
 
+pub fn group_mark(symbol: Char) -> Mark { Mark { symbol, color: :rgb(255, 120, 100) } }
+
 // The most important mark comes first, since there may be no room for the rest.
 pub data Tile { ground: Ground? = none, is_faded: Bool = false, marks: List<Mark> = [] }
 

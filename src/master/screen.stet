@@ -39,6 +39,12 @@ pub fn tile_at(journey: Journey, trail: Set<Hex>, cell: Hex) -> Tile {
   charted = journey.knowledge.chart.get(cell.minus(now.campaign.start))
   var tile = Tile { ground, is_faded: charted is none }
   if cell == now.at { tile.marks.push(board.party_mark) }
+  for roamer in now.roamers {
+    if roamer.at == cell {
+      tile.marks.push(board.group_mark(now.group_of(roamer).sign.symbol))
+    }
+  }
+
   if cell == journey.believed() and journey.gap() > 0 { tile.marks.push(belief_mark) }
   for place in now.campaign.places {
     if place.at == cell { tile.marks.push(board.place_mark(place.sign.symbol)) }

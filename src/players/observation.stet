@@ -23,6 +23,7 @@ pub data Sight {
   pack: Pack,
   glimpses: List<Glimpse>,
   places: List<Sighting>,
+  groups: List<Sighting>,
 }
 
 // A direction here is the one that the party meant to take.

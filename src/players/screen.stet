@@ -31,6 +31,10 @@ pub fn map_panel(title: Str, known: Knowledge, diary: [Entry], camera: Camera) {
 pub fn tile_at(known: Knowledge, trail: Set<Hex>, cell: Hex) -> Tile {
   var tile = Tile { ground: known.chart.get(cell) }
   if cell == known.at { tile.marks.push(board.party_mark) }
+  for group in known.sight.groups {
+    if known.at.plus(group.offset) == cell { tile.marks.push(board.group_mark(group.sign.symbol)) }
+  }
+
   for _, pin in known.pins.value {
     if pin.at == cell { tile.marks.push(board.place_mark(pin.sign.symbol)) }
   }

@@ -35,6 +35,12 @@ fn news_in(known: Knowledge, sight: Sight) -> List<Text> {
     }
   }
 
+  for group in sight.groups {
+    if group.offset != hex.origin and not known.sight.groups.any(seen => seen.sign == group.sign) {
+      news.push("We see {group.sign.name}, at {known.at.plus(group.offset).bearing()}.")
+    }
+  }
+
   news
 }
 

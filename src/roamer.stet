@@ -1,0 +1,40 @@
+// A group on the move.
+import random { Rng }
+import ./campaign/campaign { Campaign }
+import ./campaign/groups { Group }
+import ./common/hex { Hex }
+
+pub data Roamer {
+  // Its position in the campaign's groups.
+  group: Size,
+  at: Hex,
+  // The hour from which its pace is counted.
+  since: Int,
+  steps_taken: Size = 0,
+}
+
+// Moves it on a cell if it's due to. Returns whether it moved.
+pub fn Roamer.roam(edit self, campaign: Campaign, party: Hex, hour: Int, edit rng: Rng) -> Bool {
+  group = campaign.groups[@group]
+  pace = group.pace else return false
+  if hour - @since < pace { return false }
+
+  @since = hour
+  next = rng.choice(@choices(group, campaign, party)) else return false
+  @at = next
+  @steps_taken += 1
+  true
+}
+
+// The cells that it may step to next.
+fn Roamer.choices(self, group: Group, campaign: Campaign, party: Hex) -> List<Hex> {
+  match group.habit {
+    :patrols(route) => [route[@steps_taken % route.size]]
+    :wanders(hunts) => {
+      ways = group.ways_from(campaign.land, @at)
+      distance = @at.distance(party)
+      closer = ways.filter(cell => cell.distance(party) < distance)
+      if distance <= hunts and not closer.is_empty() { closer } else { ways }
+    }
+  }
+}
