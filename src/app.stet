@@ -18,6 +18,7 @@ pub fn App.give(edit self, order: Order) {
   // In front of the players, a slip of the finger mustn't tell them where they are.
   if @audience is :players and order is not :spend_time(_) { return }
   @journey.give(order)
+  if @journey.world.interrupted is not none { @notice = "Interrupted! The same key carries on." }
   @camera.pan = hex.origin
 }
 

@@ -53,6 +53,7 @@ pub fn Scene.campaign(self) -> Campaign {
       forest | f      | 4     | 0     | food 5; water 1d6
       hills  | n      | 3     | 2
       maze   | m      | 2     | 0     |                   | {@maze_lost}
+      quick  | q      | 1
       water  | ~      | impassable
       [weather]
       name | lasts | next | slows | sight | lost

@@ -31,6 +31,14 @@ test "a hunter wanders while the party is beyond its reach" {
   expect Set.of(List.filled_by(20, seed => track(Scene { ..scene, seed }, 1)[0])).size == 2
 }
 
+test "after an encounter, a hunter leaves off hunting for a day" {
+  campaign = Scene { groups: "Wolf | w | a wolf | 3,1 | 1 | | 9" }.campaign()
+  var wolf = Roamer { group: 0, at: campaign.groups[0].start, since: 0 }
+  wolf.meet_party(10)
+  expect wolf.choices(campaign.groups[0], campaign, campaign.start, 33).size == 2
+  expect wolf.choices(campaign.groups[0], campaign, campaign.start, 34).size == 1
+}
+
 fn sightings(journey: Journey) -> List<Text> {
   journey.diary.map(entry => entry.text).filter(text => text.starts_with("We see"))
 }

@@ -1,8 +1,14 @@
 // What happens without the party knowing. It goes in the game master's log alone.
 import ./campaign/places { Place }
+import ./common/hex { Hex }
 import ./veer { Veer }
 
-pub type Secret = navigated(roll: Int, chance: Int, veer: Veer) | straightened | entered(Place)
+pub type Secret =
+  | navigated(roll: Int, chance: Int, veer: Veer)
+  | straightened
+  | entered(Place)
+  | encountered(group: Text, note: Text)
+  | crossed(group: Text, other: Text, at: Hex)
 
 pub fn Secret.sentence(self) -> Text {
   match self {
@@ -11,5 +17,7 @@ pub fn Secret.sentence(self) -> Text {
     :straightened => "They stop veering."
     :entered(place) if place.visibility is :secret => "Hidden here: {place.sign.name}. {place.note}"
     :entered(place) => "{place.sign.name}: {place.note}"
+    :encountered(group, note) => "Encounter: {group}. {note}"
+    :crossed(group, other, at) => "{group} and {other} meet at {at.grid_name()}."
   }
 }

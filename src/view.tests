@@ -73,3 +73,11 @@ test "the players' view ignores the key that would tell them where they are" {
   expect screen_of(lost, "pr") == screen_of(lost, "p")
   expect screen_of(lost, "rp").contains("We learn where we are")
 }
+
+test "an encounter shows a group's name to the game master, and its looks to the players" {
+  journey = play(Scene { groups: "Vorn | v | six riders | 2,1 | 1 | | 1" }, "")
+  expect screen_of(journey, "d").contains("Here: Vorn")
+  screen = screen_of(journey, "pd")
+  expect screen.contains("Here: six riders") and screen.contains("Interrupted!")
+  expect not screen.contains("Vorn")
+}

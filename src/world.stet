@@ -1,4 +1,6 @@
 // The truth about a journey at one moment, and the rules that move it on.
+part meetings
+
 import random { Rng }
 import ./campaign/campaign { Campaign }
 import ./campaign/groups { Group }
@@ -17,6 +19,9 @@ import ./veer { Veer }
 // What the party can spend time on.
 pub type Activity = march(Direction) | wait | camp | forage
 
+// What's left of an activity.
+pub data Task { activity: Activity, hours_left: Int }
+
 // Something that happened, with the time and the cell that the party was really in.
 pub data Event { hour: Int, at: Hex, what: Happening }
 
@@ -32,6 +37,8 @@ pub type World {
   course: Veer = :straight,
   pub readonly pack: Pack,
   pub readonly roamers: List<Roamer>,
+  // The same order takes this up again, and any other drops it.
+  pub readonly interrupted: Task? = none,
   weather_kind: Size = 0,
   weather_ends: Int,
   // Every roll comes from here, so an earlier copy of the world rolls the same again.
@@ -64,6 +71,7 @@ pub fn World.new(take campaign: Campaign, seed: Int) -> World {
 
   world.observe(:set_out)
   world.visit_places()
+  world.meet_groups_here()
   world.look_around()
   world
 }
@@ -103,19 +111,32 @@ pub fn World.sight(self) -> Sight {
 // Returns what has happened since the last call.
 pub fn World.take_events(edit self) -> List<Event> { replace(edit @events, []) }
 
+// Spends hours on an activity until it's done, or an encounter interrupts it.
 pub fn World.work_at(edit self, activity: Activity) {
-  for hours_left in reverse 0..@begin(activity) {
+  hours = match @interrupted.take() {
+    some(task) if task.activity == activity => task.hours_left
+    else => @begin(activity)
+  }
+
+  for hours_left in reverse 0..hours {
     @hour += 1
+
+    // The party moves before the groups do, so two that come head on can't pass each other.
     if hours_left == 0 { @complete(activity) }
     if @hour >= @weather_ends { @turn_weather() }
     if calendar.hour_of_day(@hour) == @campaign.tables.day.dusk { @eat() }
-    @move_groups()
+    was_met = @move_groups()
     @look_around()
+    if was_met and hours_left > 0 {
+      @interrupted = Task { activity, hours_left }
+      return @observe(:interrupted)
+    }
   }
 }
 
 // Someone tells the party where it is, which takes no time.
 pub fn World.guide(edit self) {
+  @interrupted = none
   @straighten()
   @observe(:guided(@at.minus(@campaign.start)))
   @look_around()
@@ -188,6 +209,7 @@ fn World.arrive(edit self, direction: Direction) {
   @at = destination
   @observe(:moved(direction, ground))
   @visit_places()
+  @meet_groups_here()
 }
 
 fn World.visit_places(edit self) {
@@ -221,10 +243,6 @@ fn World.turn_weather(edit self) {
   @weather_kind = @campaign.tables.weathers[earlier].roll_next(edit @rng)
   @weather_ends = @hour + @campaign.tables.weathers[@weather_kind].lasts.roll(edit @rng)
   if @weather_kind != earlier { @observe(:weather_turned(@weather().name)) }
-}
-
-fn World.move_groups(edit self) {
-  for edit roamer in @roamers { _ = roamer.roam(@campaign.value, @at, @hour, edit @rng) }
 }
 
 fn World.look_around(edit self) { @observe(:looked(@sight())) }

@@ -55,3 +55,8 @@ fn supplies(pack: Pack) {
     ui.label(stock.summary(), style: Style { color: if is_low { :red } else { :usual } })
   }
 }
+
+// Names a group that's in the party's cell.
+pub fn company(name: Str) {
+  ui.text("Here: {name}", style: Style { color: :red, bold: true })
+}

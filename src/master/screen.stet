@@ -68,6 +68,9 @@ fn status_panel(journey: Journey) {
     }
 
     if now.veer is not :straight { ui.text("Veering {now.veer.name}.", style: secret_style) }
+    for roamer in now.roamers {
+      if roamer.at == now.at { widgets.company(now.group_of(roamer).sign.name) }
+    }
   })
 }
 

@@ -35,6 +35,8 @@ pub type Observation =
   | reached(place: Text)
   // Someone has told them how far they really are from where they set out.
   | guided(Hex)
+  | met(looks: Text)
+  | interrupted
   | waited
   | camped
   | weather_turned(Text)

@@ -14,6 +14,9 @@ pub fn show(known: Knowledge, diary: [Entry], camera: Camera) {
     () => {
       widgets.status_panel(sight.hour, sight.is_dark, sight.weather, sight.pack, () => {
         ui.text("Our reckoning: {known.at.bearing()}")
+        for group in sight.groups {
+          if group.offset == hex.origin { widgets.company(group.sign.name) }
+        }
       })
 
       widgets.entries_panel("Our diary", diary.size, index => {

@@ -16,6 +16,8 @@ pub fn sentences(known: Knowledge, observation: Observation) -> List<Text> {
     ]
     :reached(place) => ["We are at {place}."]
     :guided(cell) => ["We learn where we are: {cell.bearing()}."]
+    :met(looks) => ["We meet {looks}!"]
+    :interrupted => ["We break off."]
     :waited => ["We wait an hour."]
     :camped => ["We make camp."]
     :weather_turned(name) => ["The weather turns: {name}."]

@@ -1,0 +1,44 @@
+// Groups meet when one of them enters a cell that another is in. There's no roll for an encounter.
+part of world
+
+// The party has just entered its cell.
+fn World.meet_groups_here(edit self) {
+  for index in 0..@roamers.size {
+    if @roamers[index].at == @at { @encounter(index) }
+  }
+}
+
+// The groups move one at a time. Returns whether any of them came upon the party.
+fn World.move_groups(edit self) -> Bool {
+  var was_met = false
+  for index in 0..@roamers.size {
+    if not @roamers[index].roam(@campaign.value, @at, @hour, edit @rng) { continue }
+    @note_crossings(index)
+    if @roamers[index].at == @at {
+      @encounter(index)
+      was_met = true
+    }
+  }
+
+  was_met
+}
+
+// Every encounter with the party goes through here.
+fn World.encounter(edit self, index: Size) {
+  proved require index < @roamers.size and @roamers[index].at == @at
+
+  @roamers[index].meet_party(@hour)
+  group = copy @group_of(@roamers[index])
+  @observe(:met(group.looks))
+  @keep_secret(:encountered(group.sign.name, group.note))
+}
+
+// Tells the game master which other groups this one has just come upon.
+fn World.note_crossings(edit self, index: Size) {
+  arrival = @roamers[index]
+  for other in @roamers.filter(
+    roamer => roamer.at == arrival.at and roamer.group != arrival.group
+  ) {
+    @keep_secret(:crossed(@group_of(arrival).sign.name, @group_of(other).sign.name, arrival.at))
+  }
+}

@@ -1,0 +1,75 @@
+import ./fixtures { Scene, play }
+import ./journey { Journey }
+
+// The hour and the true cell of each encounter.
+fn encounters(journey: Journey) -> List<(Int, Text)> {
+  journey.log
+    .filter(entry => entry.text.starts_with("Encounter"))
+    .map(entry => (entry.hour, entry.at.grid_name()))
+}
+
+test "the party meets a group by entering its cell, and again only after they've parted" {
+  scene = Scene { groups: "Troll | t | a giant | 3,1" }
+  expect encounters(play(scene, "dc")).is_empty()
+  expect encounters(play(scene, "ddssc")) == [(10, "3,1")]
+  expect encounters(play(scene, "ddda")) == [(10, "3,1"), (14, "3,1")]
+  expect encounters(play(Scene { ..scene, start: "3,1" }, "s")) == [(6, "3,1")]
+}
+
+test "a party and a group that come head on can't pass each other" {
+  (start, pace) = (each(2..=7), each(1..=5))
+  scene = Scene { groups: "Cart | c | a cart | {start},1 | {pace} | | | 1,1" }
+  expect not encounters(play(scene, "d".repeat(7))).is_empty()
+}
+
+test "it's the true cell that counts, and not the one that they believe in" (seed: Int) {
+  scene = Scene { map: "f f f\nf m f\nf f f", start: "2,2", seed }
+  expect encounters(play(Scene { ..scene, groups: "A | a | a | 3,2" }, "d")).is_empty()
+  expect encounters(play(Scene { ..scene, groups: "A | a | a | 3,1\nB | b | b | 3,3" }, "d")).size
+    == 1
+}
+
+const ambush = Scene { map: ". f\n. ~", groups: "Wolf | w | a wolf | 1,2 | 3 | plains | 1" }
+
+test "an encounter interrupts a march, which the same order then finishes" {
+  stopped = play(ambush, "d")
+  expect encounters(stopped) == [(9, "1,1")] and stopped.world.hour == 9
+  expect stopped.world.at.grid_name() == "1,1" and stopped.knowledge.at == hex.origin
+
+  resumed = play(ambush, "dd")
+  expect resumed.world.hour == 10 and resumed.world.at.grid_name() == "2,1"
+  expect play(ambush, "dsd").world.hour == 14
+}
+
+test "an encounter wakes a camp" { expect play(ambush, "c").world.hour == 9 }
+
+test "groups that meet each other are only in the game master's log" {
+  groups = "Cart | c | a cart | 5,1 | 1 | | | 7,1\nTroll | t | a giant | 7,1"
+  journey = play(Scene { groups }, "ss")
+  expect journey.log.filter(entry => entry.is_secret).map(entry => (entry.hour, entry.text))
+    == [(8, "Cart and Troll meet at 7,1.")]
+  expect journey.diary == play(Scene {}, "ss").diary
+}
+
+// The rule in the spec's words, with the groups starting close by so that they often meet.
+test "each hour, the encounters are with just the groups that have come together" (
+  seed: Int,
+  marches: List<Direction?>,
+) {
+  groups = "A | a | a | 1,1 | 1\nB | b | b | 3,3 | 2 | | 3\nC | c | c | 3,1 | 3 | | | 1,3"
+  var journey = play(Scene { map: "q q q\n".repeat(3), start: "2,2", groups, seed }, "")
+  for march in marches.first_items(40) {
+    before = journey.world
+    logged = journey.log.size
+    journey.give(:spend_time(if march is some(direction) { :march(direction) } else { :wait }))
+    now = journey.world
+    expect now.hour == before.hour + 1
+
+    for index, roamer in now.roamers {
+      has_moved = now.at != before.at or roamer.at != before.roamers[index].at
+      text = "Encounter: {now.group_of(roamer).sign.name}. "
+      expect journey.log[logged..].count(entry => entry.text == text)
+        == if roamer.at == now.at and has_moved { 1 } else { 0 }
+    }
+  }
+}
