@@ -2,14 +2,20 @@
 import ./common/board { Camera }
 import ./common/hex
 import ./journey { Journey, Order }
+import ./world { Change }
 
 // Who may be looking at the screen.
 pub type Audience = master | players
+
+pub type Dialog = help | groups | supplies(changes: List<Change>)
 
 pub data App {
   journey: Journey,
   audience: Audience = :master,
   camera: Camera = Camera {},
+  dialog: Dialog? = none,
+  // The row of the dialog's list.
+  selected: Size = 0,
   // The players may read this, so it never has a secret.
   notice: Text = "",
 }
@@ -18,7 +24,10 @@ pub fn App.give(edit self, order: Order) {
   // In front of the players, a slip of the finger mustn't tell them where they are.
   if @audience is :players and order is not :spend_time(_) { return }
   @journey.give(order)
-  if @journey.world.interrupted is not none { @notice = "Interrupted! The same key carries on." }
+  if order is :spend_time(_) and @journey.world.interrupted is not none {
+    @notice = "Interrupted! The same key carries on."
+  }
+
   @camera.pan = hex.origin
 }
 
@@ -31,4 +40,37 @@ pub fn App.undo(edit self) {
 pub fn App.show_to(edit self, audience: Audience) {
   @audience = audience
   @camera.pan = hex.origin
+}
+
+// Opens the list of groups at the one that's nearest to the party.
+pub fn App.open_groups(edit self) {
+  now = @journey.world
+  @selected = now.roamers.find_min_by(roamer => roamer.at.distance(now.at)) else 0
+  @dialog = :groups
+}
+
+pub fn App.disband_selected(edit self) {
+  roamer = @journey.world.roamers.get(@selected) else return
+  @give(:disband(roamer.group))
+  @dialog = none
+}
+
+pub fn App.open_supplies(edit self) {
+  @selected = 0
+  @dialog = :supplies(List.filled(@journey.world.pack.stocks.size, 0))
+}
+
+// The dial stops where the supply would run out.
+pub fn App.dial_supply(edit self, amount: Int) {
+  stock = @journey.world.pack.stocks.get(@selected) else return
+  if edit @dialog is some(:supplies(changes)) {
+    changes[@selected] = Change.of(max(changes[@selected] + amount, -stock.amount)) else return
+  }
+}
+
+pub fn App.apply_supplies(edit self) {
+  some(:supplies(changes)) = @dialog.take() else return
+  for supply, change in changes {
+    if change != 0 { @give(:restock(supply, change)) }
+  }
 }

@@ -2,10 +2,14 @@
 import ./campaign/campaign { Campaign }
 import ./common/hex { Hex }
 import ./players/knowledge { Entry, Knowledge }
-import ./world { Activity, Event, World }
+import ./world { Activity, Change, Event, World }
 
 // One step of a journey.
-pub type Order = spend_time(Activity) | guide
+pub type Order =
+  | spend_time(Activity)
+  | guide
+  | restock(supply: Size, change: Change)
+  | disband(group: Size)
 
 // A line of the game master's log. `at` and `believed` are cells of the true map.
 pub data LogEntry { hour: Int, at: Hex, believed: Hex, text: Text, is_secret: Bool }
@@ -37,7 +41,17 @@ pub fn Journey.believed(self) -> Hex { @world.campaign.start.plus(@knowledge.at)
 // By how many cells the party's reckoning is wrong.
 pub fn Journey.gap(self) -> Int { @world.at.distance(@believed()) }
 
+pub fn Journey.allows(self, order: Order) -> Bool {
+  match order {
+    :spend_time(_) | :guide => true
+    :restock(supply, change) => @world.can_restock(supply, change)
+    :disband(group) => @world.roamers.any(roamer => roamer.group == group)
+  }
+}
+
 pub fn Journey.give(edit self, order: Order) {
+  require @allows(order)
+
   @steps.push(Step {
     order,
     world: @world,
@@ -49,6 +63,8 @@ pub fn Journey.give(edit self, order: Order) {
   match order {
     :spend_time(activity) => @world.work_at(activity)
     :guide => @world.guide()
+    :restock(supply, change) => @world.restock(supply, change)
+    :disband(group) => @world.disband(group)
   }
 
   @record_events()
@@ -84,6 +100,7 @@ pub fn Journey.undo(edit self) -> Bool {
 // Giving any order and undoing it leaves every part of the journey as it was. That includes the
 // earlier steps, so the same goes for any number of orders.
 pub fn undo_is_exact(journey: Journey, order: Order) -> ProofOnly<Bool> {
+  require journey.allows(order)
   claim result
 
   var changed = copy journey

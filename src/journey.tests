@@ -37,12 +37,15 @@ test "undo goes back through every step, and each then repeats exactly" (
 ) {
   var journey = Journey.new(sample(), seed)
   var history: List<Journey> = [journey]
+  var given = List<Order>()
   for order in orders.first_items(30) {
+    if not journey.allows(order) { continue }
     journey.give(order)
+    given.push(order)
     history.push(journey)
   }
 
-  for index, order in reverse orders.first_items(30) {
+  for index, order in reverse given {
     expect journey.undo() and is_alike(journey, history[index])
     var again = copy journey
     again.give(order)

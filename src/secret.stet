@@ -9,6 +9,7 @@ pub type Secret =
   | entered(Place)
   | encountered(group: Text, note: Text)
   | crossed(group: Text, other: Text, at: Hex)
+  | disbanded(group: Text)
 
 pub fn Secret.sentence(self) -> Text {
   match self {
@@ -19,5 +20,6 @@ pub fn Secret.sentence(self) -> Text {
     :entered(place) => "{place.sign.name}: {place.note}"
     :encountered(group, note) => "Encounter: {group}. {note}"
     :crossed(group, other, at) => "{group} and {other} meet at {at.grid_name()}."
+    :disbanded(group) => "Taken off the map: {group}."
   }
 }

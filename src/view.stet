@@ -3,7 +3,9 @@ import extra/term_ui as ui
 import extra/tui { Style }
 import ./app { App, Audience }
 import ./common/hex { Hex }
+import ./help
 import ./keys
+import ./master/dialogs
 import ./master/screen as master_screen
 import ./players/screen as players_screen
 
@@ -18,6 +20,12 @@ pub fn show(edit app: App) {
 
   ui.label(key_hints(app.audience), style: Style { dim: true })
   handle_keys(edit app)
+  match copy app.dialog {
+    some(:help) => if help.show(app.audience) { app.dialog = none }
+    some(:groups) => dialogs.groups(edit app)
+    some(:supplies(changes)) => dialogs.supplies(edit app, changes)
+    none => {}
+  }
 }
 
 fn banner(audience: Audience, notice: Str) {
@@ -38,7 +46,7 @@ fn key_hints(audience: Audience) -> Text {
     :players => "G master"
   }
 
-  "weadzx march  s wait  c camp  f forage  u undo  {switch}  q quit"
+  "weadzx march  s wait  c camp  f forage  u undo  {switch}  ? help  q quit"
 }
 
 fn handle_keys(edit app: App) {
@@ -57,6 +65,12 @@ fn handle_keys(edit app: App) {
 
   if ui.is_pressed(:char('u')) { app.undo() }
   if ui.is_pressed(:char('q')) { ui.quit() }
+
+  if ui.is_pressed(:char('?')) { app.dialog = :help }
+  if app.audience is :master {
+    if ui.is_pressed(:char('g')) { app.open_groups() }
+    if ui.is_pressed(:char('i')) { app.open_supplies() }
+  }
 
   // Going back takes a capital, so that a slip or a repeated key can't show the players the truth.
   if ui.is_pressed(:char('p')) { app.show_to(:players) }

@@ -9,7 +9,7 @@ fn screen_after(keys: Str, size: (Int, Int) = (80, 24)) -> Text {
 
 fn screen_of(take journey: Journey, keys: Str, size: (Int, Int) = (80, 24)) -> Text {
   var app = App { journey }, session = ui.Session.new(size)
-  session.send_keys(keys)
+  session.send_keys(keys, uses_alt: false)
   frame = session.render((edit provider) => with ui.View = edit provider { show(edit app) })
   frame.text()
 }
@@ -80,4 +80,31 @@ test "an encounter shows a group's name to the game master, and its looks to the
   screen = screen_of(journey, "pd")
   expect screen.contains("Here: six riders") and screen.contains("Interrupted!")
   expect not screen.contains("Vorn")
+}
+
+test "supplies are changed by Enter, and can't be dialed below nothing" {
+  down = "\x1b[B"
+  screen = screen_after("i]++-{down}[[[\r")
+  expect screen.contains("39 food (9 days)") and screen.contains("0 water (0 days)")
+  expect screen_after("i]++\x1b") == screen_after("")
+  expect screen_after("i]\rum") == screen_after("m")
+}
+
+test "the list of groups opens at the nearest, which k removes" {
+  journey = play(Scene { groups: "Far | f | a | 7,1\nNear | n | b | 2,1" }, "d")
+  expect screen_of(journey, "g").contains("f Far, at 7,1")
+  expect screen_of(journey, "gk").contains("Taken off the map: Near.")
+  expect not screen_of(journey, "gkp").contains("Here:")
+}
+
+test "the dialogs cope with empty lists" {
+  var campaign = Scene {}.campaign()
+  campaign.pack.stocks.clear()
+  expect screen_of(Journey.new(campaign, 1), "i+\rgk\x1b").contains("Day 1, 06:00")
+}
+
+test "a dialog keeps keys from the party, and the players can't open the game master's" {
+  expect screen_after("?").contains("tell them where") and screen_after("?d") == screen_after("")
+  expect screen_after("gdp\x1b") == screen_after("")
+  expect screen_after("p{each("g", "i")}") == screen_after("p")
 }

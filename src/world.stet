@@ -4,6 +4,7 @@ part meetings
 import random { Rng }
 import ./campaign/campaign { Campaign }
 import ./campaign/groups { Group }
+import ./campaign/sheet { max_amount }
 import ./campaign/tables { Terrain }
 import ./campaign/weather { Weather }
 import ./common/board { Ground }
@@ -18,6 +19,9 @@ import ./veer { Veer }
 
 // What the party can spend time on.
 pub type Activity = march(Direction) | wait | camp | forage
+
+// How much of a supply is gained, or lost if it's negative.
+pub type Change = Int where -max_amount <= it <= max_amount
 
 // What's left of an activity.
 pub data Task { activity: Activity, hours_left: Int }
@@ -139,6 +143,27 @@ pub fn World.guide(edit self) {
   @interrupted = none
   @straighten()
   @observe(:guided(@at.minus(@campaign.start)))
+  @look_around()
+}
+
+pub fn World.can_restock(self, supply: Size, change: Change) -> Bool {
+  @pack.stocks.get(supply) is some(stock) and change != 0 and stock.amount + change >= 0
+}
+
+// The party buys, finds or loses some of a supply, which takes no time.
+pub fn World.restock(edit self, supply: Size, change: Change) {
+  require @can_restock(supply, change)
+
+  before = @pack
+  @pack.stocks[supply].amount += change
+  @observe(:restocked(@pack.gains_since(before)))
+  @look_around()
+}
+
+// Takes a group off the map, as when it's slain.
+pub fn World.disband(edit self, group: Size) {
+  @roamers.retain(roamer => roamer.group != group)
+  @keep_secret(:disbanded(@campaign.groups[group].sign.name))
   @look_around()
 }
 

@@ -55,7 +55,9 @@ test "foraging takes its hours, and finds what the terrain has" {
 
 test "the log accounts for every ration, with a meal each dusk" (seed: Int, orders: List<Order>) {
   var journey = Journey.new(sample(), seed)
-  for order in orders.first_items(40) { journey.give(order) }
+  for order in orders.first_items(40) {
+    if journey.allows(order) { journey.give(order) }
+  }
 
   var food = 28
   for entry in journey.log {

@@ -37,7 +37,7 @@ pub fn Knowledge.learn(edit self, hour: Int, observation: Observation) -> List<E
     :reached(place) => if @pins.value.get(place) is some(pin) { (@at, @is_sure) = (pin.at, true) }
     :guided(cell) => (@at, @is_sure) = (cell, true)
     :blocked(direction, ground) => @chart.put(@at.neighbor(direction), ground)
-    :met(_) | :interrupted => {}
+    :met(_) | :interrupted | :restocked(_) => {}
     :set_out | :waited | :camped | :weather_turned(_) | :ate(_, _) | :foraged(_) => {}
   }
 

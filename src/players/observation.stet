@@ -42,3 +42,4 @@ pub type Observation =
   | weather_turned(Text)
   | ate(gains: List<Portion>, shortages: List<Text>)
   | foraged(List<Portion>)
+  | restocked(List<Portion>)

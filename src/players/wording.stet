@@ -25,6 +25,7 @@ pub fn sentences(known: Knowledge, observation: Observation) -> List<Text> {
     :ate(gains, shortages) => [
       "Supper: {amounts(gains)}. We go short of {shortages.join(" and ")}.",
     ]
+    :restocked(gains) => ["Our supplies change: {amounts(gains)}."]
     :foraged(gains) => ["We forage: {amounts(gains)}."]
   }
 }

@@ -1,0 +1,45 @@
+// The dialog that explains the keys and the marks.
+import extra/term_ui as ui
+import ./app { Audience }
+
+const for_everyone = """
+    w e     Six keys march a cell. s waits an hour.
+   a s d    c camp until dawn    f forage    u undo
+    z x     m zoom    arrows pan    PgUp PgDn scroll
+  """
+
+const for_players = """
+  G back to the game master's view
+
+  @ us    • our trail    ! someone in sight
+  """
+
+const for_master = """
+  p players' view      r tell them where they are
+  i change supplies    g list or remove groups
+
+  @ the party    ? where they think they are
+  • their trail  ≠ wrong on their map
+  Places are yellow and groups red. Dim cells are blank on
+  their map, and only you know what's in purple.
+  """
+
+// Returns true when it's dismissed.
+pub fn show(audience: Audience) -> Bool {
+  var is_dismissed = false
+  ui.dialog("help", "Help", width: :fixed(62), gap: 1, () => {
+    ui.text(for_everyone)
+    ui.text(match audience {
+      :master => for_master
+      :players => for_players
+    })
+
+    ui.text("Any key closes this.")
+    ui.on_event(event => {
+      is_dismissed = event is :key(_, :plain)
+      is_dismissed
+    })
+  })
+
+  is_dismissed
+}
