@@ -26,11 +26,25 @@ pub data Mark { symbol: Char, color: Color }
 
 pub const party_mark: Mark = Mark { symbol: '@', color: :rgb(255, 255, 255) }
 
-pub const trail_mark: Mark = Mark { symbol: '•', color: :rgb(235, 225, 190) }
+const trail_mark = Mark { symbol: '•', color: :rgb(235, 225, 190) }
 
 pub fn place_mark(symbol: Char) -> Mark { Mark { symbol, color: :rgb(255, 220, 70) } }
 
 pub fn group_mark(symbol: Char) -> Mark { Mark { symbol, color: :rgb(255, 120, 100) } }
+
+// The marks of a whole map, by cell. Add the most important first.
+pub data Marks { cells: Map<Hex, List<Mark>> = Map() }
+
+pub fn Marks.add(edit self, cell: Hex, mark: Mark) {
+  @cells.get_or_insert(cell, []).push_unique(mark)
+}
+
+// A trail is only shown where there's nothing else.
+pub fn Marks.add_trail(edit self, cell: Hex) {
+  if not @cells.has(cell) { @add(cell, trail_mark) }
+}
+
+pub fn Marks.at(self, cell: Hex) -> List<Mark> { @cells.get(cell) else [] }
 
 // The most important mark comes first, since there may be no room for the rest.
 pub data Tile { ground: Ground? = none, is_faded: Bool = false, marks: List<Mark> = [] }

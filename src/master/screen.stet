@@ -1,14 +1,11 @@
 // The game master's view, which shows the truth.
 import extra/term_ui as ui
 import extra/tui { Style }
-import ../common/board { Camera, Mark, Tile }
-import ../common/hex { Hex }
+import ../common/board { Camera }
 import ../common/widgets
 import ../journey { Journey }
 import ../players/screen as players_screen
-
-pub const belief_mark: Mark = Mark { symbol: '?', color: :rgb(255, 130, 255) }
-pub const error_mark: Mark = Mark { symbol: '≠', color: :rgb(255, 130, 255) }
+import ./map
 
 const secret_style = Style { color: :magenta }
 
@@ -26,36 +23,16 @@ pub fn show(journey: Journey, camera: Camera) {
 }
 
 fn map_panels(journey: Journey, camera: Camera, columns: Size) {
-  trail = Set.of(journey.log.last_items(widgets.trail_entries).map(entry => entry.at))
-  widgets.map_panel("The truth", journey.world.at, camera, cell => tile_at(journey, trail, cell))
+  marks = map.marks(journey, journey.log.last_items(widgets.trail_entries))
+  widgets.map_panel(
+    "The truth",
+    journey.world.at,
+    camera,
+    cell => map.tile_at(journey, marks, cell),
+  )
   if columns >= columns_for_two_maps {
     players_screen.map_panel("Their map", journey.knowledge, journey.diary, camera)
   }
-}
-
-pub fn tile_at(journey: Journey, trail: Set<Hex>, cell: Hex) -> Tile {
-  now = journey.world
-  ground = now.campaign.land.terrain_at(cell)?.ground
-  charted = journey.knowledge.chart.get(cell.minus(now.campaign.start))
-  var tile = Tile { ground, is_faded: charted is none }
-  if cell == now.at { tile.marks.push(board.party_mark) }
-  for roamer in now.roamers {
-    if roamer.at == cell {
-      tile.marks.push(board.group_mark(now.group_of(roamer).sign.symbol))
-    }
-  }
-
-  if cell == journey.believed() and journey.gap() > 0 { tile.marks.push(belief_mark) }
-  for place in now.campaign.places {
-    if place.at == cell { tile.marks.push(board.place_mark(place.sign.symbol)) }
-  }
-
-  if charted is not none and ground is not none and charted != ground {
-    tile.marks.push(error_mark)
-  }
-
-  if tile.marks.is_empty() and trail.has(cell) { tile.marks.push(board.trail_mark) }
-  tile
 }
 
 fn status_panel(journey: Journey) {

@@ -2,10 +2,11 @@
 pub module
 
 import extra/term_ui as ui
-import ../common/board { Camera, Tile }
-import ../common/hex { Hex }
+import ../common/board { Camera }
+import ../common/hex
 import ../common/widgets
 import ./knowledge { Entry, Knowledge }
+import ./map
 
 pub fn show(known: Knowledge, diary: [Entry], camera: Camera) {
   sight = known.sight
@@ -27,28 +28,6 @@ pub fn show(known: Knowledge, diary: [Entry], camera: Camera) {
 }
 
 pub fn map_panel(title: Str, known: Knowledge, diary: [Entry], camera: Camera) {
-  trail = Set.of(diary.last_items(widgets.trail_entries).map(entry => entry.at))
-  widgets.map_panel(title, known.at, camera, cell => tile_at(known, trail, cell))
-}
-
-pub fn tile_at(known: Knowledge, trail: Set<Hex>, cell: Hex) -> Tile {
-  var tile = Tile { ground: known.chart.get(cell) }
-  if cell == known.at { tile.marks.push(board.party_mark) }
-  for group in known.sight.groups {
-    if known.at.plus(group.offset) == cell { tile.marks.push(board.group_mark(group.sign.symbol)) }
-  }
-
-  for _, pin in known.pins.value {
-    if pin.at == cell { tile.marks.push(board.place_mark(pin.sign.symbol)) }
-  }
-
-  // A landmark may be in plain sight somewhere other than where they drew it.
-  for place in known.sight.places {
-    if known.at.plus(place.offset) == cell {
-      tile.marks.push_unique(board.place_mark(place.sign.symbol))
-    }
-  }
-
-  if tile.marks.is_empty() and trail.has(cell) { tile.marks.push(board.trail_mark) }
-  tile
+  marks = map.marks(known, diary.last_items(widgets.trail_entries))
+  widgets.map_panel(title, known.at, camera, cell => map.tile_at(known, marks, cell))
 }
