@@ -9,3 +9,4 @@ folder src/players trusted
 // All that this program may access. If its code needs more, stet check says what to add.
 limits src/main.stet
   may read $--map, $--tables
+  may edit $1

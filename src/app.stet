@@ -16,6 +16,8 @@ pub data App {
   dialog: Dialog? = none,
   // The row of the dialog's list.
   selected: Size = 0,
+  // A diary that's waiting to be written, since a view has no files.
+  diary_to_export: Audience? = none,
   // The players may read this, so it never has a secret.
   notice: Text = "",
 }

@@ -10,6 +10,7 @@ const for_everyone = """
 
 const for_players = """
   G back to the game master's view
+  o export the party's diary
 
   @ us    • our trail    ! someone in sight
   """
@@ -17,6 +18,7 @@ const for_players = """
 const for_master = """
   p players' view      r tell them where they are
   i change supplies    g list or remove groups
+  o export your diary (or theirs, from the players' view)
 
   @ the party    ? where they think they are
   • their trail  ≠ wrong on their map

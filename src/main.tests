@@ -3,7 +3,7 @@ import extra/tui
 import server/scenarios { CommandResult, HostProcess, becomes_true, run_command, start_command }
 import ./fixtures { sample_map, sample_tables }
 
-const new_journey = "--map map.txt --tables tables.txt"
+const new_journey = "trip --map map.txt --tables tables.txt --seed 1"
 
 fn with_sample(scene: fn()) {
   scenarios.run(main, autostart: false, () => {
@@ -45,7 +45,7 @@ test "a mistake is reported with its file and line" with scenarios {
       stderr: "travel-log: map.txt:2: no terrain has the symbol %\n",
     }
 
-    expect run_command("--map none --tables tables.txt").stderr.contains("no such file")
+    expect run_command("trip --map none --tables tables.txt").stderr.contains("no such file")
   })
 }
 
@@ -53,5 +53,18 @@ test "it says so if there's no terminal" with scenarios {
   with_sample(() => {
     result = run_command(new_journey)
     expect result.exit_code == 1 and result.stderr.contains("can't use the terminal")
+  })
+}
+
+test "o exports the diary of the view that's showing, and not the other" with scenarios {
+  with_sample(() => {
+    program = start(new_journey)
+    press(program, "dpo", "Wrote players-diary.md.")
+    expect scenarios.read_file("trip/master-diary.md") is none
+    press(program, "Go", "Wrote master-diary.md.")
+    expect scenarios.read_file("trip/master-diary.md") is some(hers) and hers.contains("Vorn")
+    expect scenarios.read_file("trip/players-diary.md") is some(theirs)
+      and theirs.contains("We march east")
+      and not theirs.contains("Vorn")
   })
 }

@@ -64,6 +64,7 @@ fn handle_keys(edit app: App) {
   })
 
   if ui.is_pressed(:char('u')) { app.undo() }
+  if ui.is_pressed(:char('o')) { app.diary_to_export = app.audience }
   if ui.is_pressed(:char('q')) { ui.quit() }
 
   if ui.is_pressed(:char('?')) { app.dialog = :help }

@@ -2,5 +2,7 @@
 """Plays the sample campaign in the built program."""
 from terminal import PROJECT, play
 
-drawn = play(["--map", f"{PROJECT}/sample/map.txt", "--tables", f"{PROJECT}/sample/tables.txt"], "d")
+drawn = play(["trip", "--map", f"{PROJECT}/sample/map.txt", "--tables", f"{PROJECT}/sample/tables.txt"], "dpo")
 assert "At 4,8" in drawn, drawn
+with open("trip/players-diary.md") as diary:
+    assert "08:00 (1E) We march east: road." in diary.read()

@@ -44,6 +44,16 @@ pub fn Land.hours_to_enter(self, cell: Hex) -> sheet.Amount? { (try @terrain_at(
 // No two cells of the map are further apart than this.
 pub fn Land.span(self) -> Int { @rows.size + @rows[0].size }
 
+// The first and last cell of each row.
+pub fn Land.sides(self) -> List<Hex> {
+  var cells = List<Hex>()
+  for index, row in @rows {
+    cells += [hex.from_grid(1, index + 1), hex.from_grid(row.size, index + 1)]
+  }
+
+  cells
+}
+
 // Reads a cell of this map that's written as "column,row", from the given column of a table.
 pub fn Land.parse_cell(self, text: Str, row: Row, column: Str) -> Hex {
   cell =

@@ -1,0 +1,72 @@
+import ./fixtures { Scene, play }
+
+// The party means to go east, veers to the right, and comes on a cave and a troll.
+fn lost_journey() -> Journey {
+  scene = Scene {
+    map: "f f f\nf m .\nf f f",
+    start: "2,2",
+    places: "Cave | C | 3,3 | site | It floods.",
+    groups: "Grub | g | a troll | 3,3 | | | | | | He's asleep.",
+  }
+
+  play(scene, "d")
+}
+
+test "the players' diary has what they saw, where they think they saw it" {
+  journey = lost_journey()
+  expect players_export.markdown(journey.knowledge, journey.diary) == """
+    # The party's diary
+
+    Day 1, 10:00. Weather: clear, 100 food (25 days), 100 water (50 days).
+
+    ```
+    m•  f@!
+
+    m maze   f forest
+    ```
+
+    - `@` us, at 1E
+    - `C` Cave, at 1E
+    - `!` a troll, at 1E
+
+    ## Day 1
+
+    - 06:00 (start) We set out.
+    - 10:00 (1E) We march east: forest.
+    - 10:00 (1E) We are at Cave.
+    - 10:00 (1E) We meet a troll!
+
+    """
+}
+
+test "the game master's diary has the truth beside the belief" {
+  expect master_export.markdown(lost_journey()) == """
+    # The game master's diary
+
+    Day 1, 10:00. Weather: clear, 100 food (25 days), 100 water (50 days).
+
+    ```
+    f   f   f
+      f   m•  .?≠
+    f   f   f@g
+
+    f forest   m maze   . plains
+    ```
+
+    - `@` the party, at 3,3, believing 3,2
+    - `C` Cave, at 3,3
+    - `g` Grub, at 3,3
+
+    ## Day 1
+
+    - 06:00 (2,2) We set out.
+    - 06:00 (2,2) **Secret:** They veer right (rolled 71, lost on 100).
+    - 10:00 (3,3, believing 3,2) We march east: forest.
+    - 10:00 (3,3, believing 3,2) We are at Cave.
+    - 10:00 (3,3, believing 3,2) **Secret:** They stop veering.
+    - 10:00 (3,3, believing 3,2) **Secret:** Cave: It floods.
+    - 10:00 (3,3, believing 3,2) We meet a troll!
+    - 10:00 (3,3, believing 3,2) **Secret:** Encounter: Grub. He's asleep.
+
+    """
+}
