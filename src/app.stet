@@ -11,6 +11,7 @@ pub type Dialog = help | groups | supplies(changes: List<Change>)
 
 pub data App {
   journey: Journey,
+  is_unsaved: Bool = false,
   audience: Audience = :master,
   camera: Camera = Camera {},
   dialog: Dialog? = none,
@@ -26,6 +27,7 @@ pub fn App.give(edit self, order: Order) {
   // In front of the players, a slip of the finger mustn't tell them where they are.
   if @audience is :players and order is not :spend_time(_) { return }
   @journey.give(order)
+  @is_unsaved = true
   if order is :spend_time(_) and @journey.world.interrupted is not none {
     @notice = "Interrupted! The same key carries on."
   }
@@ -35,6 +37,7 @@ pub fn App.give(edit self, order: Order) {
 
 pub fn App.undo(edit self) {
   @notice = if @journey.undo() { "Undone." } else { "There's nothing to undo." }
+  @is_unsaved = true
   @camera.pan = hex.origin
 }
 

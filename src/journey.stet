@@ -41,6 +41,9 @@ pub fn Journey.believed(self) -> Hex { @world.campaign.start.plus(@knowledge.at)
 // By how many cells the party's reckoning is wrong.
 pub fn Journey.gap(self) -> Int { @world.at.distance(@believed()) }
 
+// The orders that led here, without those that were undone.
+pub fn Journey.orders(self) -> List<Order> { @steps.map(step => step.order) }
+
 pub fn Journey.allows(self, order: Order) -> Bool {
   match order {
     :spend_time(_) | :guide => true

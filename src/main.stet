@@ -1,6 +1,6 @@
-// travel-log FOLDER --map FILE --tables FILE [--seed N]
+// travel-log FOLDER [--map FILE --tables FILE [--seed N]]
 //
-// Walks a party across a wilderness, one key at a time.
+// Walks a party across a wilderness, one key at a time. The journey is saved in FOLDER as it goes.
 import cli
 import io
 import screen_io { ScreenIo }
@@ -8,18 +8,21 @@ import system
 import terminal
 import extra/term_ui as ui
 import ./app { App }
-import ./campaign/campaign { Campaign }
-import ./folder
-import ./journey { Journey }
+import ./campaign/campaign
+import ./folder { Folder }
+import ./saved { Saved }
 import ./view
 
-// Walks a party across a wilderness.
+// Walks a party across a wilderness. Give a map and tables to start a journey, or only its folder
+// to carry on with it.
 data Options {
-  folder: cli.File,  // where the diaries are written
-  map: cli.File,     // the map of the wilderness
-  tables: cli.File,  // the travel tables
-  seed: Int?,        // fixes the dice, to repeat a journey
+  folder: cli.File,   // where the journey and its diaries are kept
+  map: cli.File?,     // the map of the wilderness
+  tables: cli.File?,  // the travel tables
+  seed: Int?,         // fixes the dice, to repeat a journey
 }
+  where (map is none) == (tables is none) and (seed is none or map is not none),
+    "a new journey needs both --map and --tables"
 
 Options is cli.Cli { folder as "FOLDER" }
 
@@ -28,53 +31,82 @@ type Failure { message: Text }
 // How long the program has to finish after a signal such as SIGTERM.
 const time_to_stop = 5s
 
-fn export_if_asked(edit app: App, path: Path) {
-  audience = app.diary_to_export.take() else return
-  app.notice = "Wrote {folder.diary_name(audience)}."
-  folder.export_diary(path, app.journey, audience) catch e { app.notice = "Not exported: {e}" }
+const save_interval = 200ms
+
+// Checks both files before anything is saved.
+fn read_campaign(map: cli.File, tables: cli.File, seed: Int) -> Saved {
+  saved = Saved { map: io.read_text(map.path()), tables: io.read_text(tables.path()), seed }
+  _ = campaign.parse(saved.map, saved.tables) catch invalid {
+    fail Failure { message: invalid.describe(map.text(), tables.text()) }
+  }
+
+  saved
+}
+
+fn open_folder(options: Options) -> Folder {
+  path = options.folder.path()
+  (some(map), some(tables)) = (options.map, options.tables) else return folder.open(path)
+  folder.create(path, read_campaign(map, tables, options.seed else Random.below(1 << 48)))
+}
+
+fn save_changes(edit app: App, edit home: Folder) {
+  if app.is_unsaved { home.save(app.journey) }
+  app.is_unsaved = false
+}
+
+// The game goes on if a file can't be written, and a save is tried again until it works.
+fn write_files(edit app: App, edit home: Folder) {
+  if app.is_unsaved and ui.every("save", save_interval) {
+    save_changes(edit app, edit home) catch e { app.notice = "Not saved: {e}" }
+  }
+
+  if app.diary_to_export.take() is some(audience) {
+    app.notice = "Wrote {folder.diary_name(audience)}."
+    home.export_diary(app.journey, audience) catch e { app.notice = "Not exported: {e}" }
+  }
 }
 
 // Takes over the terminal, runs the view until it ends, and then puts the terminal back.
-fn run_on_screen(edit app: App, path: Path) -> ui.Ending {
+fn run_on_screen(edit app: App, edit home: Folder) -> ui.Ending {
   (ending, received) = terminal.full_screen(time_to_stop, screen => with ScreenIo = screen.io() {
-    // `ui.run` would copy the whole map at each key.
+    // `ui.run` would copy the whole journey at each key.
     ui.run_without_undo(
       ui.Options { uses_mouse: false, uses_alt: false },
       (edit provider) => with ui.View = edit provider {
         view.show(edit app)
-        export_if_asked(edit app, path)
+        write_files(edit app, edit home)
       },
     )
-  })
+  }) catch e {
+    fail Failure { message: "can't use the terminal: {e}" }
+  }
 
   // If a signal stopped the program, it exits by that signal once main has returned.
   if received is some(signal) { Signals.exit_with_signal(signal) }
   ending
 }
 
-fn load(options: Options) -> Campaign {
-  campaign.parse(io.read_text(options.map.path()), io.read_text(options.tables.path())) catch e {
-    fail Failure {
-      message: match e {
-        io.Error(problem) => "{problem}"
-        campaign.Invalid(invalid) => invalid.describe(options.map.text(), options.tables.text())
-      },
-    }
-  }
-}
-
 fn run(options: Options) -> ui.Ending {
-  seed = options.seed else Random.below(1 << 48)
-  var app = App { journey: Journey.new(load(options), seed) }
-  path = options.folder.path()
-  io.make_folders(path) catch e { fail Failure { message: "{e}" } }
-  run_on_screen(edit app, path) catch e { fail Failure { message: "can't use the terminal: {e}" } }
+  var home = open_folder(options)
+  var app = App { journey: home.journey() }
+  ending = run_on_screen(edit app, edit home)
+  save_changes(edit app, edit home) catch e {
+    fail Failure { message: "the latest steps couldn't be saved: {e}" }
+  }
+
+  ending
 }
 
 fn main() -> u8 {
   options = cli.read<Options>("travel-log") catch e { return cli.report(e) }
-  ending = run(options) catch failure {
-    return io.report(1, "travel-log: {system.unquoted_line(failure.message)}")
+  ending = run(options) catch e {
+    message = match e {
+      Failure(failure) => failure.message
+      folder.Unusable(unusable) => "{options.folder.text()}: {unusable.reason}"
+      io.Error(problem) => "{problem}"
+    }
+
+    return io.report(1, "travel-log: {system.unquoted_line(message)}")
   }
 
   match ending {

@@ -1,7 +1,10 @@
 // These tests run the real main on a simulated machine, where waiting takes no time.
+import json
+import tasks
 import extra/tui
 import server/scenarios { CommandResult, HostProcess, becomes_true, run_command, start_command }
 import ./fixtures { sample_map, sample_tables }
+import ./keys
 
 const new_journey = "trip --map map.txt --tables tables.txt --seed 1"
 
@@ -45,6 +48,8 @@ test "a mistake is reported with its file and line" with scenarios {
       stderr: "travel-log: map.txt:2: no terrain has the symbol %\n",
     }
 
+    expect scenarios.read_file("trip/journey.json") is none
+    expect run_command("trip --tables tables.txt").exit_code == 2
     expect run_command("trip --map none --tables tables.txt").stderr.contains("no such file")
   })
 }
@@ -66,5 +71,91 @@ test "o exports the diary of the view that's showing, and not the other" with sc
     expect scenarios.read_file("trip/players-diary.md") is some(theirs)
       and theirs.contains("We march east")
       and not theirs.contains("Vorn")
+  })
+}
+
+test "however the program is stopped, the journey carries on with its undo" with scenarios {
+  ending = each("q", "ctrl-c", "term", "hangup", "kill")
+  with_sample(() => {
+    first = start(new_journey)
+    press(first, "ddxu", "At 6,8")
+    match ending {
+      "q" => first.type_text("q")
+      "ctrl-c" => first.type_text("\x03")
+      "term" => first.signal(:term)
+      "hangup" => first.signal(:hup)
+      else => {
+        _ = tasks.sleep(1s)
+        first.signal(:kill)
+      }
+    }
+
+    expect first.wait_for_exit(10s) is not none
+    second = start("trip")
+    press(second, "", "At 6,8")
+    press(second, "u", "At 5,8")
+  })
+}
+
+test "a journey is never saved over, by a new one or by a second terminal" with scenarios {
+  with_sample(() => {
+    expect run_command("trip").stderr.contains("trip: it has no journey")
+    first = start(new_journey)
+    press(first, "d", "At 5,8")
+    expect run_command("trip").stderr.contains("open in another terminal")
+    press(first, "d", "At 6,8")
+    first.type_text("q")
+    expect first.wait_for_exit(1s) == 0
+    expect run_command(new_journey).stderr.contains("it already has a journey")
+
+    scenarios.write_file("map.txt", "The journey has its own copy of this.")
+    press(start("trip"), "", "At 6,8")
+  })
+}
+
+test "a damaged save is left alone" with scenarios {
+  damage = each("\{", `{"map":"","tables":"","seed":1}`)
+  with_sample(() => {
+    scenarios.write_file("trip/journey.json", damage)
+    result = run_command("trip")
+    expect result.exit_code == 1 and result.stderr.contains("journey.json is damaged")
+    expect scenarios.read_file("trip/journey.json") == damage
+  })
+}
+
+test "a full disk is reported, and the save is tried again" with scenarios {
+  has_room_again = each(false, true)
+  with_sample(() => {
+    program = start(new_journey)
+    press(program, "", "At 4,8")
+    scenarios.main_host().edit_disk(disk => disk.free_bytes = 0)
+    press(program, "o", "Not exported")
+    press(program, "d", "Not saved")
+    if has_room_again {
+      scenarios.main_host().edit_disk(disk => disk.free_bytes = 1 << 30)
+    }
+
+    program.type_text("q")
+    expect program.wait_for_exit(1s) == if has_room_again { 0 } else { 1 }
+    press(start("trip"), "", if has_room_again { "At 5,8" } else { "At 4,8" })
+  })
+}
+
+test "whatever fails, the save is the journey as it was after some step" with scenarios {
+  with_sample(() => {
+    simulate(() => {
+      program = start(new_journey)
+      for key in ["d", "d", "s", "q"] {
+        _ = tasks.sleep(1s)
+        program.type_text(key)
+      }
+
+      _ = program.wait_for_exit(10s)
+    })
+
+    if scenarios.read_file("trip/journey.json") is some(text) {
+      orders = json.decode_saved<Saved>(text).orders
+      expect orders == "dds".char_list().filter_map(keys.order_for).first_items(orders.size)
+    }
   })
 }

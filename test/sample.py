@@ -6,3 +6,5 @@ drawn = play(["trip", "--map", f"{PROJECT}/sample/map.txt", "--tables", f"{PROJE
 assert "At 4,8" in drawn, drawn
 with open("trip/players-diary.md") as diary:
     assert "08:00 (1E) We march east: road." in diary.read()
+
+assert "At 5,8" in play(["trip"], "")

@@ -1,0 +1,23 @@
+import ./fixtures { sample, sample_map, sample_tables }
+import ./master/export
+
+test "a journey comes back as it was, whatever was undone" (seed: Int, steps: List<Order?>) {
+  var journey = Journey.new(sample(), seed)
+  for step in steps.first_items(30) {
+    match step {
+      some(order) => if journey.allows(order) { journey.give(order) }
+      none => _ = journey.undo()
+    }
+  }
+
+  saved = Saved { map: sample_map(), tables: sample_tables(), seed, orders: journey.orders() }
+  replayed = json.decode_saved<Saved>(json.encode(saved)).replay()
+  expect replayed.knowledge == journey.knowledge and replayed.diary == journey.diary
+  expect export.markdown(replayed) == export.markdown(journey)
+}
+
+test "an order that couldn't have been given is refused" {
+  order: Order = each(:disband(6), :restock(2, 1), :restock(0, -29))
+  saved = Saved { map: sample_map(), tables: sample_tables(), seed: 1, orders: [:guide, order] }
+  expect saved.replay() fails ImpossibleOrder { step: 2 }
+}
