@@ -26,6 +26,8 @@ pub data App {
 pub fn App.give(edit self, order: Order) {
   // In front of the players, a slip of the finger mustn't tell them where they are.
   if @audience is :players and order is not :spend_time(_) { return }
+
+  // allow(slow-guard): it looks through the groups once for a key.
   @journey.give(order)
   @is_unsaved = true
   if order is :spend_time(_) and @journey.world.interrupted is not none {

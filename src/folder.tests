@@ -60,7 +60,7 @@ test "the game master's diary has the truth beside the belief" {
     ## Day 1
 
     - 06:00 (2,2) We set out.
-    - 06:00 (2,2) **Secret:** They veer right (rolled 71, lost on 100).
+    - 06:00 (2,2) **Secret:** They veer right (100% lost, rolled 71).
     - 10:00 (3,3, believing 3,2) We march east: forest.
     - 10:00 (3,3, believing 3,2) We are at Cave.
     - 10:00 (3,3, believing 3,2) **Secret:** They stop veering.

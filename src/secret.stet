@@ -13,8 +13,8 @@ pub type Secret =
 
 pub fn Secret.sentence(self) -> Text {
   match self {
-    :navigated(roll, chance, :straight) => "On course (rolled {roll}, lost on {chance})."
-    :navigated(roll, chance, veer) => "They veer {veer.name} (rolled {roll}, lost on {chance})."
+    :navigated(roll, chance, :straight) => "On course ({chance}% lost, rolled {roll})."
+    :navigated(roll, chance, veer) => "They veer {veer.name} ({chance}% lost, rolled {roll})."
     :straightened => "They stop veering."
     :entered(place) if place.visibility is :secret => "Hidden here: {place.sign.name}. {place.note}"
     :entered(place) => "{place.sign.name}: {place.note}"

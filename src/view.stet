@@ -46,7 +46,7 @@ fn key_hints(audience: Audience) -> Text {
     :players => "G master"
   }
 
-  "weadzx march  s wait  c camp  f forage  u undo  {switch}  ? help  q quit"
+  "weadzx go  s wait  c camp  f forage  u undo  {switch}  o export  ? help  q quit"
 }
 
 fn handle_keys(edit app: App) {

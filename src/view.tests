@@ -108,3 +108,15 @@ test "a dialog keeps keys from the party, and the players can't open the game ma
   expect screen_after("gdp\x1b") == screen_after("")
   expect screen_after("p{each("g", "i")}") == screen_after("p")
 }
+
+test "the log scrolls back, and returns to its end when there's news" {
+  journey = play(Scene {}, "s".repeat(40))
+  page_up = "\x1b[5~".repeat(4)
+  expect screen_of(journey, page_up).contains("We set out.")
+  expect screen_of(journey, page_up + "d").contains("We march east")
+}
+
+test "every hint fits on a screen of 80 columns" {
+  expect screen_after(each("", "p")).contains("q quit")
+  expect screen_after("i").contains("Esc cancel")
+}

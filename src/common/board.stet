@@ -83,11 +83,11 @@ pub fn draw(edit frame: Frame, center: Hex, zoom: Zoom, tile_at: fn(Hex) -> Tile
 fn shade(cell: Hex) -> Int { 80 + 10 * (cell.q - cell.r).floor_mod(3) }
 
 fn draw_tile(edit frame: Frame, column: Int, row: Int, zoom: Zoom, tile: Tile, shading: Int) {
-  brightness = if tile.is_faded { shading * 3 / 5 } else { shading }
+  brightness = if tile.is_faded { shading * 2 / 3 } else { shading }
   var paper = Style {}
   if tile.ground is some(ground) {
     paper = Style {
-      color: ground.tint.color(brightness * 7 / 4),
+      color: ground.tint.color(brightness + 110),
       background: ground.tint.color(brightness),
     }
 

@@ -39,6 +39,9 @@ pub fn status_panel(hour: Int, is_dark: Bool, weather: Str, pack: Pack, details:
 pub fn entries_panel(title: Str, count: Size, show_entry: fn(Size)) {
   ui.panel(title, height: :fill, () => {
     ui.scroll_list(title, count, follows_end: true, takes_focus: false, show_entry)
+
+    // Otherwise an encounter could go unseen while an earlier day is being read.
+    if ui.has_changed("{title} size", "{count}") { ui.scroll_to(title, count) }
   })
 }
 

@@ -9,7 +9,7 @@ const hint = Style { dim: true }
 // `changes` has what has been dialed for each supply, which only counts after Enter.
 pub fn supplies(edit app: App, changes: [Change]) {
   stocks = app.journey.world.pack.stocks
-  ui.dialog("supplies", "Change supplies", () => {
+  ui.dialog("supplies", "Change supplies", width: :fixed(54), () => {
     app.selected = ui.list("stocks", stocks.size, app.selected, height: :at_most(12), index => {
       stock = stocks[index]
       after = if changes[index] == 0 { "" } else { " → {stock.amount + changes[index]}" }
