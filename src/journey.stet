@@ -73,15 +73,21 @@ pub fn Journey.give(edit self, order: Order) {
   @record_events()
 }
 
-// Tells the party what they've observed. The log has their diary too, set in the true cells.
 fn Journey.record_events(edit self) {
-  for event in @world.take_events() {
-    match event.what {
-      :secret(secret) => @add_to_log(event, secret.sentence(), is_secret: true)
-      :observed(observation) => for entry in @knowledge.learn(event.hour, observation) {
-        @add_to_log(event, entry.text, is_secret: false)
-        @diary.push(entry)
-      }
+  for event in @world.take_events() { @record(event) }
+}
+
+// Tells the party what they've observed. The log has their diary too, set in the true cells.
+fn Journey.record(edit self, event: Event) {
+  claim if event.what is :secret(_) {
+    identical(@knowledge, old @knowledge) and @diary == old @diary
+  }
+
+  match event.what {
+    :secret(secret) => @add_to_log(event, secret.sentence(), is_secret: true)
+    :observed(observation) => for entry in @knowledge.learn(event.hour, observation) {
+      @add_to_log(event, entry.text, is_secret: false)
+      @diary.push(entry)
     }
   }
 }

@@ -18,6 +18,8 @@ pub fn Lookout.true_cell(self, offset: Hex) -> Hex { @at.plus(@veer.true_offset(
 
 // Returns the ground of each cell of the map that's in range.
 pub fn Lookout.glimpses(self, land: Land) -> List<Glimpse> {
+  claim every glimpse in result { @is_true_glimpse(glimpse, land) }
+
   reach = min(@range, land.span())
   var glimpses = List<Glimpse>()
   for r in -reach..=reach {
@@ -34,6 +36,14 @@ pub fn Lookout.glimpses(self, land: Land) -> List<Glimpse> {
 
 // Returns the landmarks that are in range, and the sites in the party's own cell.
 pub fn Lookout.places_seen(self, places: [Place]) -> List<Sighting> {
+  claim every seen in result {
+    any place in places {
+      place.visibility is not :secret
+        and seen.sign == place.sign
+        and @is_in_view(seen.offset, place.at, if place.visibility is :site { 0 } else { @range })
+    }
+  }
+
   places.filter(place => @can_see_place(place)).map(place => @sighting(place.at, place.sign))
 }
 
@@ -47,6 +57,15 @@ fn Lookout.can_see_place(self, place: Place) -> Bool {
 
 // Returns the groups that are in range, as they look to the party.
 pub fn Lookout.groups_seen(self, roamers: [Roamer], groups: [Group]) -> List<Sighting> {
+  claim every seen in result {
+    any roamer in roamers {
+      groups.get(roamer.group) is some(group)
+        and seen.sign.name == group.looks
+        and seen.sign.symbol == '!'
+        and @is_in_view(seen.offset, roamer.at, if group.is_stealthy { 0 } else { @range })
+    }
+  }
+
   roamers
     .filter(roamer => @can_see_group(roamer.at, groups[roamer.group].is_stealthy))
     .map(roamer => @sighting(roamer.at, Sign {
@@ -61,4 +80,14 @@ fn Lookout.can_see_group(self, cell: Hex, is_stealthy: Bool) -> Bool {
 
 fn Lookout.sighting(self, cell: Hex, sign: Sign) -> Sighting {
   Sighting { offset: @veer.seeming_offset(cell.minus(@at)), sign }
+}
+
+// The cell is within `range` of the party, and seems to them to lie at `offset`.
+spec fn Lookout.is_in_view(self, offset: Hex, cell: Hex, range: Int) -> Bool {
+  @true_cell(offset) == cell and hex.steps(cell.q - @at.q, cell.r - @at.r) <= range
+}
+
+spec fn Lookout.is_true_glimpse(self, glimpse: Glimpse, land: Land) -> Bool {
+  cell = @true_cell(glimpse.offset)
+  @is_in_view(glimpse.offset, cell, @range) and land.terrain_at(cell)?.ground == glimpse.ground
 }

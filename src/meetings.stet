@@ -3,6 +3,10 @@ part of world
 
 // The party has just entered its cell.
 fn World.meet_groups_here(edit self) {
+  claim every index, roamer in old @roamers {
+    if roamer.at == old @at { World.encounter(index: index) called }
+  }
+
   for index in 0..@roamers.size {
     if @roamers[index].at == @at { @encounter(index) }
   }
@@ -10,6 +14,13 @@ fn World.meet_groups_here(edit self) {
 
 // The groups move one at a time. Returns whether any of them came upon the party.
 fn World.move_groups(edit self) -> Bool {
+  claim @at == old @at and @roamers.size == old @roamers.size
+  claim every index, roamer in old @roamers {
+    if roamer.at != @at and @roamers[index].at == @at {
+      result and World.encounter(index: index) called
+    }
+  }
+
   var was_met = false
   for index in 0..@roamers.size {
     if not @roamers[index].roam(@campaign.value, @at, @hour, edit @rng) { continue }

@@ -3,7 +3,7 @@ pub module
 
 import ../common/hex { Hex }
 import ./chart { Chart }
-import ./observation { Observation, Sight, Sign }
+import ./observation { Glimpse, Observation, Sight, Sign }
 import ./wording
 
 // A line of the party's diary. `at` is a cell of their chart.
@@ -30,6 +30,27 @@ pub fn Knowledge.new(take sight: Sight) -> Knowledge { Knowledge { sight } }
 
 // Takes in an observation, and returns what the party writes of it.
 pub fn Knowledge.learn(edit self, hour: Int, observation: Observation) -> List<Entry> {
+  // They believe that a march went where they meant it to. Only a place on their chart or a guide
+  // can make them think otherwise.
+  claim match observation {
+    :moved(direction, _) => @at == (old @at).neighbor(direction)
+    :reached(place) => @at == ((old @pins).value.get(place)?.at else old @at)
+    :guided(cell) => @at == cell
+    else => @at == old @at
+  }
+
+  claim every entry in result { entry.at == @at and entry.hour == hour }
+
+  // A cell of the chart only changes to ground that they've just seen, that far from where they
+  // believe they are.
+  claim every cell: Hex {
+    @chart.get(cell) == (old @chart).get(cell) or match observation {
+      :looked(sight) => is_drawn_from(@chart, cell, @at, sight.glimpses)
+      :blocked(direction, ground) => cell == @at.neighbor(direction) and @chart.get(cell) == ground
+      else => false
+    }
+  }
+
   sentences = wording.sentences(self, observation)
   match observation {
     :looked(sight) => @survey(sight)
@@ -60,4 +81,12 @@ fn Knowledge.survey(edit self, sight: Sight) {
   }
 
   @sight = sight
+}
+
+spec fn is_drawn_from(chart: Chart, cell: Hex, believed: Hex, glimpses: [Glimpse]) -> Bool {
+  any glimpse in glimpses {
+    cell.q == believed.q + glimpse.offset.q
+      and cell.r == believed.r + glimpse.offset.r
+      and chart.get(cell) == glimpse.ground
+  }
 }
