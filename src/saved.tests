@@ -1,4 +1,5 @@
 import ./fixtures { sample, sample_map, sample_tables }
+import ./keys
 import ./master/export
 
 test "a journey comes back as it was, whatever was undone" (seed: Int, steps: List<Order?>) {
@@ -20,4 +21,14 @@ test "an order that couldn't have been given is refused" {
   order: Order = each(:disband(6), :restock(2, 1), :restock(0, -29))
   saved = Saved { map: sample_map(), tables: sample_tables(), seed: 1, orders: [:guide, order] }
   expect saved.replay() fails ImpossibleOrder { step: 2 }
+}
+
+// If this fails, a rule or the order of the rolls has changed, and with it every saved journey.
+test "a journey that an earlier version saved has the same past" {
+  orders = "dxeecdedcfdd".char_list().filter_map(keys.order_for)
+  journey = Saved { map: sample_map(), tables: sample_tables(), seed: 5, orders }.replay()
+  expect journey.world.hour == 56 and journey.world.at.grid_name() == "10,10" and journey.gap() == 4
+  expect journey.world.pack.stocks.map(stock => stock.amount) == [27, 24]
+  expect journey.world.roamers.map(roamer => roamer.at.grid_name()).join(" ")
+    == "6,9 11,5 9,8 9,12 11,2 14,8"
 }
