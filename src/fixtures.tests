@@ -21,6 +21,7 @@ pub data Scene {
   places: Text = "",
   groups: Text = "",
   maze_lost: Int = 100,
+  maze_sight: Int = 0,
   seed: Int = 1,
 }
 
@@ -52,7 +53,7 @@ pub fn Scene.campaign(self) -> Campaign {
       plains | .      | 2
       forest | f      | 4     | 0     | food 5; water 1d6
       hills  | n      | 3     | 2
-      maze   | m      | 2     | 0     |                   | {@maze_lost}
+      maze   | m      | 2     | {@maze_sight} |           | {@maze_lost}
       quick  | q      | 1
       water  | ~      | impassable
       [weather]

@@ -63,3 +63,10 @@ test "a guide closes the gap, and they redraw what's in sight" (seed: Int) {
     expect journey.knowledge.chart.get(journey.knowledge.at.plus(glimpse.offset)) == glimpse.ground
   }
 }
+
+test "the map doesn't turn when they know where they are, veer and are blocked" (seed: Int) {
+  // They see the forest to the west. Either veer from the east leads into water.
+  journey = play(Scene { map: ". . ~\nf m .\n. . ~", start: "2,2", maze_sight: 1, seed }, "rd")
+  expect journey.world.veer is not :straight and journey.gap() == 0
+  expect journey.knowledge.chart.get(Hex { q: -1, r: 0 })?.name == "forest"
+}

@@ -18,7 +18,7 @@ pub type Knowledge {
   pub readonly chart: Chart = Chart.new(),
   // The places that they know, by name.
   pub readonly pins: Frozen<Map<Text, Pin>> = Frozen.of(Map()),
-  // Whether they've been able to check where they are since they last moved.
+  // Whether they've been able to check where they are since their last march.
   is_sure: Bool = false,
   // What they saw when they last looked around.
   pub readonly sight: Sight,
@@ -57,7 +57,10 @@ pub fn Knowledge.learn(edit self, hour: Int, observation: Observation) -> List<E
     :moved(direction, _) => (@at, @is_sure) = (@at.neighbor(direction), false)
     :reached(place) => if @pins.value.get(place) is some(pin) { (@at, @is_sure) = (pin.at, true) }
     :guided(cell) => (@at, @is_sure) = (cell, true)
-    :blocked(direction, ground) => @chart.put(@at.neighbor(direction), ground)
+    :blocked(direction, ground) => {
+      @chart.put(@at.neighbor(direction), ground)
+      @is_sure = false
+    }
     :met(_) | :interrupted | :restocked(_) => {}
     :set_out | :waited | :camped | :weather_turned(_) | :ate(_, _) | :foraged(_) => {}
   }
