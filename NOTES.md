@@ -12,3 +12,38 @@
 4. Undo puts everything back, dice included, so the same order then has the same outcome.
 5. Time and supplies add up: each step costs what my tables say, and nobody eats food that isn't there.
 6. Quitting doesn't lose or change my journey.
+
+## Other rules
+Time and supplies
+- A journey starts at dawn on day 1. The party eats at dusk, whatever it's doing.
+- A march takes the hours of the terrain that it really enters, plus what the weather and shortages add as it starts. The party is in its old cell until the last hour is up.
+- Marching at impassable terrain or off the map takes an hour and goes nowhere. The party charts what stopped it.
+- A shortage slows the party until its next full meal. Nobody starves or tires: that's for the game master to rule on.
+- A roll below 0 counts as 0.
+- Telling the party where it is, changing a supply and removing a group take no time. Each is a step that can be undone.
+
+Getting lost
+- A march rolls d100 against the `lost` of the terrain that it leaves, plus the weather's and the night's. On terrain with no `lost`, nobody rolls and a veer ends.
+- A veer turns the party's sense of direction by one side of a hex, for what it sees as well as where it walks.
+- A veer also ends with a camp that lasts until dawn, at a landmark or a site, or when they're told where they are. That alone doesn't mend their reckoning.
+- On entering a place that's on their map, they believe that they're where they drew it, even if they drew it wrong.
+
+Seeing
+- They see as far as the lower of the terrain's and the weather's `sight`, and only their own cell from dusk to dawn. Nothing blocks a line of sight.
+- A distant view only fills blanks on their map. They redraw the cell that they're in, and all that's in sight from reaching a known place, or being told where they are, until their next march ends.
+- The players' positions are counted from where they set out, in rows north or south and cells east or west, so they say nothing of the true map.
+
+Groups
+- In each hour the party moves first, and then each group in its table's order, so two that come head on always meet.
+- An encounter interrupts a march, a camp or a forage. The same order then finishes it. Another that takes time drops it, as does telling them where they are.
+- A group halts for its pace after an encounter, and a hunter leaves off hunting for a day. Staying together isn't a new encounter.
+- A group's `terrain` may include what's impassable to the party. A route is the shortest way between its stops, in cells, and back to the start.
+- Groups that meet each other get a line in the game master's log, and nothing else happens.
+
+Files
+- A number in the map or tables is at most 1,000,000. A symbol is one narrow character other than `#`, `[` and `@`.
+- The program always opens in the game master's view.
+- A new journey is refused in a folder that has one, and only one terminal can have a journey open.
+- Steps are saved within a fifth of a second, and on leaving. If that fails, play goes on under a warning, and leaving unsaved exits with 1.
+- A saved journey is its files, seed and orders, played again. So a change to any rule, or to the order of the rolls, changes the past of saved journeys.
+- An export replaces the earlier one, and undo doesn't change it.

@@ -1,2 +1,64 @@
 # The Party's Travel Log
-A game master's aid that walks an adventuring party across a wilderness of hexes.
+A game master's aid that walks an adventuring party across a wilderness of hexes. It spends hours and supplies, rolls the weather, moves roaming groups, and lets lost travelers veer without knowing it. You see the truth. The players see only what their party observed, placed where they believe they were.
+
+## Running it
+    stet build
+    tmp/main trip --map sample/map.txt --tables sample/tables.txt
+
+That starts a journey in the folder `trip`, where it's saved as you go. To carry on another day:
+
+    tmp/main trip
+
+A journey keeps its own copy of the map and tables, so editing them only affects new journeys. Add `--seed 7` to a new journey to fix its dice. The terminal should have at least 80 columns and 24 rows. From about 130 columns, you see the party's map beside the true one.
+
+| Key | What it does |
+|-|-|
+| `w` `e` `a` `d` `z` `x` | March a cell. They surround `s` as the six directions surround a hex |
+| `s`, `c`, `f` | Wait an hour, camp until dawn, forage |
+| `u` | Undo a step, as far back as the start |
+| `p`, `G` | Show the players' view, go back to yours |
+| `o` | Export the diary of the view that's showing, to `players-diary.md` or `master-diary.md` in the folder |
+| `r` | Tell the party where it really is (your view only) |
+| `i`, `g` | Change supplies, list or remove groups (your view only) |
+| `m`, arrows, PgUp, PgDn | Zoom, pan, scroll the log |
+| `?`, `q` | Explain the keys and the map's marks, quit |
+
+Give the players `players-diary.md` alone. The folder's other files have your secrets.
+
+## Writing a map and tables
+Start from [sample/map.txt](sample/map.txt) and [sample/tables.txt](sample/tables.txt). Each `[section]` is a table with `|` between its columns, which can come in any order. A list has `;` between its items, a cell of the map is written `column,row` from `1,1`, and a line that begins with `#` is a comment. Columns in **bold** can't be blank.
+
+The tables:
+
+| Section | Columns |
+|-|-|
+| `[day]` | One row: the hours of **dawn** and **dusk**, **forage hours**, and `night lost`, which adds to the chance of veering |
+| `[supplies]` | **name**, `daily` use by the whole party, and the hours by which going short `slows` a march |
+| `[terrain]` | **name**, **symbol**, **hours** to enter or `impassable`, `color`, `lost` (the chance in percent of veering on a march from it), `sight` in cells (1 if blank), and `forage`, as in `food 2d6; water 1d4-1` |
+| `[weather]` | **name**, the hours that it **lasts**, as in `2d6+2`, weights for what's **next**, as in `clear 3; rain 1`, the hours by which it `slows` a march, what it adds to `lost`, and a limit on `sight`. A journey starts in the first row's |
+
+The colors are grey, white, green, lime, yellow, brown, red, purple, blue and teal.
+
+The map:
+
+| Section | Columns |
+|-|-|
+| `[map]` | Not a table, but a line of terrain symbols for each row. Even rows lie half a cell to the east |
+| `[party]` | One row: its **start**, and its `supplies`, as in `food 28; water 20` |
+| `[places]` | **name**, **symbol**, **at**, your `note`, and a **kind**: a `landmark` is seen from afar, a `site` on entering, and a `secret` never |
+| `[groups]` | **name**, **symbol** and `note` for you, **looks** for the players, **at**, `pace` in hours a cell (blank to stay put), the `terrain` that it keeps to, and `stealthy` (`yes` if it's only seen on meeting). It wanders, unless it has a `route` of stops to go round, or `hunts` a party within so many cells |
+
+[NOTES.md](NOTES.md) has the finer rules.
+
+## How far to trust it
+**Proved**
+- Giving any order and undoing it leaves the whole journey as it was: time, supplies, dice, weather, groups, the party's map and both diaries.
+- A look around yields only terrain, places and groups that are really there and within the range it's given, in the direction they seem to lie. It never yields a secret place, or a site or stealthy group in another cell, and it describes a group only by its looks. Working out the range, looking a cell up in the map, which way a veer turns, and that nothing in sight is missed, are only tested.
+- The party believes that each march went where it was meant to, until it reaches a place on its map or is told otherwise. Each diary entry gets that believed position, and terrain is charted relative to it. Where places and groups are drawn is only tested.
+- Recording one of your secret log entries changes neither what the party knows nor its diary.
+- The step that runs an encounter is only ever taken for a group in the party's true cell. The check on the party's arrival and the check on the groups' moves each take it for every group that has come to be there. That those checks run at the right times is only tested.
+- A meal uses a full ration of each supply, or else all that's left, and then the party is marked as going short. That there's one each dusk is only tested.
+
+**Enforced by the compiler.** The code that draws the players' map, panels and diary is in src/players, which can't import the true map, the groups or the dice. The program can only read the two files that you name, and use the journey's folder.
+
+**Only tested.** That the players' screen and diary stay the same when secrets or unseen land change. The hours that things take, weather, the chance of veering, foraging, how groups move and meet each other, reading your files, the screens and keys, exporting, and saving through signals, kills and failing disks. A script plays 5,000 steps on a map of 500 by 500 with 200 groups, in a few seconds.

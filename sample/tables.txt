@@ -1,4 +1,4 @@
-# Travel tables for a temperate borderland.
+# Travel tables for a temperate borderland. README.md explains the columns.
 
 [day]
 dawn | dusk | forage hours | night lost
