@@ -4,6 +4,7 @@
 - **Squares or hexes?** The spec only says "cell". Cells are hexes, so every step is as long as any other, and a veer is one side to the left or right.
 - **Does a journey outlast a sitting?** The spec doesn't say. A table rarely crosses a wilderness in one evening, so it's saved as it goes.
 - **May the players' map start with places they've heard of?** The spec says "only what the party observed", so it starts blank.
+- **Should a lost party notice that a landmark isn't where they drew it?** The spec has them "veer without knowing it", so their map shows it only where they drew it. The game master can tell them where they are.
 
 ## Rules that must always hold
 1. The players never see or read anything that their party didn't observe.

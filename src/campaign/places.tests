@@ -1,6 +1,7 @@
 import ../common/hex
 import ../fixtures { Scene, play }
 import ../journey { Journey }
+import ../players/map
 
 fn diary(journey: Journey) -> List<Text> { journey.diary[1..].map(entry => entry.text) }
 
@@ -69,4 +70,21 @@ test "the map doesn't turn when they know where they are, veer and are blocked" 
   journey = play(Scene { map: ". . ~\nf m .\n. . ~", start: "2,2", maze_sight: 1, seed }, "rd")
   expect journey.world.veer is not :straight and journey.gap() == 0
   expect journey.knowledge.chart.get(Hex { q: -1, r: 0 })?.name == "forest"
+}
+
+// The cells of the players' map that show this symbol.
+fn drawn_at(journey: Journey, symbol: Char) -> List<Hex> {
+  marks = map.marks(journey.knowledge, journey.diary)
+  marks.cells.keys().filter(cell => marks.at(cell).any(mark => mark.symbol == symbol))
+}
+
+test "a landmark stays where they drew it, and only there, when they veer" (seed: Int) {
+  // They can see the tower from every cell. In the second map, the veer leads into water.
+  land = each("m m m\nm m m\nm m m", "m m ~\nm m m\nm m ~")
+  places = "Tower | T | 1,2 | landmark"
+  scene = Scene { map: land, start: "2,2", places, maze_sight: 3, seed }
+  lost = play(scene, each("d", "rd"))
+  expect lost.world.veer is not :straight and lost.knowledge.sight.places.size == 1
+  expect pinned(lost, "Tower") == Hex { q: -1, r: 0 }
+  expect drawn_at(lost, 'T') == [Hex { q: -1, r: 0 }]
 }

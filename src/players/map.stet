@@ -13,13 +13,9 @@ pub fn marks(known: Knowledge, trail: [Entry]) -> Marks {
     found.add(known.at.plus(group.offset), board.group_mark(group.sign.symbol))
   }
 
+  // A landmark is only marked where they drew it. A second mark, where it now seems to lie, would
+  // give a veer away.
   for _, pin in known.pins.value { found.add(pin.at, board.place_mark(pin.sign.symbol)) }
-
-  // A landmark may be in plain sight somewhere other than where they drew it.
-  for place in known.sight.places {
-    found.add(known.at.plus(place.offset), board.place_mark(place.sign.symbol))
-  }
-
   for entry in trail { found.add_trail(entry.at) }
   found
 }
