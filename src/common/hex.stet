@@ -15,7 +15,16 @@ pub table Direction | title: Str  | offset: Hex {
   south_east        | "southeast" | Hex { q: 0, r: 1 }
 }
 
-pub fn Hex.plus(self, offset: Hex) -> Hex { Hex { q: @q + offset.q, r: @r + offset.r } }
+// Going by `offset` from one cell ends in the other.
+pub spec fn leads_to(from: Hex, offset: Hex, to: Hex) -> Bool {
+  to.q == from.q + offset.q and to.r == from.r + offset.r
+}
+
+pub fn Hex.plus(self, offset: Hex) -> Hex {
+  claim leads_to(self, offset, result)
+
+  Hex { q: @q + offset.q, r: @r + offset.r }
+}
 
 pub fn Hex.minus(self, other: Hex) -> Hex { Hex { q: @q - other.q, r: @r - other.r } }
 

@@ -51,6 +51,19 @@ pub fn Knowledge.learn(edit self, hour: Int, observation: Observation) -> List<E
     }
   }
 
+  // They're only sure of their position from a guide or a place on their chart, until a march ends.
+  claim @is_sure == match observation {
+    :moved(_, _) | :blocked(_, _) => false
+    :reached(place) => old @is_sure or (old @pins).value.has(place)
+    :guided(_) => true
+    else => old @is_sure
+  }
+
+  claim match observation {
+    :looked(sight) => is_surveyed(old self, self, sight)
+    else => identical(@pins, old @pins) and identical(@sight, old @sight)
+  }
+
   sentences = wording.sentences(self, observation)
   match observation {
     :looked(sight) => @survey(sight)
@@ -71,6 +84,13 @@ pub fn Knowledge.learn(edit self, hour: Int, observation: Observation) -> List<E
 // Unless it's sure where it is, the party trusts its chart over a distant view. Otherwise the map
 // would turn before the players' eyes as soon as they veered.
 fn Knowledge.survey(edit self, sight: Sight) {
+  claim @at == old @at and @is_sure == old @is_sure and identical(@sight, sight)
+  claim every cell: Hex {
+    @chart.get(cell) == (old @chart).get(cell) or is_drawn_from(@chart, cell, @at, sight.glimpses)
+  }
+
+  claim is_surveyed(old self, self, sight)
+
   for glimpse in sight.glimpses {
     cell = @at.plus(glimpse.offset)
     if @is_sure or cell == @at or @chart.get(cell) is none { @chart.put(cell, glimpse.ground) }
@@ -88,8 +108,44 @@ fn Knowledge.survey(edit self, sight: Sight) {
 
 spec fn is_drawn_from(chart: Chart, cell: Hex, believed: Hex, glimpses: [Glimpse]) -> Bool {
   any glimpse in glimpses {
-    cell.q == believed.q + glimpse.offset.q
-      and cell.r == believed.r + glimpse.offset.r
-      and chart.get(cell) == glimpse.ground
+    hex.leads_to(believed, glimpse.offset, cell) and chart.get(cell) == glimpse.ground
   }
+}
+
+spec fn is_surveyed(before: Knowledge, after: Knowledge, sight: Sight) -> Bool {
+  identical(after.sight, sight)
+    and has_drawn_all(after, sight)
+    and has_only_pinned_sightings(before, after, sight)
+    and (before.is_sure or has_only_filled_blanks(before, after))
+}
+
+// Nothing that's in sight is left off their map.
+spec fn has_drawn_all(known: Knowledge, sight: Sight) -> Bool {
+  (every glimpse in sight.glimpses { known.chart.get(known.at.plus(glimpse.offset)) is not none })
+    and every place in sight.places { known.pins.value.has(place.sign.name) }
+}
+
+// A pin only changes to a place that they've just seen, that far from where they believe they are.
+spec fn has_only_pinned_sightings(before: Knowledge, after: Knowledge, sight: Sight) -> Bool {
+  every name: Text {
+    after.pins.value.get(name) == before.pins.value.get(name)
+      or after.pins.value.get(name) is some(pin) and any place in sight.places {
+        place.sign.name == name
+          and pin.sign == place.sign
+          and hex.leads_to(after.at, place.offset, pin.at)
+      }
+  }
+}
+
+// No place has moved, and no ground has changed but what's under their feet, so the map can't give
+// a veer away.
+spec fn has_only_filled_blanks(before: Knowledge, after: Knowledge) -> Bool {
+  (every name: Text {
+    not before.pins.value.has(name) or after.pins.value.get(name) == before.pins.value.get(name)
+  })
+    and every cell: Hex {
+      cell == after.at
+        or before.chart.get(cell) is none
+        or after.chart.get(cell) == before.chart.get(cell)
+    }
 }
