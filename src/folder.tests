@@ -70,3 +70,41 @@ test "the game master's diary has the truth beside the belief" {
 
     """
 }
+
+test "what a lost party sights is put that far from where they think they are" {
+  // They veer right, and then have the tower on their left hand and the riders straight ahead.
+  scene = Scene {
+    map: "f m f f\n f . f f\nf f . f",
+    start: "2,1",
+    places: "Tower | T | 3,2 | landmark",
+    groups: "Vorn | v | six riders | 3,3",
+  }
+
+  journey = play(scene, "d")
+  expect journey.world.at.grid_name() == "2,2" and journey.world.veer is :right
+  expect players_export.markdown(journey.knowledge, journey.diary) == """
+    # The party's diary
+
+    Day 1, 08:00. Weather: clear, 100 food (25 days), 100 water (50 days).
+
+    ```
+      f   fT
+    m•  .@  .!
+      f   f
+
+    f forest   m maze   . plains
+    ```
+
+    - `@` us, at 1E
+    - `T` Tower, at 1N 1.5E
+    - `!` six riders, at 2E
+
+    ## Day 1
+
+    - 06:00 (start) We set out.
+    - 08:00 (1E) We march east: plains.
+    - 08:00 (1E) We sight Tower, at 1N 1.5E.
+    - 08:00 (1E) We see six riders, at 2E.
+
+    """
+}

@@ -26,7 +26,7 @@ pub data Mark { symbol: Char, color: Color }
 
 pub const party_mark: Mark = Mark { symbol: '@', color: :rgb(255, 255, 255) }
 
-const trail_mark = Mark { symbol: '•', color: :rgb(235, 225, 190) }
+pub const trail_mark: Mark = Mark { symbol: '•', color: :rgb(235, 225, 190) }
 
 pub fn place_mark(symbol: Char) -> Mark { Mark { symbol, color: :rgb(255, 220, 70) } }
 

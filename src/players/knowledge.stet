@@ -40,6 +40,9 @@ pub fn Knowledge.learn(edit self, hour: Int, observation: Observation) -> List<E
   }
 
   claim every entry in result { entry.at == @at and entry.hour == hour }
+  claim if observation is :looked(sight) {
+    every entry in result { wording.is_sighting(entry.text, @at, sight) }
+  }
 
   // A cell of the chart only changes to ground that they've just seen, that far from where they
   // believe they are.

@@ -1,12 +1,25 @@
 // What's drawn on the players' map.
 pub module
 
-import ../common/board { Marks, Tile }
+import ../common/board { Mark, Marks, Tile }
 import ../common/hex { Hex }
 import ./knowledge { Entry, Knowledge }
 
 // The trail goes through the cells that these entries were written in.
 pub fn marks(known: Knowledge, trail: [Entry]) -> Marks {
+  claim every cell, drawn in result.cells {
+    every mark in drawn { belongs_in(mark, cell, known, trail) }
+  }
+
+  claim result.at(known.at).has(board.party_mark)
+  claim every group in known.sight.groups {
+    result.at(known.at.plus(group.offset)).has(board.group_mark(group.sign.symbol))
+  }
+
+  claim every _, pin in known.pins.value {
+    result.at(pin.at).has(board.place_mark(pin.sign.symbol))
+  }
+
   var found = Marks {}
   found.add(known.at, board.party_mark)
   for group in known.sight.groups {
@@ -22,4 +35,17 @@ pub fn marks(known: Knowledge, trail: [Entry]) -> Marks {
 
 pub fn tile_at(known: Knowledge, all_marks: Marks, cell: Hex) -> Tile {
   Tile { ground: known.chart.get(cell), marks: all_marks.at(cell) }
+}
+
+// A mark is the party, a group in sight, a place or the trail, in the cell that they believe it's
+// in.
+spec fn belongs_in(mark: Mark, cell: Hex, known: Knowledge, trail: [Entry]) -> Bool {
+  (mark == board.party_mark and cell == known.at)
+    or (any group in known.sight.groups {
+      mark == board.group_mark(group.sign.symbol) and hex.leads_to(known.at, group.offset, cell)
+    })
+    or (any _, pin in known.pins.value {
+      mark == board.place_mark(pin.sign.symbol) and cell == pin.at
+    })
+    or any entry in trail { mark == board.trail_mark and cell == entry.at }
 }

@@ -1,11 +1,15 @@
 // How the party words its diary.
-import ../common/hex
+import ../common/hex { Hex }
 import ../common/pack { Portion }
 import ./knowledge { Knowledge }
 import ./observation { Observation, Sight }
 
 // What a party that knew this much would write of the observation.
 pub fn sentences(known: Knowledge, observation: Observation) -> List<Text> {
+  claim if observation is :looked(sight) {
+    every text in result { is_sighting(text, known.at, sight) }
+  }
+
   match observation {
     :looked(sight) => news_in(known, sight)
     :set_out => ["We set out."]
@@ -45,6 +49,16 @@ fn news_in(known: Knowledge, sight: Sight) -> List<Text> {
   }
 
   news
+}
+
+// The text names something that's in sight, and puts it that far from where they believe they are.
+pub spec fn is_sighting(text: Str, believed: Hex, sight: Sight) -> Bool {
+  (any place in sight.places {
+    text == "We sight {place.sign.name}, at {believed.plus(place.offset).bearing()}."
+  })
+    or any group in sight.groups {
+      text == "We see {group.sign.name}, at {believed.plus(group.offset).bearing()}."
+    }
 }
 
 fn amounts(gains: [Portion]) -> Text {
