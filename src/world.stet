@@ -1,9 +1,10 @@
 // The truth about a journey at one moment, and the rules that move it on.
-part meetings
+part meetings, observable
 
 import random { Rng }
 import ./campaign/campaign { Campaign }
 import ./campaign/groups { Group }
+import ./campaign/places { Place }
 import ./campaign/sheet { max_amount }
 import ./campaign/tables { Terrain }
 import ./campaign/weather { Weather }
@@ -12,7 +13,7 @@ import ./common/calendar
 import ./common/hex { Direction, Hex }
 import ./common/pack { Pack }
 import ./lookout { Lookout }
-import ./players/observation { Observation, Sight }
+import ./players/observation { Glimpse, Observation, Sight, Sighting }
 import ./roamer { Roamer }
 import ./secret { Secret }
 import ./veer { Veer }
@@ -101,6 +102,8 @@ pub fn World.lookout(self) -> Lookout {
 
 // What the party would see if it looked around now.
 pub fn World.sight(self) -> Sight {
+  claim @is_true_sight(result)
+
   Sight {
     hour: @hour,
     is_dark: @is_dark(),
@@ -272,7 +275,10 @@ fn World.turn_weather(edit self) {
 
 fn World.look_around(edit self) { @observe(:looked(@sight())) }
 
+// All that the party is told goes through here.
 fn World.observe(edit self, take observation: Observation) {
+  proved require @is_observable(observation)
+
   @events.push(Event { hour: @hour, at: @at, what: :observed(observation) })
 }
 
