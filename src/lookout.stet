@@ -19,11 +19,24 @@ pub fn Lookout.true_cell(self, offset: Hex) -> Hex { @at.plus(@veer.true_offset(
 // Returns the ground of each cell of the map that's in range.
 pub fn Lookout.glimpses(self, land: Land) -> List<Glimpse> {
   claim every glimpse in result { @is_true_glimpse(glimpse, land) }
+  claim if land.has(@at) {
+    every offset: Hex { @is_covered(offset, result, land) }
+  }
 
   reach = min(@range, land.span())
   var glimpses = List<Glimpse>()
-  for r in -reach..=reach {
-    for q in -reach..=reach {
+  for r in -reach..reach + 1 {
+    invariant every done: Hex {
+      if land.has(@at) and done.r < r { @is_covered(done, glimpses, land) }
+    }
+
+    for q in -reach..reach + 1 {
+      invariant every done: Hex {
+        if land.has(@at) and (done.r < r or (done.r == r and done.q < q)) {
+          @is_covered(done, glimpses, land)
+        }
+      }
+
       offset = Hex { q, r }
       if hex.origin.distance(offset) > @range { continue }
       terrain = land.terrain_at(@true_cell(offset)) else continue
@@ -84,10 +97,19 @@ fn Lookout.sighting(self, cell: Hex, sign: Sign) -> Sighting {
 
 // The cell is within `range` of the party, and seems to them to lie at `offset`.
 spec fn Lookout.is_in_view(self, offset: Hex, cell: Hex, range: Int) -> Bool {
-  @true_cell(offset) == cell and hex.steps(cell.q - @at.q, cell.r - @at.r) <= range
+  @veer.leads_to(@at, offset, cell) and hex.steps(cell.q - @at.q, cell.r - @at.r) <= range
 }
 
 spec fn Lookout.is_true_glimpse(self, glimpse: Glimpse, land: Land) -> Bool {
   cell = @true_cell(glimpse.offset)
-  @is_in_view(glimpse.offset, cell, @range) and land.terrain_at(cell)?.ground == glimpse.ground
+  @is_in_view(glimpse.offset, cell, @range) and land.terrain_of(cell)?.ground == glimpse.ground
+}
+
+// If the cell that seems to lie at `offset` is on the map and in range, it has been glimpsed.
+pub spec fn Lookout.is_covered(self, offset: Hex, glimpses: [Glimpse], land: Land) -> Bool {
+  every cell: Hex {
+    if land.has(cell) and @is_in_view(offset, cell, @range) {
+      any glimpse in glimpses { glimpse.offset == offset }
+    }
+  }
 }

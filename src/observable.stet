@@ -6,8 +6,8 @@ part of world
 spec fn World.is_observable(self, observation: Observation) -> Bool {
   match observation {
     :looked(sight) => @is_true_sight(sight)
-    :moved(_, ground) => @campaign.land.terrain_at(@at)?.ground == ground
-    :blocked(direction, ground) => match @campaign.land.terrain_at(@seems_at(direction.offset)) {
+    :moved(_, ground) => @campaign.land.terrain_of(@at)?.ground == ground
+    :blocked(direction, ground) => match @campaign.land.terrain_of(@seems_at(direction.offset)) {
       some(terrain) => terrain.hours is none and terrain.ground == ground
       none => ground == beyond_the_map
     }
@@ -40,11 +40,11 @@ spec fn World.is_true_sight(self, sight: Sight) -> Bool {
 
 spec fn World.shows_ground(self, glimpse: Glimpse) -> Bool {
   cell = @seems_at(glimpse.offset)
-  @can_see(cell) and @campaign.land.terrain_at(cell)?.ground == glimpse.ground
+  @can_see(cell) and @campaign.land.terrain_of(cell)?.ground == glimpse.ground
 }
 
 spec fn World.shows_place(self, seen: Sighting, place: Place) -> Bool {
-  @can_see_place(place) and seen.sign == place.sign and @seems_at(seen.offset) == place.at
+  @can_see_place(place) and seen.sign == place.sign and @veer.leads_to(@at, seen.offset, place.at)
 }
 
 // A group is only known by its looks.
@@ -52,7 +52,7 @@ spec fn World.shows_group(self, seen: Sighting, roamer: Roamer) -> Bool {
   @can_see_group(roamer)
     and @campaign.groups.get(roamer.group)?.looks == seen.sign.name
     and seen.sign.symbol == '!'
-    and @seems_at(seen.offset) == roamer.at
+    and @veer.leads_to(@at, seen.offset, roamer.at)
 }
 
 spec fn World.can_see_place(self, place: Place) -> Bool {
@@ -74,7 +74,7 @@ spec fn World.can_see(self, cell: Hex) -> Bool {
   distance = hex.steps(cell.q - @at.q, cell.r - @at.r)
   cell == @at
     or (@is_daytime()
-      and @campaign.land.terrain_at(@at) is some(terrain)
+      and @campaign.land.terrain_of(@at) is some(terrain)
       and distance <= terrain.sight
       and @campaign.tables.weathers.get(@weather_kind) is some(sky)
       and distance <= sky.sight)

@@ -5,8 +5,21 @@ import ./common/hex { Hex }
 // looking.
 pub type Veer = straight | left | right
 
+// Going what seems to be `offset` from one cell really ends in the other. A veer to the left turns
+// a step east into one northeast, and a step southeast into one east. One to the right undoes that.
+pub spec fn Veer.leads_to(self, from: Hex, offset: Hex, to: Hex) -> Bool {
+  (q, r) = (to.q - from.q, to.r - from.r)
+  match self {
+    :straight => q == offset.q and r == offset.r
+    :left => q == offset.q + offset.r and r == -offset.q
+    :right => offset.q == q + r and offset.r == -q
+  }
+}
+
 // Returns where something really lies, if it seems to the party to lie at `offset`.
 pub fn Veer.true_offset(self, offset: Hex) -> Hex {
+  claim @leads_to(hex.origin, offset, result)
+
   // A veer changes which way things seem to lie, and never how far off they are.
   claim hex.steps(result.q, result.r) == hex.steps(offset.q, offset.r)
 

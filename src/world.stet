@@ -104,6 +104,27 @@ pub fn World.lookout(self) -> Lookout {
 pub fn World.sight(self) -> Sight {
   claim @is_true_sight(result)
 
+  // Nothing that they could see is missed.
+  claim every cell: Hex {
+    every offset: Hex {
+      if @campaign.land.has(cell) and @can_see(cell) and @veer.leads_to(@at, offset, cell) {
+        any glimpse in result.glimpses { glimpse.offset == offset }
+      }
+    }
+  }
+
+  claim every place in @campaign.places {
+    if @can_see_place(place) {
+      any seen in result.places { @shows_place(seen, place) }
+    }
+  }
+
+  claim every roamer in @roamers {
+    if @can_see_group(roamer) {
+      any seen in result.groups { @shows_group(seen, roamer) }
+    }
+  }
+
   Sight {
     hour: @hour,
     is_dark: @is_dark(),

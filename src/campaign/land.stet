@@ -5,6 +5,7 @@ import ./tables { Terrain }
 
 // `rows` holds positions in `terrains`.
 pub type Land { terrains: List<Terrain>, rows: List<List<Size>> }
+  claim @rows.size > 0, every row in @rows { row.size == @rows[0].size }
 
 // Reads a line of symbols for each row. Spaces are only there for the eye.
 pub fn parse(lines: [Line], terrains: [Terrain]) -> Land {
@@ -32,8 +33,20 @@ pub fn parse(lines: [Line], terrains: [Terrain]) -> Land {
   Land { terrains, rows }
 }
 
+// The cell is on the map. Each pair of rows begins one step further west than the pair above.
+pub spec fn Land.has(self, cell: Hex) -> Bool {
+  0 <= cell.r < @rows.size and 0 <= cell.q + cell.r / 2 < @rows[0].size
+}
+
+// What the map has in a cell, for claims.
+pub spec fn Land.terrain_of(self, cell: Hex) -> Terrain? {
+  if @has(cell) { @terrains.get(@rows[cell.r][cell.q + cell.r / 2]) } else { none }
+}
+
 // Returns none beyond the edge of the map.
 pub fn Land.terrain_at(self, cell: Hex) -> read Terrain? {
+  claim (result is not none) == @has(cell) and result == @terrain_of(cell)
+
   row = try @rows.get(cell.row() - 1)
   @terrains[try row.get(cell.column() - 1)]
 }
@@ -42,7 +55,15 @@ pub fn Land.terrain_at(self, cell: Hex) -> read Terrain? {
 pub fn Land.hours_to_enter(self, cell: Hex) -> sheet.Amount? { (try @terrain_at(cell)).hours }
 
 // No two cells of the map are further apart than this.
-pub fn Land.span(self) -> Int { @rows.size + @rows[0].size }
+pub fn Land.span(self) -> Int {
+  claim every from: Hex {
+    every to: Hex {
+      if @has(from) and @has(to) { hex.steps(to.q - from.q, to.r - from.r) <= result }
+    }
+  }
+
+  @rows.size + @rows[0].size
+}
 
 // The first and last cell of each row.
 pub fn Land.sides(self) -> List<Hex> {
