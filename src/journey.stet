@@ -55,6 +55,9 @@ pub fn Journey.allows(self, order: Order) -> Bool {
 pub fn Journey.give(edit self, order: Order) {
   require @allows(order)
 
+  // Nobody is met but by moving, which takes time.
+  claim never uses World.encounter except [World.pass_hour]
+
   @steps.push(Step {
     order,
     world: @world,

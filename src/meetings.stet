@@ -3,8 +3,10 @@ part of world
 
 // The party has just entered its cell.
 fn World.meet_groups_here(edit self) {
+  claim @at == old @at and @roamers.size == old @roamers.size
   claim every index, roamer in old @roamers {
-    if roamer.at == old @at { World.encounter(index: index) called }
+    @roamers[index].at == roamer.at
+      and World.encounter(index: index).calls.size == once_if(roamer.at == @at)
   }
 
   for index in 0..@roamers.size {
@@ -16,10 +18,11 @@ fn World.meet_groups_here(edit self) {
 fn World.move_groups(edit self) -> Bool {
   claim @at == old @at and @roamers.size == old @roamers.size
   claim every index, roamer in old @roamers {
-    if roamer.at != @at and @roamers[index].at == @at {
-      result and World.encounter(index: index) called
-    }
+    World.encounter(index: index).calls.size
+      == once_if(roamer.at != @at and @roamers[index].at == @at)
   }
+
+  claim result == World.encounter called
 
   var was_met = false
   for index in 0..@roamers.size {
@@ -37,6 +40,9 @@ fn World.move_groups(edit self) -> Bool {
 // Every encounter with the party goes through here.
 fn World.encounter(edit self, index: Size) {
   proved require index < @roamers.size and @roamers[index].at == @at
+  claim @events.size == old @events.size + 2
+  claim @events[old @events.size].what is :observed(:met(_))
+  claim @events[old @events.size + 1].what is :secret(:encountered(_, _))
 
   @roamers[index].meet_party(@hour)
   group = copy @group_of(@roamers[index])
@@ -52,4 +58,8 @@ fn World.note_crossings(edit self, index: Size) {
   ) {
     @keep_secret(:crossed(@group_of(arrival).sign.name, @group_of(other).sign.name, arrival.at))
   }
+}
+
+spec fn once_if(condition: Bool) -> Int {
+  if condition { 1 } else { 0 }
 }

@@ -16,6 +16,13 @@ test "the party meets a group by entering its cell, and again only after they've
   expect encounters(play(Scene { ..scene, start: "3,1" }, "s")) == [(6, "3,1")]
 }
 
+test "staying together isn't a new encounter, whatever the party does there" {
+  // The ferryman is due to move each hour, but has nowhere to go.
+  scene = Scene { map: "f ~", groups: "Ferryman | f | a man | 1,1 | {each("", "1")}" }
+  journey = play(scene, each("s", "c", "f", "d", "a", "r"))
+  expect encounters(journey) == [(6, "1,1")] and journey.world.interrupted is none
+}
+
 test "a party and a group that come head on can't pass each other" {
   (start, pace) = (each(2..=7), each(1..=5))
   scene = Scene { groups: "Cart | c | a cart | {start},1 | {pace} | | | 1,1" }

@@ -19,15 +19,16 @@ pub data Roamer {
 
 // Moves it on a cell if it's due to. Returns whether it moved.
 pub fn Roamer.roam(edit self, campaign: Campaign, party: Hex, hour: Int, edit rng: Rng) -> Bool {
+  claim result == (@at != old @at)
+
   group = campaign.groups[@group]
   pace = group.pace else return false
   if hour - @since < pace { return false }
 
   @since = hour
   next = rng.choice(@choices(group, campaign, party, hour)) else return false
-  @at = next
   @steps_taken += 1
-  true
+  replace(edit @at, next) != next
 }
 
 // It halts, so that it's still there when the game master runs the encounter.

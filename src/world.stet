@@ -57,6 +57,10 @@ const hours_to_turn_back = 1
 const beyond_the_map = Ground { name: "the edge of the map", symbol: '×', tint: :grey }
 
 pub fn World.new(take campaign: Campaign, seed: Int) -> World {
+  claim every index, roamer in result.roamers {
+    World.encounter(index: index).calls.size == once_if(roamer.at == result.at)
+  }
+
   var rng = random.new(seed)
   hour = campaign.tables.day.dawn
   weather_ends = hour + campaign.tables.weathers[0].lasts.roll(edit rng)
@@ -147,19 +151,34 @@ pub fn World.work_at(edit self, activity: Activity) {
   }
 
   for hours_left in reverse 0..hours {
-    @hour += 1
-
-    // The party moves before the groups do, so two that come head on can't pass each other.
-    if hours_left == 0 { @complete(activity) }
-    if @hour >= @weather_ends { @turn_weather() }
-    if calendar.hour_of_day(@hour) == @campaign.tables.day.dusk { @eat() }
-    was_met = @move_groups()
-    @look_around()
+    was_met = @pass_hour(activity, is_last: hours_left == 0)
     if was_met and hours_left > 0 {
       @interrupted = Task { activity, hours_left }
       return @observe(:interrupted)
     }
   }
+}
+
+// Moves everything on by an hour. Returns whether a group came upon the party.
+fn World.pass_hour(edit self, activity: Activity, is_last: Bool) -> Bool {
+  // A group is met once if the party enters its cell, and once if it then enters the party's. So
+  // one that only stays with the party isn't met again.
+  claim @roamers.size == old @roamers.size
+  claim every index, roamer in old @roamers {
+    World.encounter(index: index).calls.size
+      == once_if(@at != old @at and roamer.at == @at)
+        + once_if(roamer.at != @at and @roamers[index].at == @at)
+  }
+
+  @hour += 1
+
+  // The party moves before the groups do, so two that come head on can't pass each other.
+  if is_last { @complete(activity) }
+  if @hour >= @weather_ends { @turn_weather() }
+  if calendar.hour_of_day(@hour) == @campaign.tables.day.dusk { @eat() }
+  was_met = @move_groups()
+  @look_around()
+  was_met
 }
 
 // Someone tells the party where it is, which takes no time.
