@@ -48,6 +48,18 @@ test "an encounter interrupts a march, which the same order then finishes" {
   expect play(ambush, "dsd").world.hour == 14
 }
 
+test "being told where they are drops an interrupted march" {
+  expect play(ambush, "dr").world.interrupted is none
+  expect play(ambush, "drd").world.hour == 9 + 4
+}
+
+test "changing a supply or removing a group leaves an interrupted march to be finished" {
+  var journey = play(ambush, "d")
+  journey.give(each(:restock(0, -1), :disband(0)))
+  journey.give(:spend_time(:march(:east)))
+  expect journey.world.hour == 10 and journey.world.at.grid_name() == "2,1"
+}
+
 test "an encounter wakes a camp" { expect play(ambush, "c").world.hour == 9 }
 
 test "groups that meet each other are only in the game master's log" {

@@ -25,7 +25,7 @@ pub type Activity = march(Direction) | wait | camp | forage
 pub type Change = Int where -max_amount <= it <= max_amount
 
 // What's left of an activity.
-pub data Task { activity: Activity, hours_left: Int }
+pub data Task { activity: Activity, hours_left: Size }
 
 // Something that happened, with the time and the cell that the party was really in.
 pub data Event { hour: Int, at: Hex, what: Happening }
@@ -145,12 +145,30 @@ pub fn World.take_events(edit self) -> List<Event> { replace(edit @events, []) }
 
 // Spends hours on an activity until it's done, or an encounter interrupts it.
 pub fn World.work_at(edit self, activity: Activity) {
+  // The hours that passed and those that are left come to what the activity costs.
+  claim if old @interrupted is some(task) and task.activity == activity {
+    @due() - old @hour == task.hours_left and @course == old @course
+  } else {
+    (old self).costs(activity, @course, @due() - old @hour)
+  }
+
+  claim World.pass_hour.calls.size == @hour - old @hour
+
+  // It's completed once, unless an encounter stops it short. No hour passes after an encounter.
+  claim World.complete.calls.size == once_if(@hour > old @hour and @interrupted is none)
+  claim before World.pass_hour(_, _, _) { not World.encounter called }
+  claim if @interrupted is some(task) {
+    task.activity == activity and task.hours_left > 0 and @at == old @at and World.encounter called
+  }
+
   hours = match @interrupted.take() {
     some(task) if task.activity == activity => task.hours_left
     else => @begin(activity)
   }
 
   for hours_left in reverse 0..hours {
+    invariant World.complete.calls.size == once_if(hours > 0 and hours_left == 0)
+
     was_met = @pass_hour(activity, is_last: hours_left == 0)
     if was_met and hours_left > 0 {
       @interrupted = Task { activity, hours_left }
@@ -161,6 +179,24 @@ pub fn World.work_at(edit self, activity: Activity) {
 
 // Moves everything on by an hour. Returns whether a group came upon the party.
 fn World.pass_hour(edit self, activity: Activity, is_last: Bool) -> Bool {
+  claim @hour == old @hour + 1
+
+  // They eat at dusk and at no other time. Nothing else changes their pack but the end of a forage.
+  claim Pack.eat.calls.size == once_if(@hour % 24 == @campaign.tables.day.dusk)
+  claim (is_last and activity is :forage)
+    or if Pack.eat called { @pack.is_after_meal(old @pack) } else { @pack == old @pack }
+
+  // They only move as a march ends, and then by one cell on their course, if it can be entered.
+  claim if is_last and activity is :march(direction) {
+    every cell: Hex {
+      if (old @course).leads_to(old @at, direction.offset, cell) {
+        @at == if @campaign.land.terrain_of(cell)?.hours is none { old @at } else { cell }
+      }
+    }
+  } else {
+    @at == old @at
+  }
+
   // A group is met once if the party enters its cell, and once if it then enters the party's. So
   // one that only stays with the party isn't met again.
   claim @roamers.size == old @roamers.size
@@ -183,6 +219,15 @@ fn World.pass_hour(edit self, activity: Activity, is_last: Bool) -> Bool {
 
 // Someone tells the party where it is, which takes no time.
 pub fn World.guide(edit self) {
+  // Neither a veer nor a march that was begun on one outlives this.
+  claim @veer is :straight and @interrupted is none
+  claim identical(self, World {
+    ..old self,
+    veer: @veer,
+    interrupted: @interrupted,
+    events: @events,
+  })
+
   @interrupted = none
   @straighten()
   @observe(:guided(@at.minus(@campaign.start)))
@@ -196,6 +241,11 @@ pub fn World.can_restock(self, supply: Size, change: Change) -> Bool {
 // The party buys, finds or loses some of a supply, which takes no time.
 pub fn World.restock(edit self, supply: Size, change: Change) {
   require @can_restock(supply, change)
+  claim identical(self, World { ..old self, pack: @pack, events: @events })
+  claim @pack.stocks.size == old @pack.stocks.size
+  claim every index, stock in old @pack.stocks {
+    @pack.stocks[index].amount == stock.amount + if index == supply { change } else { 0 }
+  }
 
   before = @pack
   @pack.stocks[supply].amount += change
@@ -205,6 +255,9 @@ pub fn World.restock(edit self, supply: Size, change: Change) {
 
 // Takes a group off the map, as when it's slain.
 pub fn World.disband(edit self, group: Size) {
+  claim identical(self, World { ..old self, roamers: @roamers, events: @events })
+  claim @roamers == (old @roamers).filter(roamer => roamer.group != group)
+
   @roamers.retain(roamer => roamer.group != group)
   @keep_secret(:disbanded(@campaign.groups[group].sign.name))
   @look_around()
@@ -224,6 +277,29 @@ fn World.begin(edit self, activity: Activity) -> Int {
       calendar.hours_until(@hour, @campaign.tables.day.dawn)
     }
   }
+}
+
+// The hour at which the latest activity ended, or will end if it's taken up again.
+spec fn World.due(self) -> Int { @hour + (@interrupted?.hours_left else 0) }
+
+// The tables give this many hours for an activity that begins now, on this course if it's a march.
+spec fn World.costs(self, activity: Activity, course: Veer, hours: Int) -> Bool {
+  day = @campaign.tables.day
+  match activity {
+    :wait => hours == 1
+    :forage => hours == day.forage_hours
+    :camp => 1 <= hours <= 24 and (@hour + hours - day.dawn) % 24 == 0
+    :march(direction) => every cell: Hex {
+      if course.leads_to(@at, direction.offset, cell) { @costs_to_enter(cell, hours) }
+    }
+  }
+}
+
+spec fn World.costs_to_enter(self, cell: Hex, hours: Int) -> Bool {
+  walking = @campaign.land.terrain_of(cell)?.hours else return hours == 1
+  hunger = @pack.stocks.sum(stock => if stock.is_short { stock.supply.slows } else { 0 })
+  @campaign.tables.weathers.get(@weather_kind) is some(sky)
+    and hours == walking + sky.slows + hunger
 }
 
 fn World.complete(edit self, activity: Activity) {

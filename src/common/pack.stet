@@ -33,6 +33,12 @@ pub fn Pack.eat(edit self) {
   }
 }
 
+// This is what a meal leaves of the earlier pack.
+pub spec fn Pack.is_after_meal(self, earlier: Pack) -> Bool {
+  @stocks.size == earlier.stocks.size
+    and every index, before in earlier.stocks { is_after_meal(@stocks[index], before) }
+}
+
 // The party either has a full ration, or eats all that there is and goes short.
 spec fn is_after_meal(after: Stock, before: Stock) -> Bool {
   eaten = before.amount - after.amount
