@@ -1,6 +1,7 @@
 // Campaigns for tests to share.
+import random { Rng }
 import ./campaign/campaign { Campaign }
-import ./journey { Journey }
+import ./journey { Journey, Order }
 import ./keys
 
 const sample_map_bytes: [u8] = embed "../sample/map.txt"
@@ -71,4 +72,59 @@ pub fn play(scene: Scene, typed: Str) -> Journey {
   }
 
   journey
+}
+
+// A small, crowded wilderness, in which a party soon gets lost, runs short and is interrupted.
+pub fn random_scene(edit rng: Rng) -> Scene {
+  var rows = List<Text>(), open_cells = List<Text>()
+  for row in 1..=6 {
+    var line = ""
+    for column in 1..=6 {
+      symbol = if row == column { 'm' } else { "mmmmnn.fq~".char_list()[rng.below(10)] }
+      line.push_char(symbol)
+      if symbol != '~' { open_cells.push("{column},{row}") }
+    }
+
+    rows.push(line)
+  }
+
+  at = List.filled_by(12, _ => open_cells[rng.below(open_cells.size)])
+  Scene {
+    map: rows.join("\n"),
+    start: at[0],
+    weather: """
+      clear | 2d8 | clear 1; rain 2; fog 1
+      rain  | 1d6 | clear 2; fog 1 | 1 | 1 | 10
+      fog   | 1d4 | clear 1        |   | 0 | 30
+      """,
+    supplies: "food {rng.below(20)}; water {rng.below(10)}",
+    places: """
+      Tower | T | {at[1]} | landmark | hidden ghost
+      Spire | S | {at[2]} | landmark
+      Inn   | I | {at[3]} | site     | hidden cellar
+      Well  | W | {at[4]} | site
+      Hoard | H | {at[5]} | secret   | hidden gold
+      """,
+    groups: """
+      Vorn  | v | riders  | {at[6]}  | 2 |      | 3 | |     | hidden toll
+      Wolf  | w | a wolf  | {at[7]}  | 1 |      | 2 | | yes
+      Scout | s | riders  | {at[8]}  | 3
+      Troll | t | a giant | {at[9]}  |   |      |   | | yes
+      Ogre  | o | an ogre | {at[10]}
+      Guard | g | a guard | 1,1      | 2 | maze; hills; plains; forest; quick; water | | 6,6
+      """,
+    maze_lost: 40,
+    maze_sight: rng.below(4),
+    seed: rng.below(1 << 48),
+  }
+}
+
+// Most of these are marches. The journey may not allow it.
+pub fn random_order(edit rng: Rng) -> Order {
+  letters = "weadzxweadzxweadzxscfrig".char_list()
+  match letters[rng.below(letters.size)] {
+    'i' => :restock(rng.below(2), rng.between(-5, 9))
+    'g' => :disband(rng.below(6))
+    key => keys.order_for(key) else panic("{key} isn't an order")
+  }
 }

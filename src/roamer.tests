@@ -49,6 +49,11 @@ test "the party notes a group once as it comes into sight, by its looks" {
   expect sightings(play(scene, "sss")) == ["We see six riders, at 2E."]
 }
 
+test "the party notes a group that's in sight as it sets out" {
+  expect sightings(play(Scene { groups: "Vorn | v | six riders | 2,1" }, "s"))
+    == ["We see six riders, at 1E."]
+}
+
 test "a stealthy group isn't seen from another cell" {
   scene = Scene { groups: "Spy | s | a peddler | 2,1 | | | | | yes" }
   expect play(scene, "s").knowledge == play(Scene {}, "s").knowledge

@@ -26,7 +26,10 @@ pub type Knowledge {
 
 pub Knowledge is Equal
 
-pub fn Knowledge.new(take sight: Sight) -> Knowledge { Knowledge { sight } }
+// They've seen no group yet, so those in sight are news at their first look around.
+pub fn Knowledge.new(take sight: Sight) -> Knowledge {
+  Knowledge { sight: Sight { ..sight, groups: [] } }
+}
 
 // Takes in an observation, and returns what the party writes of it.
 pub fn Knowledge.learn(edit self, hour: Int, observation: Observation) -> List<Entry> {
