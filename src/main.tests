@@ -16,11 +16,13 @@ fn with_sample(scene: fn()) {
   })
 }
 
-fn screen(program: HostProcess) -> Text {
+fn frame(program: HostProcess) -> tui.Frame {
   var pane = tui.Pane.new(80, 24, 0)
   _ = pane.push(program.terminal_output().bytes)
-  pane.frame(0).text()
+  pane.frame(0)
 }
+
+fn screen(program: HostProcess) -> Text { frame(program).text() }
 
 // Types the keys, and waits for the screen to show the text.
 fn press(program: HostProcess, keys: Str, expected: Str) {
@@ -71,6 +73,34 @@ test "o exports the diary of the view that's showing, and not the other" with sc
     expect scenarios.read_file("trip/players-diary.md") is some(theirs)
       and theirs.contains("We march east")
       and not theirs.contains("Vorn")
+  })
+}
+
+// The players' screens, as the terminal draws them over the game master's, and the diary's file.
+fn all_the_players_get(folder: Str, map: Str) -> (List<List<List<tui.Run>>>, Text?) {
+  program = start("{folder} --map {map} --tables tables.txt --seed 1")
+  var screens = List<List<List<tui.Run>>>()
+  for keys in ["ddop", "?", "?e", "o", "Ggkp", "u", "G?pp", "Gi]\rrp", "c", "o"] {
+    press(program, keys, "PLAYERS' VIEW")
+    _ = tasks.sleep(1s)
+    screens.push(frame(program).runs())
+  }
+
+  program.type_text("q")
+  expect program.wait_for_exit(1s) == 0
+  (screens, scenarios.read_file("{folder}/players-diary.md"))
+}
+
+test "the terminal and the diary's file give the players no secret" with scenarios {
+  with_sample(() => {
+    other = sample_map()
+      .replace("Vorn", "Zed")
+      .replace("Wolf pack", "Dogs")
+      .replace("The reeve", "A spy")
+      .replace("12,5  | secret", "5,8 | secret")
+    scenarios.write_file("other.txt", other)
+    theirs = all_the_players_get("trip", "map.txt")
+    expect theirs.1 is not none and theirs == all_the_players_get("other", "other.txt")
   })
 }
 

@@ -1,11 +1,13 @@
 // Whole journeys, checked for anything that reaches the players without having been observed.
+import random
 import extra/term_ui as ui
 import extra/tui { Run }
 import ./app { App }
 import ./campaign/campaign { Campaign }
 import ./campaign/places
+import ./common/board { Camera }
 import ./common/hex { Hex }
-import ./fixtures { Scene, sample }
+import ./fixtures { Scene, random_scene, sample }
 import ./journey { Journey, Order }
 import ./players/export
 import ./players/observation { Sign }
@@ -27,7 +29,7 @@ fn all_they_get(take journey: Journey) -> (Text, List<List<Run>>) {
   (export.markdown(app.journey.knowledge, app.journey.diary), frame.runs())
 }
 
-test "the players can't tell if the secrets are different" (seed: Int, orders: List<Order>) {
+fn sample_with_other_secrets() -> Campaign {
   var other = sample()
   other.places.retain(place => place.visibility is not :secret)
   for edit place in other.places { place.note = "" }
@@ -46,14 +48,17 @@ test "the players can't tell if the secrets are different" (seed: Int, orders: L
     })
   }
 
-  expect all_they_get(travel(other, seed, orders)) == all_they_get(travel(sample(), seed, orders))
+  other
 }
 
-test "the players can't tell what lies beyond their sight, or where on the map they are" (
-  seed: Int,
-  orders: List<Order>,
-) {
-  // The party can't leave the island, and can see two cells out to sea.
+test "the players can't tell if the secrets are different" (seed: Int, orders: List<Order>) {
+  expect all_they_get(travel(sample_with_other_secrets(), seed, orders))
+    == all_they_get(travel(sample(), seed, orders))
+}
+
+// An island alone, and the same one near land. The party can't leave it, and can see two cells out
+// to sea.
+fn islands() -> (Campaign, Campaign) {
   sea = "~ ~ ~ ~ ~ ~ ~"
   rows = [sea, sea, "~ ~ m n f ~ ~", "~ ~ . m m ~ ~", "~ ~ f m n ~ ~", sea, sea]
   alone = Scene { map: rows.join("\n"), start: "4,4", maze_lost: 50 }
@@ -65,8 +70,103 @@ test "the players can't tell what lies beyond their sight, or where on the map t
     groups: "Giant | g | a giant | 9,6",
   }
 
-  expect all_they_get(travel(near_land.campaign(), seed, orders))
-    == all_they_get(travel(alone.campaign(), seed, orders))
+  (alone.campaign(), near_land.campaign())
+}
+
+test "the players can't tell what lies beyond their sight, or where on the map they are" (
+  seed: Int,
+  orders: List<Order>,
+) {
+  (alone, near_land) = islands()
+  expect all_they_get(travel(near_land, seed, orders)) == all_they_get(travel(alone, seed, orders))
+}
+
+// The interface as it's used at a table, by keys alone.
+data Sitting { app: App, session: ui.Session }
+
+// The screen is wide enough for both of the game master's maps.
+fn Sitting.new(take app: App) -> Sitting { Sitting { app, session: ui.Session.new((132, 24)) } }
+
+fn Sitting.press(edit self, keys: Str) -> tui.Frame {
+  @session.send_keys(keys, uses_alt: false)
+  @session.render((edit provider) => with ui.View = edit provider { view.show(edit @app) })
+}
+
+const shared_keys: List<Text> = [
+  "w", "e", "a", "d", "z", "x", "w", "e", "a", "d", "z", "x", "s", "c", "f", "u", "o", "m",
+  "\x1b[A", "\x1b[C", "\x1b[5~",
+]
+
+// Turns in the game master's view, each followed by one in the players'. She also uses `her_keys`.
+fn random_keys(seed: Int, her_keys: [Text]) -> List<Text> {
+  hers = shared_keys + her_keys + ["?p", "gp\x1b", "i]\r", "i-\x1b"]
+  theirs = shared_keys + ["?", "?", "r", "g", "i", "k"]
+  var rng = random.new(seed), keys = List<Text>()
+  for _ in 0..3 {
+    keys += rng.sample(hers, 3) + ["p"] + rng.sample(theirs, 4)
+
+    // If the help is open, the first of these only closes it.
+    keys += ["G", "G"]
+  }
+
+  keys + ["p"]
+}
+
+// The screen after each key that leaves the players' view showing, and then their diary.
+fn all_they_watch(
+  take campaign: Campaign,
+  seed: Int,
+  keys: [Text],
+) -> (List<List<List<Run>>>, Text) {
+  var sitting = Sitting(App { journey: Journey.new(campaign, seed) })
+  var screens = List<List<List<Run>>>()
+  for key in keys {
+    frame = sitting.press(key)
+    if not frame.text().contains("GAME MASTER ONLY") { screens.push(frame.runs()) }
+  }
+
+  expect screens.size >= 16
+  (screens, export.markdown(sitting.app.journey.knowledge, sitting.app.journey.diary))
+}
+
+test "no key shows the players a secret" (seed: Int) {
+  keys = random_keys(seed, ["r", "gk", "gk"])
+  expect all_they_watch(sample_with_other_secrets(), seed, keys)
+    == all_they_watch(sample(), seed, keys)
+}
+
+test "no key shows the players what's out of sight, or their true cell" (seed: Int) {
+  (alone, near_land) = islands()
+  keys = random_keys(seed, ["r"])
+  expect all_they_watch(near_land, seed, keys) == all_they_watch(alone, seed, keys)
+}
+
+test "no key shows the players that they've veered" (seed: Int) {
+  // The edge is too far off to be seen.
+  lost = Scene { map: "{"m".repeat(49)}\n".repeat(49), start: "25,25", maze_sight: 1 }
+  sure = Scene { ..lost, maze_lost: 0 }
+  keys = random_keys(seed, [])
+  expect all_they_watch(lost.campaign(), seed, keys) == all_they_watch(sure.campaign(), seed, keys)
+}
+
+test "nothing of the game master's view is left in the players'" (seed: Int) {
+  var rng = random.new(seed)
+  var sitting = Sitting(App { journey: Journey.new(random_scene(edit rng).campaign(), seed) })
+  for key in random_keys(seed, ["r", "gk"]) {
+    frame = sitting.press(key)
+    text = frame.text()
+    if text.contains("GAME MASTER ONLY") { continue }
+    for secret in [
+      "hidden", "Hoard", "Vorn", "Wolf", "Scout", "Troll", "Ogre", "Guard", "veer", "think",
+    ] {
+      expect not text.contains(secret)
+    }
+
+    if key != "p" { continue }
+    camera = Camera { zoom: sitting.app.camera.zoom }
+    var fresh = Sitting(App { journey: sitting.app.journey, audience: :players, camera })
+    expect frame.runs() == fresh.press("").runs()
+  }
 }
 
 test "the chart of a party that never veers is true, and has just the cells that came in sight" (
