@@ -28,7 +28,7 @@ pub type Journey {
   steps: List<Step> = [],
 }
 
-pub fn Journey.new(take campaign: Campaign, seed: Int) -> Journey {
+pub fn Journey.new(take campaign: Campaign, seed: Int) -> Journey uses nothing {
   start = World.new(campaign, seed)
   var journey = Journey { knowledge: Knowledge.new(start.sight()), world: start }
   journey.record_events()
@@ -52,8 +52,10 @@ pub fn Journey.allows(self, order: Order) -> Bool {
   }
 }
 
-pub fn Journey.give(edit self, order: Order) {
+// It can't read the clock or roll other dice, so an order that's undone or replayed goes the same.
+pub fn Journey.give(edit self, order: Order) uses nothing {
   require @allows(order)
+  claim @orders() == (old self).orders() + [order]
 
   // Nobody is met but by moving, which takes time.
   claim never uses World.encounter except [World.pass_hour]
@@ -84,6 +86,12 @@ fn Journey.record_events(edit self) {
 fn Journey.record(edit self, event: Event) {
   claim if event.what is :secret(_) {
     identical(@knowledge, old @knowledge) and @diary == old @diary
+  }
+
+  // What they write is added to the diary, at that hour and where they believe they are.
+  claim (old @diary).is_prefix_of(@diary)
+  claim every entry in @diary[old @diary.size..] {
+    entry.at == @knowledge.at and entry.hour == event.hour
   }
 
   match event.what {

@@ -31,7 +31,8 @@ type Failure { message: Text }
 // How long the program has to finish after a signal such as SIGTERM.
 const time_to_stop = 5s
 
-const save_interval = 200ms
+// This leaves time to write the file within a fifth of a second of a step.
+const save_interval = 150ms
 
 // Checks both files before anything is saved.
 fn read_campaign(map: cli.File, tables: cli.File, seed: Int) -> Saved {

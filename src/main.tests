@@ -4,6 +4,7 @@ import tasks
 import extra/tui
 import server/scenarios { CommandResult, HostProcess, becomes_true, run_command, start_command }
 import ./fixtures { sample_map, sample_tables }
+import ./journey { Order }
 import ./keys
 
 const new_journey = "trip --map map.txt --tables tables.txt --seed 1"
@@ -127,6 +128,81 @@ test "however the program is stopped, the journey carries on with its undo" with
   })
 }
 
+fn saved_orders() -> List<Order> {
+  json.decode_saved<Saved>(scenarios.read_file("trip/journey.json") else "").orders
+}
+
+test "a step is saved on leaving, even before it was due to be" with scenarios {
+  ending = each("q", "ctrl-c", "term", "hangup", "end of input")
+  with_sample(() => {
+    program = start(new_journey)
+    press(program, "", "At 4,8")
+    program.type_text("s")
+    _ = tasks.sleep(50ms)
+    expect screen(program).contains("07:00") and saved_orders().is_empty()
+    match ending {
+      "q" => program.type_text("q")
+      "ctrl-c" => program.type_text("\x03")
+      "term" => program.signal(:term)
+      "hangup" => program.signal(:hup)
+      else => program.close_input()
+    }
+
+    expect program.wait_for_exit(10s) is not none and saved_orders() == [:spend_time(:wait)]
+  })
+}
+
+test "every kind of step is saved in a fifth of a second, in either view" with scenarios {
+  with_sample(() => {
+    program = start(new_journey)
+    press(program, "", "At 4,8")
+    for (typed, steps) in [
+      ("d", 1),
+      ("r", 2),
+      ("i+\r", 3),
+      ("gk", 4),
+      ("u", 3),
+      ("ps", 4),
+      ("u", 3),
+      ("d?", 4),
+    ] {
+      program.type_text(typed)
+      _ = tasks.sleep(200ms)
+      expect saved_orders().size == steps
+    }
+  })
+}
+
+test "keys that keep coming don't put a save off" with scenarios {
+  with_sample(() => {
+    program = start(new_journey)
+    press(program, "", "At 4,8")
+    for typed in 1..=10 {
+      program.type_text("r")
+      _ = tasks.sleep(70ms)
+      expect saved_orders().size >= typed - 2
+    }
+  })
+}
+
+// Plays a sitting, and returns the game master's diary as it ends.
+fn sitting(arguments: Str, typed: Str) -> Text? {
+  program = start(arguments)
+  press(program, "{typed}o", "Wrote master-diary.md.")
+  program.type_text("q")
+  expect program.wait_for_exit(1s) == 0
+  scenarios.read_file("trip/master-diary.md")
+}
+
+test "a journey with no seed has the same past and future in its next sitting" with scenarios {
+  with_sample(() => {
+    ahead = sitting("trip --map map.txt --tables tables.txt", "deei]\rgkcdfrdc")
+    expect ahead is not none and sitting("trip", "") == ahead
+    expect sitting("trip", "uuuu") != ahead
+    expect sitting("trip", "frdc") == ahead
+  })
+}
+
 test "a journey is never saved over, by a new one or by a second terminal" with scenarios {
   with_sample(() => {
     expect run_command("trip").stderr.contains("trip: it has no journey")
@@ -173,6 +249,7 @@ test "a full disk is reported, and the save is tried again" with scenarios {
 
 test "whatever fails, the save is the journey as it was after some step" with scenarios {
   with_sample(() => {
+    var exit_code: Int? = none
     simulate(() => {
       program = start(new_journey)
       for key in ["d", "d", "s", "q"] {
@@ -180,12 +257,15 @@ test "whatever fails, the save is the journey as it was after some step" with sc
         program.type_text(key)
       }
 
-      _ = program.wait_for_exit(10s)
+      exit_code = program.wait_for_exit(10s)
     })
 
     if scenarios.read_file("trip/journey.json") is some(text) {
       orders = json.decode_saved<Saved>(text).orders
       expect orders == "dds".char_list().filter_map(keys.order_for).first_items(orders.size)
     }
+
+    // A success means that nothing was lost.
+    if exit_code == 0 { expect saved_orders().size == 3 }
   })
 }
