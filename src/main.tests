@@ -203,6 +203,17 @@ test "a journey with no seed has the same past and future in its next sitting" w
   })
 }
 
+test "each journey that's given no seed has dice of its own" with scenarios {
+  with_sample(() => {
+    seeds = ["one", "two"].map(name => {
+      press(start("{name} --map map.txt --tables tables.txt"), "", "At 4,8")
+      json.decode_saved<Saved>(scenarios.read_file("{name}/journey.json") else "").seed
+    })
+
+    expect seeds[0] != seeds[1]
+  })
+}
+
 test "a journey is never saved over, by a new one or by a second terminal" with scenarios {
   with_sample(() => {
     expect run_command("trip").stderr.contains("trip: it has no journey")

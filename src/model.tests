@@ -34,6 +34,8 @@ data Model {
   pins: Map<Text, Hex> = Map(),
   in_sight: List<(Text, Hex)> = [],
   diary: List<Entry> = [],
+  // The game master's lines about who met whom, with the hour and the party's true cell.
+  meetings: List<(Int, Hex, Text)> = [],
 }
 
 fn turned(offset: Hex, sixths: Int) -> Hex {
@@ -186,7 +188,9 @@ fn Model.enter(edit self) {
 fn Model.meet(edit self, index: Size) {
   @bands[index].moves_at = @hour + (@bands[index].group.pace else 0)
   @bands[index].truce_ends = @hour + 24
-  @write("We meet {@bands[index].group.looks}!")
+  group = copy @bands[index].group
+  @write("We meet {group.looks}!")
+  @meetings.push((@hour, @at, "Encounter: {group.sign.name}. {group.note}"))
 }
 
 // Returns whether the group moved.
@@ -208,6 +212,13 @@ fn Model.step(edit self, index: Size) -> Bool {
 
   @bands[index].at = @rng.choice(ways) else return false
   @bands[index].steps += 1
+  for other_index, other in @bands {
+    if other_index != index and other.at == @bands[index].at {
+      names = "{band.group.sign.name} and {other.group.sign.name}"
+      @meetings.push((@hour, @at, "{names} meet at {other.at.grid_name()}."))
+    }
+  }
+
   true
 }
 
@@ -301,6 +312,16 @@ fn Model.write(edit self, text: Str) { @diary.push(Entry { hour: @hour, at: @bel
 fn expect_same(journey: Journey, model: Model) {
   (now, known) = (journey.world, journey.knowledge)
   expect journey.diary == model.diary
+  expect journey.log.filter(entry => not entry.is_secret).map(entry => Entry {
+    hour: entry.hour,
+    at: entry.believed.minus(now.campaign.start),
+    text: entry.text,
+  }) == model.diary
+
+  expect journey.log
+      .filter(entry => entry.text.starts_with("Encounter") or entry.text.contains(" meet at "))
+      .map(entry => (entry.hour, entry.at, entry.text))
+    == model.meetings
   expect (now.hour, now.at, known.at) == (model.hour, model.at, model.believed)
   expect now.pack.stocks.map(stock => Int(stock.amount)) == model.amounts
   expect now.roamers.map(roamer => roamer.at) == model.bands.map(band => band.at)

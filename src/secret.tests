@@ -61,13 +61,19 @@ test "the players can't tell if the secrets are different" (seed: Int, orders: L
 fn islands() -> (Campaign, Campaign) {
   sea = "~ ~ ~ ~ ~ ~ ~"
   rows = [sea, sea, "~ ~ m n f ~ ~", "~ ~ . m m ~ ~", "~ ~ f m n ~ ~", sea, sea]
-  alone = Scene { map: rows.join("\n"), start: "4,4", maze_lost: 50 }
+  alone = Scene {
+    map: rows.join("\n"),
+    start: "4,4",
+    maze_lost: 50,
+    groups: "Goat | b | a goat | 5,4 | 2",
+  }
+
   near_land = Scene {
     ..alone,
     map: "n n n n n n n n n\n".repeat(2) + rows.map(row => "f {row} .").join("\n"),
     start: "5,6",
     places: "Tower | T | 1,6 | landmark",
-    groups: "Giant | g | a giant | 9,6",
+    groups: "Goat | b | a goat | 6,6 | 2\nGiant | g | a giant | 9,6",
   }
 
   (alone.campaign(), near_land.campaign())

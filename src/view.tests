@@ -39,6 +39,26 @@ test "the players' view has their map and their reckoning, and no true cell" {
   expect screen.contains(". G • @ f") and not screen.contains("~") and not screen.contains("6,8")
 }
 
+test "the players' screen shows a lost party's surroundings about where they think they are" {
+  // They veer right, and then have the tower on their left hand and the riders straight ahead.
+  scene = Scene {
+    map: "f m f f\n f . f f\nf f . f",
+    start: "2,1",
+    places: "Tower | T | 3,2 | landmark",
+    groups: "Vorn | v | six riders | 3,3",
+  }
+
+  screen = screen_of(play(scene, "d"), "pm")
+
+  // The middle of the map's panel.
+  expect screen.lines()[10..13].map(line => "{line.first_bytes(40).trim_prefix("│").trim_end()}")
+    == ["                  f T", "                 • @ !", "                  f f"]
+
+  expect screen.contains("Our reckoning: 1E") and not screen.contains("Here:")
+  expect screen.contains("1/06:00 We set out.") and screen.contains("1/08:00 We see six riders")
+  expect screen_of(play(scene, "s".repeat(14)), "p").contains("Day 1, 20:00, night")
+}
+
 test "only G leaves the players' view" (key: Char) {
   expect screen_after("pG").contains("GAME MASTER")
   if key != 'G' { expect screen_after("p{key}").contains("PLAYERS' VIEW") }
@@ -95,6 +115,11 @@ test "the list of groups opens at the nearest, which k removes" {
   expect screen_of(journey, "g").contains("f Far, at 7,1")
   expect screen_of(journey, "gk").contains("Taken off the map: Near.")
   expect not screen_of(journey, "gkp").contains("Here:")
+}
+
+test "k removes the group that's selected, after others have gone" {
+  journey = play(Scene { groups: "Ash | a | a | 2,1\nElm | e | b | 3,1\nOak | o | c | 4,1" }, "")
+  expect screen_of(journey, "gkg\x1b[Bk").contains("Taken off the map: Oak.")
 }
 
 test "the dialogs cope with empty lists" {

@@ -89,3 +89,14 @@ test "a damaged file is read or refused, without a panic" (position: u16, byte: 
   _ = parse(damaged(sample_map(), position, byte), sample_tables()) catch _ {}
   _ = parse(sample_map(), damaged(sample_tables(), position, byte)) catch _ {}
 }
+
+test "two places can't share a name, since the party finds itself by it" {
+  expect complaint("Fordhaven", "Greywatch")
+    == `map: name: an earlier row is also called "Greywatch"`
+}
+
+test "neither a forage nor a group's step can take no time" {
+  expect complaint("20   | 4", "20   | 0")
+    == "tables: forage hours: expected a number from 1 to 1,000,000"
+  expect complaint("13,9  | 4", "13,9  | 0") == "map: pace: expected a number from 1 to 1,000,000"
+}
