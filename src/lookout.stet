@@ -26,10 +26,6 @@ pub fn Lookout.glimpses(self, land: Land) -> List<Glimpse> {
   reach = min(@range, land.span())
   var glimpses = List<Glimpse>()
   for r in -reach..reach + 1 {
-    invariant every done: Hex {
-      if land.has(@at) and done.r < r { @is_covered(done, glimpses, land) }
-    }
-
     for q in -reach..reach + 1 {
       invariant every done: Hex {
         if land.has(@at) and (done.r < r or (done.r == r and done.q < q)) {
