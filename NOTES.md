@@ -5,6 +5,7 @@
 - **Does a journey outlast a sitting?** The spec doesn't say. A table rarely crosses a wilderness in one evening, so it's saved as it goes.
 - **May the players' map start with places they've heard of?** The spec says "only what the party observed", so it starts blank.
 - **Should a lost party notice that a landmark isn't where they drew it?** The spec has them "veer without knowing it", so their map shows it only where they drew it. The game master can tell them where they are.
+- **Should undo in the players' view take back the game master's own steps?** It does, as in hers. If that step removed a group that's out of sight, they see "Undone." and no change, so they can tell that she did something, though not what.
 
 ## Rules that must always hold
 1. The players never see or read anything that their party didn't observe.
@@ -32,6 +33,7 @@ Getting lost
 Seeing
 - They see as far as the lower of the terrain's and the weather's `sight`, and only their own cell from dusk to dawn. Nothing blocks a line of sight.
 - A distant view only fills blanks on their map. They redraw the cell that they're in, and all that's in sight from reaching a known place, or being told where they are, until their next march ends.
+- The diary notes a group as it comes into sight, or is in sight at the start, unless one with the same looks already was.
 - The players' positions are counted from where they set out, in rows north or south and cells east or west, so they say nothing of the true map.
 
 Groups
