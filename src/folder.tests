@@ -1,4 +1,5 @@
-import ./fixtures { Scene, play }
+import system { FakeDisk }
+import ./fixtures { Scene, play, sample_map, sample_tables }
 
 // The party means to go east, veers to the right, and comes on a cave and a troll.
 fn lost_journey() -> Journey {
@@ -107,4 +108,36 @@ test "what a lost party sights is put that far from where they think they are" {
     - 08:00 (1E) We see six riders, at 2E.
 
     """
+}
+
+// The seed tells one journey from another.
+fn start_in(name: Str, seed: Int) -> Folder {
+  create("./{name}", Saved { map: sample_map(), tables: sample_tables(), seed })
+}
+
+fn Folder.save_a_step(edit self) {
+  var journey = @journey()
+  journey.give(:guide)
+  @save(journey)
+}
+
+// The seed of the journey that's saved under this name, and how many steps it has.
+fn kept_in(name: Str) -> (Int, Int)? {
+  saved = json.decode_saved<Saved>(try Fs.files.get("{name}/journey.json"))
+  (saved.seed, saved.orders.size)
+}
+
+with Fs, Disk, FileInfo, FileControl = FakeDisk.new()
+
+test "a journey whose folder is renamed isn't saved over the one that took its name" {
+  var first = start_in("trip", seed: 1)
+  io.rename("trip", "old")
+  var second = start_in("trip", seed: 2)
+  second.save_a_step()
+  second.save_a_step()
+  first.save_a_step()
+  expect kept_in("trip") == (2, 2) and kept_in("old") == (1, 1)
+
+  first.export_diary(first.journey(), :master)
+  expect io.exists("old/master-diary.md") and not io.exists("trip/master-diary.md")
 }
