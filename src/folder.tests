@@ -141,3 +141,40 @@ test "a journey whose folder is renamed isn't saved over the one that took its n
   first.export_diary(first.journey(), :master)
   expect io.exists("old/master-diary.md") and not io.exists("trip/master-diary.md")
 }
+
+type Name = a | b
+
+// What can be done in a terminal, or to a folder from outside.
+type Act = start(Name) | step(terminal: u8) | rename(Name) | remove(Name) | make(Name)
+
+test "whatever is done to the folders, a save changes its own journey and no other" (
+  acts: List<Act>,
+) {
+  var terminals: List<Folder> = [start_in("a", seed: 0)]
+  for act in acts.first_items(12) {
+    match act {
+      :start(name) => if not io.exists("./{name.name}") {
+        terminals.push(start_in(name.name, seed: terminals.size))
+      }
+      :rename(to) => _ = io.rename_new(if to is :a { "b" } else { "a" }, "./{to.name}") catch _ {}
+      :remove(name) => io.remove_tree("./{name.name}")
+      :make(name) => io.make_folders("./{name.name}")
+      :step(terminal) => expect_own_save(edit terminals[Int(terminal) % terminals.size])
+    }
+  }
+}
+
+// It has to succeed if its journey is still on the disk, and mustn't seem to if it's nowhere.
+fn expect_own_save(edit home: Folder) {
+  (seed, before) = (home.saved.seed, Name.all.map(name => kept_in(name.name)))
+  var is_saved = true
+  home.save_a_step() catch _ { is_saved = false }
+  latest = (seed, home.saved.orders.size)
+  after = Name.all.map(name => kept_in(name.name))
+  expect is_saved == after.has(latest)
+  for index, earlier in before {
+    if earlier is some(kept) {
+      expect after[index] == if kept.0 == seed { latest } else { kept }
+    }
+  }
+}
