@@ -48,5 +48,6 @@ Files
 - The program always opens in the game master's view.
 - A new journey is refused in a folder that has one, and only one terminal can have a journey open.
 - Steps are saved within a fifth of a second, and on leaving. If that fails, play goes on under a warning, and leaving unsaved exits with 1.
+- An open journey follows its folder if that's renamed, and is never saved over another. If the folder is deleted, making it again rescues the journey. Links inside it aren't followed.
 - A saved journey is its files, seed and orders, played again. So a change to any rule, or to the order of the rolls, changes the past of saved journeys.
 - An export replaces the earlier one, and undo doesn't change it.

@@ -15,20 +15,26 @@ pub table diary_name(audience: Audience) -> Str {
   :players => "players-diary.md"
 }
 
-// The lock keeps a second copy of the program from saving over this one's steps.
-pub type Folder { path: Path, lock: io.Lock, saved: Saved }
+// The lock keeps a second copy of the program from saving over this one's steps. Files are written
+// through `opened`, which is the folder that's locked, since `path` may come to name another.
+pub type Folder { path: Path, opened: io.Folder, lock: io.Lock, saved: Saved }
 
 pub data Unusable { reason: Text }
 
 // Saves a new journey, unless the folder already has one.
 pub fn create(path: Path, take saved: Saved) -> Folder {
   io.make_folders(path)
-  held = lock(path)
-  io.save_new("{path}/{save_name}", json.encode(saved)) catch io.Error { reason: :exists, .. } {
+  move_into(path, saved) catch io.Error { reason: :exists, .. } {
     fail Unusable { reason: "it already has a journey. To carry on, give only the folder" }
   }
+}
 
-  Folder { path, lock: held, saved }
+// Locks a folder that has no journey, and saves this one there.
+fn move_into(path: Path, take saved: Saved) -> Folder {
+  opened = io.Folder.open_to_edit(path)
+  held = lock(opened)
+  opened.save_new(save_name, json.encode(saved))
+  Folder { path, opened, lock: held, saved }
 }
 
 pub fn open(path: Path) -> Folder {
@@ -36,16 +42,17 @@ pub fn open(path: Path) -> Folder {
     fail Unusable { reason: "it has no journey. To start one, give --map and --tables" }
   }
 
-  held = lock(path)
-  saved = json.decode_saved<Saved>(io.read("{path}/{save_name}")) catch json.Error(e) {
+  opened = io.Folder.open_to_edit(path)
+  held = lock(opened)
+  saved = json.decode_saved<Saved>(opened.read(save_name)) catch json.Error(e) {
     fail damaged("{e}")
   }
 
-  Folder { path, lock: held, saved }
+  Folder { path, opened, lock: held, saved }
 }
 
-fn lock(path: Path) -> io.Lock {
-  io.lock("{path}/", 0s) catch io.Error { reason: :busy, .. } {
+fn lock(opened: io.Folder) -> io.Lock {
+  opened.lock(0s) catch io.Error { reason: :busy, .. } {
     fail Unusable { reason: "its journey is open in another terminal" }
   }
 }
@@ -63,7 +70,10 @@ pub fn Folder.journey(self) -> Journey {
 
 pub fn Folder.save(edit self, journey: Journey) {
   @saved.orders = journey.orders()
-  io.save("{@path}/{save_name}", json.encode(@saved))
+  @opened.save(save_name, json.encode(@saved)) catch io.Error { reason: :missing, .. } {
+    // The folder has been deleted. Making it again rescues the journey.
+    self = move_into(@path, copy @saved) catch Unusable(_) { fail io.error(@path, :busy) }
+  }
 }
 
 pub fn Folder.export_diary(self, journey: Journey, audience: Audience) {
@@ -72,5 +82,5 @@ pub fn Folder.export_diary(self, journey: Journey, audience: Audience) {
     :players => players_export.markdown(journey.knowledge, journey.diary)
   }
 
-  io.save("{@path}/{diary_name(audience)}", text)
+  @opened.save(diary_name(audience), text)
 }

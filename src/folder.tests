@@ -178,3 +178,13 @@ fn expect_own_save(edit home: Folder) {
     }
   }
 }
+
+test "a journey whose folder is deleted is saved once the folder is made again" {
+  var home = start_in("trip", seed: 1)
+  io.remove_tree("trip")
+  expect home.save_a_step() fails io.Error { reason: :missing, .. }
+  io.make_folders("trip")
+  home.save_a_step()
+  expect kept_in("trip") == (1, 2)
+  expect open("trip") fails Unusable { reason: "its journey is open in another terminal" }
+}
