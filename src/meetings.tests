@@ -70,6 +70,18 @@ test "groups that meet each other are only in the game master's log" {
   expect journey.diary == play(Scene {}, "ss").diary
 }
 
+// The lines about groups that meet each other in three hours.
+fn crossings(groups: [Str]) -> List<Text> {
+  journey = play(Scene { map: ". ".repeat(9), groups: groups.join("\n") }, "sss")
+  journey.log.map(entry => entry.text).filter(text => text.contains(" meet at "))
+}
+
+test "groups that travel together, or one behind the other, don't meet at each step" {
+  cart = "Cart | c | a cart | 5,1 | 1 | | | 9,1"
+  other = "Guard | g | a guard | {each(4, 5)},1 | 1 | | | 9,1"
+  expect crossings(each([cart, other], [other, cart])).is_empty()
+}
+
 // The rule in the spec's words, with the groups starting close by so that they often meet.
 test "each hour, the encounters are with just the groups that have come together" (
   seed: Int,
