@@ -104,3 +104,25 @@ test "each hour, the encounters are with just the groups that have come together
     }
   }
 }
+
+// This goes by the map as the game master sees it on the hour, so the order of moves has no part.
+test "each hour, groups meet just if they've come together or passed head on" (seed: Int) {
+  groups = "A | a | a | 1,1 | 1\nB | b | b | 1,1 | 1\nC | c | c | 3,1 | 2\nD | d | d | 2,2"
+  var journey = play(Scene { map: "q q q\n".repeat(2), groups, seed }, "")
+  for _ in 0..20 {
+    before = journey.world.roamers.map(roamer => roamer.at)
+    logged = journey.log.size
+    journey.give(:spend_time(:wait))
+    after = journey.world.roamers.map(roamer => roamer.at)
+    lines = journey.log[logged..].map(entry => entry.text)
+    for one, name in ["A", "B", "C", "D"] {
+      for two, other in ["A", "B", "C", "D"] {
+        has_joined = after[one] == after[two]
+        has_passed = after[one] == before[two] and after[two] == before[one]
+        wordings = ["{name} and {other} meet", "{other} and {name} meet"]
+        expect lines.count(line => wordings.any(wording => line.starts_with(wording)))
+          == if before[one] != before[two] and (has_joined or has_passed) { 1 } else { 0 }
+      }
+    }
+  }
+}
