@@ -41,7 +41,7 @@ Groups
 - An encounter interrupts a march, a camp or a forage. The same order then finishes it. Another that takes time drops it, as does telling them where they are.
 - A group halts for its pace after an encounter, and a hunter leaves off hunting for a day. Staying together isn't a new encounter.
 - A group's `terrain` may include what's impassable to the party. A route is the shortest way between its stops, in cells, and back to the start.
-- Groups that meet each other get a line in the game master's log, and nothing else happens.
+- Two groups meet each other if they begin an hour apart, and end it in one cell or pass head on. That gets a line in the game master's log, and nothing else happens.
 
 Files
 - A number in the map or tables is at most 1,000,000. A symbol is one narrow character other than `#`, `[` and `@`.

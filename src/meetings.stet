@@ -24,16 +24,17 @@ fn World.move_groups(edit self) -> Bool {
 
   claim result == World.encounter called
 
+  origins = @roamers.map(roamer => roamer.at)
   var was_met = false
   for index in 0..@roamers.size {
     if not @roamers[index].roam(@campaign.value, @at, @hour, edit @rng) { continue }
-    @note_crossings(index)
     if @roamers[index].at == @at {
       @encounter(index)
       was_met = true
     }
   }
 
+  @note_crossings(origins)
   was_met
 }
 
@@ -50,13 +51,21 @@ fn World.encounter(edit self, index: Size) {
   @keep_secret(:encountered(group.sign.name, group.note))
 }
 
-// Tells the game master which other groups this one has just come upon.
-fn World.note_crossings(edit self, index: Size) {
-  arrival = @roamers[index]
-  for other in @roamers.filter(
-    roamer => roamer.at == arrival.at and roamer.group != arrival.group
-  ) {
-    @keep_secret(:crossed(@group_of(arrival).sign.name, @group_of(other).sign.name, arrival.at))
+// Tells the game master which groups have come together, or passed head on, since they were at
+// `origins`. It waits until all have moved, since one may be leaving the cell that another enters.
+fn World.note_crossings(edit self, origins: [Hex]) {
+  roamers = @roamers
+  for index, arrival in roamers {
+    if arrival.at == origins[index] { continue }
+    for other_index, other in roamers {
+      has_passed = arrival.at == origins[other_index] and other.at == origins[index]
+      if other.at != arrival.at and not has_passed { continue }
+
+      was_with_it = origins[other_index] == origins[index]
+      is_noted = other_index < index and other.at != origins[other_index]
+      if was_with_it or is_noted { continue }
+      @keep_secret(:crossed(@group_of(arrival).sign.name, @group_of(other).sign.name, arrival.at))
+    }
   }
 }
 

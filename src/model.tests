@@ -97,6 +97,7 @@ fn Model.spend_time(edit self, activity: Activity) {
     if left == 0 { @finish(activity) }
     if @hour == @sky_ends { @change_sky() }
     if @hour % 24 == @campaign.tables.day.dusk { @eat() }
+    earlier = copy @bands
     var was_met = false
     for index in 0..@bands.size {
       if @step(index) and @bands[index].at == @at {
@@ -105,6 +106,7 @@ fn Model.spend_time(edit self, activity: Activity) {
       }
     }
 
+    @cross(earlier)
     @look()
     if was_met and left > 0 {
       @unfinished = (activity, left)
@@ -212,14 +214,23 @@ fn Model.step(edit self, index: Size) -> Bool {
 
   @bands[index].at = @rng.choice(ways) else return false
   @bands[index].steps += 1
-  for other_index, other in @bands {
-    if other_index != index and other.at == @bands[index].at {
-      names = "{band.group.sign.name} and {other.group.sign.name}"
-      @meetings.push((@hour, @at, "{names} meet at {other.at.grid_name()}."))
+  true
+}
+
+// `earlier` has the groups as the hour began. The first to be named is the first that moved.
+fn Model.cross(edit self, earlier: [Band]) {
+  var pairs = Set<(Int, Int)>()
+  for one, band in @bands {
+    for two, other in @bands {
+      (from, other_from) = (earlier[one].at, earlier[two].at)
+      if band.at == from or from == other_from or pairs.has((two, one)) { continue }
+      if band.at == other.at or (band.at, other.at) == (other_from, from) {
+        pairs.add((one, two))
+        names = "{band.group.sign.name} and {other.group.sign.name}"
+        @meetings.push((@hour, @at, "{names} meet at {band.at.grid_name()}."))
+      }
     }
   }
-
-  true
 }
 
 fn Model.admits(self, group: Group, cell: Hex) -> Bool {
