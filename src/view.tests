@@ -1,4 +1,5 @@
 // A Session runs the view with no terminal.
+import ./common/pack { Stock, Supply }
 import ./fixtures { Scene, play, sample }
 import ./journey { Journey }
 
@@ -144,4 +145,22 @@ test "the log scrolls back, and returns to its end when there's news" {
 test "every hint fits on a screen of 80 columns" {
   expect screen_after(each("", "p")).contains("q quit")
   expect screen_after("i").contains("Esc cancel")
+}
+
+// The party veers into a troll's cell, with so many kinds of gear beside its food and water.
+fn laden(kinds: Int) -> Journey {
+  groups = "Grub | g | a troll | 3,3"
+  var campaign = Scene { map: "f f f\nf m .\nf f f", start: "2,2", groups }.campaign()
+  for kind in 0..kinds {
+    supply = Supply { name: "gear{kind}", daily: 0, slows: 0 }
+    campaign.pack.stocks.push(Stock { supply, amount: 1 })
+  }
+
+  Journey.new(campaign, 1)
+}
+
+test "a long list of supplies doesn't hide an encounter" {
+  screen = screen_of(laden(14), "d")
+  expect screen.contains("Here: Grub") and screen.contains("We meet a troll!")
+  expect screen.contains("1 gear13")
 }
