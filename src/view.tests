@@ -164,3 +164,16 @@ test "a long list of supplies doesn't hide an encounter" {
   expect screen.contains("Here: Grub") and screen.contains("We meet a troll!")
   expect screen.contains("1 gear13")
 }
+
+test "whatever they carry, the screen has where they are, who's there and the news" (
+  kinds: u8,
+  more_rows: u8,
+) {
+  (keys, wanted): (Str, List<Text>) = each(
+    ("d", ["At 3,3", "They think 3,2", "Veering", "Here: Grub", "We march", "Encounter: Grub"]),
+    ("dp", ["Our reckoning: 1E", "Here: a troll", "We set out", "We march", "We meet a troll!"]),
+  )
+
+  screen = screen_of(laden(kinds), keys, (80, 24 + Int(more_rows) % 30))
+  for text in wanted + ["Weather: clear", "100 food", "100 water"] { expect screen.contains(text) }
+}
