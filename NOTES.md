@@ -43,6 +43,9 @@ Groups
 - A group's `terrain` may include what's impassable to the party. A route is the shortest way between its stops, in cells, and back to the start.
 - Two groups meet each other if they begin an hour apart, and end it in one cell or pass head on. That gets a line in the game master's log, and nothing else happens.
 
+The screen
+- If the supplies don't all fit, the last of them are left off, so that the position, who's there and the log still show. An export has them all.
+
 Files
 - A number in the map or tables is at most 1,000,000. A symbol is one narrow character other than `#`, `[` and `@`.
 - The program always opens in the game master's view.

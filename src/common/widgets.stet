@@ -2,7 +2,7 @@
 pub module
 
 import extra/term_ui as ui
-import extra/tui { Style }
+import extra/tui { Run, Style }
 import ./board { Camera, Tile }
 import ./calendar
 import ./hex { Hex }
@@ -11,12 +11,19 @@ import ./pack { Pack }
 // A map shows where the party was for this many of the latest entries.
 pub const trail_entries = 40
 
-// Lays out maps on the left, and a column of panels beside them. `maps` is told its width.
-pub fn page(maps: fn(Size), sidebar: fn()) {
-  ui.with_size((columns, _) => ui.row(height: :fill, () => {
+// The status panel leaves at least this much of the sidebar to the entries.
+const rows_for_entries = 8
+
+// More supplies than this are run together, and don't each have a line.
+const max_listed_supplies = 4
+
+// Lays out maps on the left, and a column of panels beside them. `maps` is told its width, and
+// `sidebar` its height.
+pub fn page(maps: fn(Size), sidebar: fn(Size)) {
+  ui.with_size((columns, rows) => ui.row(height: :fill, () => {
     sidebar_columns = min(max(38, columns / 3), columns)
     maps(columns - sidebar_columns)
-    ui.column(width: :fixed(sidebar_columns), sidebar)
+    ui.column(width: :fixed(sidebar_columns), () => sidebar(rows))
   }))
 }
 
@@ -26,12 +33,14 @@ pub fn map_panel(title: Str, party: Hex, camera: Camera, tile_at: fn(Hex) -> Til
   })
 }
 
-// Shows the time, the weather and the supplies, and then whatever `details` adds.
-pub fn status_panel(hour: Int, is_dark: Bool, weather: Str, pack: Pack, details: fn()) {
-  ui.panel("{calendar.text(hour)}{if is_dark { ", night" } else { "" }}", () => {
+// Shows the time, the weather and whatever `details` adds, in a sidebar of so many rows. The
+// supplies come last, since they may be cut short.
+pub fn status_panel(rows: Size, hour: Int, is_dark: Bool, weather: Str, pack: Pack, details: fn()) {
+  title = "{calendar.text(hour)}{if is_dark { ", night" } else { "" }}"
+  ui.panel(title, height: :at_most(max(rows - rows_for_entries, rows / 2)), () => {
     ui.label("Weather: {weather}")
-    supplies(pack)
     details()
+    supplies(pack)
   })
 }
 
@@ -53,10 +62,18 @@ pub fn entry(hour: Int, text: Str, style: Style = Style {}) {
 }
 
 fn supplies(pack: Pack) {
-  for stock in pack.stocks {
+  separator = if pack.stocks.size <= max_listed_supplies { "\n" } else { ", " }
+  var runs = List<Run>()
+  for index, stock in pack.stocks {
+    if index > 0 { runs.push(Run { text: separator }) }
     is_low = stock.is_short or stock.amount < stock.supply.daily
-    ui.label(stock.summary(), style: Style { color: if is_low { :red } else { :usual } })
+    runs.push(Run {
+      text: stock.summary(),
+      style: Style { color: if is_low { :red } else { :usual } },
+    })
   }
+
+  if not runs.is_empty() { ui.styled_text(runs) }
 }
 
 // Names a group that's in the party's cell.

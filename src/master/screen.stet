@@ -15,8 +15,8 @@ const columns_for_two_maps = 88
 pub fn show(journey: Journey, camera: Camera) {
   widgets.page(
     columns => map_panels(journey, camera, columns),
-    () => {
-      status_panel(journey)
+    rows => {
+      status_panel(journey, rows)
       log_panel(journey)
     },
   )
@@ -35,9 +35,9 @@ fn map_panels(journey: Journey, camera: Camera, columns: Size) {
   }
 }
 
-fn status_panel(journey: Journey) {
+fn status_panel(journey: Journey, rows: Size) {
   now = journey.world
-  widgets.status_panel(now.hour, now.is_dark(), now.weather().name, now.pack, () => {
+  widgets.status_panel(rows, now.hour, now.is_dark(), now.weather().name, now.pack, () => {
     ui.text("At {now.at.grid_name()}, {now.terrain().ground.name}.")
     if journey.gap() > 0 {
       off = journey.gap().with_noun("cell", "cells")

@@ -12,8 +12,8 @@ pub fn show(known: Knowledge, diary: [Entry], camera: Camera) {
   sight = known.sight
   widgets.page(
     _ => map_panel("Our map", known, diary, camera),
-    () => {
-      widgets.status_panel(sight.hour, sight.is_dark, sight.weather, sight.pack, () => {
+    rows => {
+      widgets.status_panel(rows, sight.hour, sight.is_dark, sight.weather, sight.pack, () => {
         ui.text("Our reckoning: {known.at.bearing()}")
         for group in sight.groups {
           if group.offset == hex.origin { widgets.company(group.sign.name) }
