@@ -110,6 +110,13 @@ test "what a lost party sights is put that far from where they think they are" {
     """
 }
 
+test "land that they've drawn beyond the edge of the map is marked as wrong" {
+  // They veer right, and draw the forest that they enter to the east of the maze.
+  journey = play(Scene { map: "f m\n f f", start: "2,1" }, "d")
+  expect journey.world.at.grid_name() == "2,2" and journey.believed().grid_name() == "3,1"
+  expect master_export.markdown(journey).contains("f   m•   ?≠\n")
+}
+
 // The seed tells one journey from another.
 fn start_in(name: Str, seed: Int) -> Folder {
   create("./{name}", Saved { map: sample_map(), tables: sample_tables(), seed })
