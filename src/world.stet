@@ -54,7 +54,7 @@ pub type World {
 // How long it takes to find that there's no way on.
 const hours_to_turn_back = 1
 
-const beyond_the_map = Ground { name: "the edge of the map", symbol: '×', tint: :grey }
+pub const beyond_the_map: Ground = Ground { name: "the edge of the map", symbol: '×', tint: :grey }
 
 pub fn World.new(take campaign: Campaign, seed: Int) -> World {
   claim every index, roamer in result.roamers {

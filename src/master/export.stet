@@ -10,7 +10,7 @@ pub fn markdown(journey: Journey) -> Text {
   var document = Document("The game master's diary", now.hour, now.weather().name, now.pack)
   marks = map.marks(journey, journey.log)
   document.add_map(
-    now.campaign.land.sides() + marks.cells.keys(),
+    now.campaign.land.sides() + marks.cells.keys() + map.mistakes(journey),
     cell => map.tile_at(journey, marks, cell),
   )
   document.add_list(

@@ -2,6 +2,7 @@
 import ../common/board { Mark, Marks, Tile }
 import ../common/hex { Hex }
 import ../journey { Journey, LogEntry }
+import ../world { beyond_the_map }
 
 const belief_mark = Mark { symbol: '?', color: :rgb(255, 130, 255) }
 const error_mark = Mark { symbol: '≠', color: :rgb(255, 130, 255) }
@@ -27,9 +28,19 @@ pub fn tile_at(journey: Journey, all_marks: Marks, cell: Hex) -> Tile {
   ground = campaign.land.terrain_at(cell)?.ground
   charted = journey.knowledge.chart.get(cell.minus(campaign.start))
   var tile = Tile { ground, is_faded: charted is none, marks: all_marks.at(cell) }
-  if charted is not none and ground is not none and charted != ground {
-    tile.marks.push(error_mark)
-  }
-
+  if is_drawn_wrong(journey, cell) { tile.marks.push(error_mark) }
   tile
+}
+
+// The cells that are wrong on the party's chart. Some may lie beyond the edge of the true map.
+pub fn mistakes(journey: Journey) -> List<Hex> {
+  journey.knowledge.chart.cells()
+    .map(spot => journey.world.campaign.start.plus(spot))
+    .filter(cell => is_drawn_wrong(journey, cell))
+}
+
+fn is_drawn_wrong(journey: Journey, cell: Hex) -> Bool {
+  campaign = journey.world.campaign
+  charted = journey.knowledge.chart.get(cell.minus(campaign.start)) else return false
+  charted != (campaign.land.terrain_at(cell)?.ground else beyond_the_map)
 }
