@@ -57,6 +57,23 @@ pub fn Journey.give(edit self, order: Order) uses nothing {
   require @allows(order)
   claim @orders() == (old self).orders() + [order]
 
+  // It does what was ordered, and nothing else.
+  claim match order {
+    :spend_time(activity) => World.work_at(activity: activity) called
+    :guide => World.guide called
+    :restock(supply, change) => World.restock(supply: supply, change: change) called
+    :disband(group) => World.disband(group: group) called
+  }
+
+  claim World.work_at.calls.size
+      + World.guide.calls.size
+      + World.restock.calls.size
+      + World.disband.calls.size
+    == 1
+
+  // The party only learns from the world's events.
+  claim never uses Knowledge.learn except [Journey.record]
+
   // Nobody is met but by moving, which takes time.
   claim never uses World.encounter except [World.pass_hour]
 
@@ -86,6 +103,10 @@ fn Journey.record_events(edit self) {
 fn Journey.record(edit self, event: Event) {
   claim if event.what is :secret(_) {
     identical(@knowledge, old @knowledge) and @diary == old @diary
+  }
+
+  claim before Knowledge.learn(_, _, told) {
+    event.what is :observed(observation) and identical(told, observation)
   }
 
   // What they write is added to the diary, at that hour and where they believe they are.

@@ -153,6 +153,16 @@ pub fn World.work_at(edit self, activity: Activity) {
   }
 
   claim World.pass_hour.calls.size == @hour - old @hour
+  claim before World.pass_hour(_, doing, _) { doing == activity }
+
+  // However they veer, they're only told of the direction that they meant to take.
+  claim before World.observe(_, observation) {
+    match observation {
+      :moved(direction, _) | :blocked(direction, _) => activity == :march(direction)
+      :guided(_) => false
+      else => true
+    }
+  }
 
   // It's completed once, unless an encounter stops it short. No hour passes after an encounter.
   claim World.complete.calls.size == once_if(@hour > old @hour and @interrupted is none)
