@@ -5,7 +5,10 @@
 - **Does a journey outlast a sitting?** The spec doesn't say. A table rarely crosses a wilderness in one evening, so it's saved as it goes.
 - **May the players' map start with places they've heard of?** The spec says "only what the party observed", so it starts blank.
 - **Should a lost party notice that a landmark isn't where they drew it?** The spec has them "veer without knowing it", so their map shows it only where they drew it. The game master can tell them where they are.
-- **Should undo in the players' view take back the game master's own steps?** It does, as in hers. If that step removed a group that's out of sight, they see "Undone." and no change, so they can tell that she did something, though not what.
+- **Should undo in the players' view take back the game master's own steps?** It does, as in hers. If that step removed a group that's out of sight, they see "Undone." and no change, so they can tell that she did something, though not what, and the group is back without a word to her. The other way is to refuse it there, which tells them as much.
+- **Should a blocked march hide a veer?** A party that veers into water draws water where it meant to go, even over land that it had seen, and a group in sight shifts round by one side of a hex. Sharp players can tell from either that they've veered. The other way is for a blocked march to change only blank cells, and not to start a veer.
+- **Should a place that they drew wrong mislead them after they've been told where they are?** It does: on entering it they take up the old mistake, and write "We aren't where we thought we were." The other way is to move the place on their map.
+- **Does a group that keeps pace with the party meet it again in each cell?** It does, which suits a wolf at their heels and not a cart that they escort. The other way is the rule for two groups, which only meet after being apart.
 
 ## Rules that must always hold
 1. The players never see or read anything that their party didn't observe.
@@ -27,7 +30,7 @@ Time and supplies
 Getting lost
 - A march rolls d100 against the `lost` of the terrain that it leaves, plus the weather's and the night's. On terrain with no `lost`, nobody rolls and a veer ends.
 - A veer turns the party's sense of direction by one side of a hex, for what it sees as well as where it walks.
-- A veer also ends with a camp that lasts until dawn, at a landmark or a site, or when they're told where they are. That alone doesn't mend their reckoning.
+- A veer also ends with a camp that lasts until dawn, on entering a landmark or a site, or when they're told where they are. That alone doesn't mend their reckoning.
 - On entering a place that's on their map, they believe that they're where they drew it, even if they drew it wrong.
 
 Seeing
@@ -37,9 +40,9 @@ Seeing
 - The players' positions are counted from where they set out, in rows north or south and cells east or west, so they say nothing of the true map.
 
 Groups
-- In each hour the party moves first, and then each group in its table's order, so two that come head on always meet.
+- In each hour the party moves first, and then each group in its table's order, so it always meets a group that comes head on.
 - An encounter interrupts a march, a camp or a forage. The same order then finishes it. Another that takes time drops it, as does telling them where they are.
-- A group halts for its pace after an encounter, and a hunter leaves off hunting for a day. Staying together isn't a new encounter.
+- A group halts for its pace after an encounter, and a hunter leaves off hunting for a day. Staying together in one cell isn't a new encounter.
 - A group's `terrain` may include what's impassable to the party. A route is the shortest way between its stops, in cells, and back to the start.
 - Two groups meet each other if they begin an hour apart, and end it in one cell or pass head on. That gets a line in the game master's log, and nothing else happens.
 

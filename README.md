@@ -54,9 +54,9 @@ The map:
 **Proved,** for any map, tables and dice. The proofs start from your files as they were read, and say nothing of a step that panics.
 - **What they see.** A look around yields just the terrain, places and groups that are really there and that the terrain, weather and night let them see, in the direction that they seem to lie. It never yields a secret place, or a site or stealthy group in another cell, and it describes a group only by its looks.
 - **What they're told.** The same goes for each look that's handed to the party. The ground that they enter or are stopped by, the place that they reach, the group that they meet, the weather and a guide's word are all true at that moment. Recording one of your secret log entries changes neither what they know nor their diary. That they're told of everything, and the amounts in their lines about supplies, are only tested.
-- **Where they put it.** The party believes that each march went where it was meant to, until it reaches a place on its map or is told otherwise. Each diary entry gets that believed position. Terrain, places, the marks on their map, and the position in each "We see" or "We sight" are all counted from it. How a position is worded, and turning marks and entries into a screen or a file, are only tested.
-- **Their map keeps still.** Unless they've reached a known place or been told where they are since their last march, looking around moves no place that they've drawn, and redraws no cell but their own. That nothing else gives a veer away is only tested.
-- **Encounters.** In each hour, a group is met once if the party enters its cell, and once if it then enters the party's, and at no other time. So staying together isn't a new encounter. A group in the starting cell is met once, and an order that takes no time meets nobody. An encounter stops the order in that hour. How groups move, and their meetings with each other, are only tested.
+- **Where they put it.** A march is only ever told to the party in the direction that it was meant to take, and they believe that it went there, until it reaches a place on its map or is told otherwise. Each diary entry gets that believed position. Terrain, places, the marks on their map, and the position in each "We see" or "We sight" are all counted from it. How a position is worded, and turning marks and entries into a screen or a file, are only tested.
+- **Their map keeps still.** Unless they've reached a known place or been told where they are since their last march, looking around moves no place that they've drawn, and redraws no cell but their own. A blocked march does redraw the cell that they meant to enter, and players may still work out a veer from what they see.
+- **Encounters.** In each hour, a group is met once if the party enters its cell, and once if it then enters the party's, and at no other time. So staying together in one cell isn't a new encounter, but a group that follows them into the next is met again. A group in the starting cell is met once, and an order that takes no time meets nobody. An encounter stops the order in that hour. How groups move, and their meetings with each other, are only tested.
 - **Time.** The hours that an order takes, with any that an interruption leaves for later, are what your tables give. The same order takes up just what's left, on the same course. The party only moves in the last hour of a march, by one cell, into terrain that it can enter. Telling them where they are, changing a supply and removing a group take no time and roll no dice, and the first ends a veer and drops an interrupted order. When a veer begins, and its other endings, are only tested.
 - **Supplies.** There's one meal in each hour of dusk, and none in any other. It uses a full ration of each supply, or else all that's left, and then the party is marked as going short. Nothing else in an hour changes the supplies but the end of a forage, whose finds are only tested.
 - **Undo.** Giving any order and undoing it leaves the whole journey as it was: time, supplies, dice, weather, groups, the party's map and both diaries.
@@ -68,5 +68,5 @@ The map:
 **Only tested**
 - Random journeys are compared, step by step, with a plain second version of the rules in src/model.tests. That covers weather, veering, foraging, how groups move and meet, the party's map and every line of their diary.
 - The players' screen after each key, with its notices and help, and their exported diary stay the same when secrets or unseen land change, or when the party veers in featureless country. Nothing of your view is left in theirs.
-- Reading your files, the screens and keys, exporting, and saving through signals, kills and failing disks.
-- A script plays 5,000 steps on a map of 500 by 500 with 200 groups, in a few seconds.
+- Reading your files, the screens and keys, exporting, and saving through signals, kills, failing disks and folders that are renamed or deleted.
+- A script plays 5,000 steps on a map of 500 by 500 with 200 wandering groups, in a few seconds. Routes are worked out at each start, so 200 long ones on such a map add up to half a minute.
