@@ -1,22 +1,18 @@
 # Notes
 
 ## Open questions about the spec
-- **Squares or hexes?** The spec only says "cell". Cells are hexes, so every step is as long as any other, and a veer is one side to the left or right.
-- **Does a journey outlast a sitting?** The spec doesn't say. A table rarely crosses a wilderness in one evening, so it's saved as it goes.
-- **May the players' map start with places they've heard of?** The spec says "only what the party observed", so it starts blank.
-- **Should a lost party notice that a landmark isn't where they drew it?** The spec has them "veer without knowing it", so their map shows it only where they drew it. The game master can tell them where they are.
-- **Should undo in the players' view take back the game master's own steps?** It does, as in hers. If that step removed a group that's out of sight, they see "Undone." and no change, so they can tell that she did something, though not what, and the group is back without a word to her. The other way is to refuse it there, which tells them as much.
-- **Should a blocked march hide a veer?** A party that veers into water draws water where it meant to go, even over land that it had seen, and a group in sight shifts round by one side of a hex. Sharp players can tell from either that they've veered. The other way is for a blocked march to change only blank cells, and not to start a veer.
-- **Should a place that they drew wrong mislead them after they've been told where they are?** It does: on entering it they take up the old mistake, and write "We aren't where we thought we were." The other way is to move the place on their map.
-- **Does a group that keeps pace with the party meet it again in each cell?** It does, which suits a wolf at their heels and not a cart that they escort. The other way is the rule for two groups, which only meet after being apart.
+- **What is one of a note's 500 characters?** It's one that a reader sees, so a letter with its accents, or a joined emoji, counts once. The other way is to count code points, which gives some languages less room.
 
 ## Rules that must always hold
-1. The players never see or read anything that their party didn't observe.
-2. What the party observed is placed where they believe they were, and nothing tells them that they've veered.
+1. The players never see or read anything but what their party observed, the leads that I gave them and their own notes.
+2. What the party observed is placed where they believe they were, and nothing tells them that they've veered. They may work it out from what they observe.
 3. There's an encounter when two groups really come to be in the same cell, and at no other time.
 4. Undo puts everything back, dice included, so the same order then has the same outcome.
 5. Time and supplies add up: each step costs what my tables say, and nobody eats food that isn't there.
 6. Quitting doesn't lose or change my journey.
+7. A search that finds nothing looks the same to the players, then and afterwards, whether or not something is hidden there.
+8. A lead never changes where the party believes it is.
+9. My notes never reach the players.
 
 ## Other rules
 Time and supplies
@@ -25,24 +21,43 @@ Time and supplies
 - Marching at impassable terrain or off the map takes an hour and goes nowhere. The party charts what stopped it.
 - A shortage slows the party until its next full meal. Nobody starves or tires: that's for the game master to rule on.
 - A roll below 0 counts as 0.
-- Telling the party where it is, changing a supply and removing a group take no time. Each is a step that can be undone.
+- Telling the party where it is, changing a supply, removing a group, a note and a lead take no time and roll no dice. Each is a step that can be undone. A note or a lead leaves a veer and an interrupted order as they were.
+- Undo in the players' view takes back the game master's own steps too, her notes among them. If they couldn't see the step, they see "Undone." and no change.
 
 Getting lost
 - A march rolls d100 against the `lost` of the terrain that it leaves, plus the weather's and the night's. On terrain with no `lost`, nobody rolls and a veer ends.
 - A veer turns the party's sense of direction by one side of a hex, for what it sees as well as where it walks.
 - A veer also ends with a camp that lasts until dawn, on entering a landmark or a site, or when they're told where they are. That alone doesn't mend their reckoning.
-- On entering a place that's on their map, they believe that they're where they drew it, even if they drew it wrong.
+- On entering a place that they've seen before, they believe that they're where they drew it, even if they drew it wrong. It misleads them until they're told, there, where they are.
+- A party that veers into water draws water where it meant to go, even over land that it had seen, and a group in sight shifts round by one side of a hex.
 
 Seeing
+- Their map starts blank. It shows a landmark only where they drew it, even if it now seems to lie elsewhere.
 - They see as far as the lower of the terrain's and the weather's `sight`, and only their own cell from dusk to dawn. Nothing blocks a line of sight.
 - A distant view only fills blanks on their map. They redraw the cell that they're in, and all that's in sight from reaching a known place, or being told where they are, until their next march ends.
 - The diary notes a group as it comes into sight, or is in sight at the start, unless one with the same looks already was.
 - The players' positions are counted from where they set out, in rows north or south and cells east or west, so they say nothing of the true map.
 
+Searching
+- A search takes the forage hours, and gathers nothing. Wherever they are, it rolls one d100 as it ends, before that hour's weather and groups, and the game master reads `Search: rolled N.`
+- It finds each secret place in their true cell whose `find` is N or more, with or without a lead, by day or night. They write `We search: nothing.`, or the names in the order of the map's table.
+- A found place is drawn where they believe they are, and is a site from then on. Finding it isn't entering it, so it neither changes their reckoning nor ends a veer.
+
+Leads
+- A lead can be given to a place of any kind that they haven't seen. The list has the nearest to their true cell first, and ties in the order of the map's table.
+- Directions run by the compass from their true cell, and are drawn that far and that way from where they believe they are. A veer doesn't turn them. They learn the place's name and symbol, and nothing else of it.
+- A lead stays where it's drawn until new directions move it, or they see the place and draw it as at any first sight. Entering a place that they've only heard of doesn't change their reckoning.
+- A lead is drawn as its symbol and a `?`, after a cell's other marks. If there's only room for one of the two, it's the `?`.
+
+Notes
+- A note written in the players' view goes in their diary and the game master's log. One written in hers is a secret entry.
+- A note is one line. A pasted line break, a tab or any other control character becomes a space. The box takes nothing past 500 characters, so a long paste is cut short.
+- Spaces at the ends are trimmed, and a blank note is no step.
+
 Groups
 - In each hour the party moves first, and then each group in its table's order, so it always meets a group that comes head on.
-- An encounter interrupts a march, a camp or a forage. The same order then finishes it. Another that takes time drops it, as does telling them where they are.
-- A group halts for its pace after an encounter, and a hunter leaves off hunting for a day. Staying together in one cell isn't a new encounter.
+- An encounter interrupts a march, a camp, a forage or a search. The same order then finishes it. Another that takes time drops it, as does telling them where they are.
+- A group halts for its pace after an encounter, and a hunter leaves off hunting for a day. Staying together in one cell isn't a new encounter, but a group that keeps pace with the party meets it again in each cell.
 - A group's `terrain` may include what's impassable to the party. A route is the shortest way between its stops, in cells, and back to the start.
 - Two groups meet each other if they begin an hour apart, and end it in one cell or pass head on. That gets a line in the game master's log, and nothing else happens.
 
