@@ -13,6 +13,39 @@ pub fn sample_tables() -> Text { sample_tables_bytes.utf8_lossy() }
 
 pub fn sample() -> Campaign { campaign.parse(sample_map(), sample_tables()) }
 
+pub const bog_tables = """
+  [day]
+  dawn | dusk | forage hours
+  6    | 20   | 4
+  [supplies]
+  name | daily
+  food | 1
+  [terrain]
+  name | symbol | hours | lost | sight
+  road | =      | 1     |      | 1
+  bog  | b      | 1     | 100  | 0
+  [weather]
+  name  | lasts | next
+  clear | 1000  | clear 1
+  """
+
+// The party starts in a bog, on top of the vault, and always veers as it leaves.
+pub const bog_map = """
+  [map]
+  = = = = = =
+   = = = = = =
+  = = b = = =
+   = = = = = =
+  [party]
+  start | supplies
+  3,3   | food 9
+  [places]
+  name  | symbol | at  | kind   | find | note
+  Hut   | H      | 3,2 | site   |      | Empty.
+  Cache | V      | 5,2 | secret |      | Gold.
+  Vault | U      | 3,3 | secret | 40   | Bones.
+  """
+
 // A small campaign in which nothing happens by chance, unless a test says so.
 pub data Scene {
   map: Text = ". . . . . . .",

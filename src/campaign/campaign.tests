@@ -1,4 +1,4 @@
-import ../fixtures { sample, sample_map, sample_tables }
+import ../fixtures { bog_map, bog_tables, sample, sample_map, sample_tables }
 
 // Returns what's said of the sample when a piece of one of its files is replaced.
 fn complaint(piece: Str, replacement: Str) -> Text {
@@ -55,6 +55,26 @@ test "mistakes about supplies" {
 test "a place has to say whether it's secret" {
   expect complaint("| secret ", "| ") == "map: kind: this can't be blank"
   expect complaint("| secret ", "| hidden") == "map: kind: expected landmark, site or secret"
+}
+
+test "a secret place's chance of being found is 100 if it's blank" {
+  find = each(0, 40, 100)
+  hidden = parse(bog_map.replace("40", "{find}"), bog_tables).places[1..]
+  expect hidden.map(place => Int(place.find)) == [100, find]
+  expect sample().places.last()?.find == 100
+}
+
+fn map_complaint(map: Str) -> Text {
+  _ = parse(map, bog_tables) catch e { return e.describe("map", "tables") }
+  "none"
+}
+
+test "find is a number up to 100, and only for a secret place" {
+  expect map_complaint(bog_map.replace("40", each("101", "-1", "1.5", "d6", "40%")))
+    == "map:13: find: expected a number from 0 to 100"
+  expect map_complaint(
+    bog_map.replace("site   |", "{each("site", "landmark")} | {each(0, 50, 100)}")
+  ) == "map:11: find: only a secret place is found by searching"
 }
 
 test "mistakes about groups" {
