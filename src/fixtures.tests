@@ -68,7 +68,7 @@ pub fn Scene.campaign(self) -> Campaign {
       start    | supplies
       {@start} | {@supplies}
       [places]
-      name | symbol | at | kind | note
+      name | symbol | at | kind | note | find
       {@places}
       [groups]
       name | symbol | looks | at | pace | terrain | hunts | route | stealthy | note
@@ -99,12 +99,19 @@ pub fn Scene.campaign(self) -> Campaign {
 
 // Starts a journey, and gives the orders that these keys stand for.
 pub fn play(scene: Scene, typed: Str) -> Journey {
-  var journey = Journey.new(scene.campaign(), scene.seed)
+  carry_on(Journey.new(scene.campaign(), scene.seed), typed)
+}
+
+pub fn carry_on(take journey: Journey, typed: Str) -> Journey {
   for key in typed.chars {
     journey.give(keys.order_for(key) else panic("{key} isn't an order"))
   }
 
   journey
+}
+
+pub fn in_bog(seed: Int, map: Str = bog_map) -> Journey {
+  Journey.new(campaign.parse(map, bog_tables), seed)
 }
 
 // A small, crowded wilderness, in which a party soon gets lost, runs short and is interrupted.
@@ -122,6 +129,9 @@ pub fn random_scene(edit rng: Rng) -> Scene {
   }
 
   at = List.filled_by(12, _ => open_cells[rng.below(open_cells.size)])
+
+  // Every cell has something to search for.
+  crypts = open_cells.map(cell => "Crypt {cell} | C | {cell} | secret | hidden | {rng.below(101)}")
   Scene {
     map: rows.join("\n"),
     start: at[0],
@@ -137,6 +147,7 @@ pub fn random_scene(edit rng: Rng) -> Scene {
       Inn   | I | {at[3]} | site     | hidden cellar
       Well  | W | {at[4]} | site
       Hoard | H | {at[5]} | secret   | hidden gold
+      {crypts.join("\n")}
       """,
     groups: """
       Vorn  | v | riders  | {at[6]}  | 2 |      | 3 | |     | hidden toll
@@ -154,7 +165,7 @@ pub fn random_scene(edit rng: Rng) -> Scene {
 
 // Most of these are marches. The journey may not allow it.
 pub fn random_order(edit rng: Rng) -> Order {
-  letters = "weadzxweadzxweadzxscfrig".char_list()
+  letters = "weadzxweadzxweadzxscfhhrig".char_list()
   match letters[rng.below(letters.size)] {
     'i' => :restock(rng.below(2), rng.between(-5, 9))
     'g' => :disband(rng.below(6))

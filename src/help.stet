@@ -5,7 +5,8 @@ import ./app { Audience }
 const for_everyone = """
     w e     Six keys march a cell. s waits an hour.
    a s d    c camp until dawn    f forage    u undo
-    z x     m zoom    arrows pan    PgUp PgDn scroll
+    z x     h search this cell, for as long as a forage
+            m zoom    arrows pan    PgUp PgDn scroll
   """
 
 const for_players = """

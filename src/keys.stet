@@ -12,6 +12,7 @@ pub table order_for(key: Char) -> Order? {
   's'  => :spend_time(:wait)
   'c'  => :spend_time(:camp)
   'f'  => :spend_time(:forage)
+  'h'  => :spend_time(:search)
   'r'  => :guide
   else => none
 }

@@ -19,7 +19,7 @@ test "the party meets a group by entering its cell, and again only after they've
 test "staying together isn't a new encounter, whatever the party does there" {
   // The ferryman is due to move each hour, but has nowhere to go.
   scene = Scene { map: "f ~", groups: "Ferryman | f | a man | 1,1 | {each("", "1")}" }
-  journey = play(scene, each("s", "c", "f", "d", "a", "r"))
+  journey = play(scene, each("s", "c", "f", "h", "d", "a", "r"))
   expect encounters(journey) == [(6, "1,1")] and journey.world.interrupted is none
 }
 

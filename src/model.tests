@@ -4,6 +4,7 @@
 import random { Rng }
 import ./campaign/campaign { Campaign }
 import ./campaign/groups { Group }
+import ./campaign/places { Place }
 import ./campaign/tables { Terrain }
 import ./campaign/weather { Weather }
 import ./common/hex { Direction, Hex }
@@ -32,6 +33,8 @@ data Model {
   is_sure: Bool = false,
   chart: Map<Hex, Text> = Map(),
   pins: Map<Text, Hex> = Map(),
+  // The names of the secret places that searches have turned up.
+  found: Set<Text> = Set(),
   in_sight: List<(Text, Hex)> = [],
   diary: List<Entry> = [],
   // The game master's lines about who met whom, with the hour and the party's true cell.
@@ -119,7 +122,7 @@ fn Model.begin(edit self, activity: Activity) -> Int {
   day = copy @campaign.tables.day
   match activity {
     :wait => 1
-    :forage => day.forage_hours
+    :forage | :search => day.forage_hours
     :camp => {
       @write("We make camp.")
       var hours = 1
@@ -150,6 +153,20 @@ fn Model.finish(edit self, activity: Activity) {
       for (supply, dice) in @here().forage { found.push((supply, dice.roll(edit @rng))) }
       @write("We forage: {@gain(found.sorted())}.")
     }
+    :search => {
+      roll = @rng.between(1, 100)
+      names = @campaign.places
+        .filter(place => place.at == @at and @is_hidden(place) and place.find >= roll)
+        .map(place => place.sign.name)
+      for name in names {
+        @found.add(name)
+        @pins[name] = @believed
+      }
+
+      @write(
+        if names.is_empty() { "We search: nothing." } else { "We search: {names.join(", ")}!" }
+      )
+    }
     :march(direction) => {
       (@turn, @is_sure) = (@course, false)
       cell = @at.plus(turned(direction.offset, @turn))
@@ -168,7 +185,7 @@ fn Model.finish(edit self, activity: Activity) {
 
 fn Model.enter(edit self) {
   for place in copy @campaign.places {
-    if place.at != @at or place.visibility is :secret { continue }
+    if place.at != @at or @is_hidden(place) { continue }
     var text = "We are at {place.sign.name}."
     if @pins.get(place.sign.name) is some(drawn) {
       if drawn != @believed {
@@ -289,7 +306,7 @@ fn Model.look(edit self) {
 
   for place in copy @campaign.places {
     is_near = place.visibility is :landmark and @at.distance(place.at) <= range
-    if not is_near and (place.at != @at or place.visibility is :secret) { continue }
+    if not is_near and (place.at != @at or @is_hidden(place)) { continue }
     is_new = not @pins.has(place.sign.name)
     spot = @on_chart(place.at)
     if is_new or @is_sure { @pins[place.sign.name] = spot }
@@ -309,6 +326,10 @@ fn Model.look(edit self) {
 
 // Where the party would draw a cell of the true map.
 fn Model.on_chart(self, cell: Hex) -> Hex { @believed.plus(turned(cell.minus(@at), -@turn)) }
+
+fn Model.is_hidden(self, place: Place) -> Bool {
+  place.visibility is :secret and not @found.has(place.sign.name)
+}
 
 fn Model.terrain(self, cell: Hex) -> Terrain? { @campaign.land.terrain_at(cell) }
 
@@ -379,6 +400,7 @@ test "the journeys that are compared have all the rarer turns in them" {
 
   for turn in [
     "veer left", "veer right", "break off", "we thought", "go short", "We sight", "Hidden",
+    "search: nothing", "search: Crypt", "at Crypt",
   ] {
     expect log.count(turn) >= 10
   }

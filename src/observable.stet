@@ -11,9 +11,8 @@ spec fn World.is_observable(self, observation: Observation) -> Bool {
       some(terrain) => terrain.hours is none and terrain.ground == ground
       none => ground == beyond_the_map
     }
-    :reached(name) => any place in @campaign.places {
-      place.at == @at and place.visibility is not :secret and place.sign.name == name
-    }
+    :reached(name) => @is_at(name)
+    :searched(names) => every name in names { @is_at(name) }
     :guided(offset) => hex.leads_to(@campaign.start, offset, @at)
     :met(looks) => any roamer in @roamers {
       roamer.at == @at and @campaign.groups.get(roamer.group)?.looks == looks
@@ -24,6 +23,13 @@ spec fn World.is_observable(self, observation: Observation) -> Bool {
   }
 }
 
+// The party is in the cell of a place with this name, which isn't a secret.
+spec fn World.is_at(self, name: Str) -> Bool {
+  any place in @places.value {
+    place.at == @at and place.visibility is not :secret and place.sign.name == name
+  }
+}
+
 spec fn World.is_true_sight(self, sight: Sight) -> Bool {
   sight.hour == @hour
     and sight.is_dark == not @is_daytime()
@@ -31,7 +37,7 @@ spec fn World.is_true_sight(self, sight: Sight) -> Bool {
     and sight.pack == @pack
     and (every glimpse in sight.glimpses { @shows_ground(glimpse) })
     and (every seen in sight.places {
-      any place in @campaign.places { @shows_place(seen, place) }
+      any place in @places.value { @shows_place(seen, place) }
     })
     and every seen in sight.groups {
       any roamer in @roamers { @shows_group(seen, roamer) }

@@ -7,6 +7,7 @@ pub type Secret =
   | navigated(roll: Int, chance: Int, veer: Veer)
   | straightened
   | entered(Place)
+  | searched(roll: Int)
   | encountered(group: Text, note: Text)
   | crossed(group: Text, other: Text, at: Hex)
   | disbanded(group: Text)
@@ -18,6 +19,7 @@ pub fn Secret.sentence(self) -> Text {
     :straightened => "They stop veering."
     :entered(place) if place.visibility is :secret => "Hidden here: {place.sign.name}. {place.note}"
     :entered(place) => "{place.sign.name}: {place.note}"
+    :searched(roll) => "Search: rolled {roll}."
     :encountered(group, note) => "Encounter: {group}. {note}"
     :crossed(group, other, at) => "{group} and {other} meet at {at.grid_name()}."
     :disbanded(group) => "Taken off the map: {group}."

@@ -7,7 +7,7 @@ import ./campaign/campaign { Campaign }
 import ./campaign/places
 import ./common/board { Camera }
 import ./common/hex { Hex }
-import ./fixtures { Scene, random_scene, sample }
+import ./fixtures { Scene, bog_map, carry_on, in_bog, random_order, random_scene, sample }
 import ./journey { Journey, Order }
 import ./players/export
 import ./players/observation { Sign }
@@ -29,6 +29,13 @@ fn all_they_get(take journey: Journey) -> (Text, List<List<Run>>) {
   (export.markdown(app.journey.knowledge, app.journey.diary), frame.runs())
 }
 
+// No search can find a secret in this, or in `sample_with_other_secrets`.
+fn sample_with_deep_secrets() -> Campaign {
+  var deep = sample()
+  for edit place in deep.places { place.find = 0 }
+  deep
+}
+
 fn sample_with_other_secrets() -> Campaign {
   var other = sample()
   other.places.retain(place => place.visibility is not :secret)
@@ -45,6 +52,7 @@ fn sample_with_other_secrets() -> Campaign {
       at,
       visibility: :secret,
       note: "",
+      find: 0,
     })
   }
 
@@ -53,7 +61,41 @@ fn sample_with_other_secrets() -> Campaign {
 
 test "the players can't tell if the secrets are different" (seed: Int, orders: List<Order>) {
   expect all_they_get(travel(sample_with_other_secrets(), seed, orders))
-    == all_they_get(travel(sample(), seed, orders))
+    == all_they_get(travel(sample_with_deep_secrets(), seed, orders))
+}
+
+test "searches that find nothing look the same, whether or not something is hidden" (seed: Int) {
+  var rng = random.new(seed)
+  var full = random_scene(edit rng).campaign()
+  for edit place in full.places { place.find = rng.below(30) }
+  var bare = copy full
+  bare.places.retain(place => place.visibility is not :secret)
+
+  var over_secrets = Journey.new(full, seed), over_nothing = Journey.new(bare, seed)
+  for step in 0..30 {
+    order: Order = if step % 3 == 0 { :spend_time(:search) } else { random_order(edit rng) }
+    if not over_nothing.allows(order) { continue }
+    over_secrets.give(order)
+    if over_secrets.world.places.value != full.places {
+      _ = over_secrets.undo()
+      continue
+    }
+
+    over_nothing.give(order)
+    expect over_secrets.knowledge == over_nothing.knowledge
+  }
+
+  expect all_they_get(over_secrets) == all_they_get(over_nothing)
+}
+
+test "three searches over a vault look like three over nothing, and roll the same" {
+  no_vault = bog_map.replace("Vault |", "# Vault |")
+  (over_vault, over_nothing) = (carry_on(in_bog(1), "hhh"), carry_on(in_bog(1, no_vault), "hhh"))
+  expect all_they_get(over_vault) == all_they_get(over_nothing)
+  for journey in [over_vault, over_nothing] {
+    expect journey.log.map(entry => entry.text).filter(text => text.starts_with("Search"))
+      == ["Search: rolled 71.", "Search: rolled 53.", "Search: rolled 58."]
+  }
 }
 
 // An island alone, and the same one near land. The party can't leave it, and can see two cells out
@@ -99,7 +141,7 @@ fn Sitting.press(edit self, keys: Str) -> tui.Frame {
 }
 
 const shared_keys: List<Text> = [
-  "w", "e", "a", "d", "z", "x", "w", "e", "a", "d", "z", "x", "s", "c", "f", "u", "o", "m",
+  "w", "e", "a", "d", "z", "x", "w", "e", "a", "d", "z", "x", "s", "c", "f", "h", "u", "o", "m",
   "\x1b[A", "\x1b[C", "\x1b[5~",
 ]
 
@@ -138,7 +180,7 @@ fn all_they_watch(
 test "no key shows the players a secret" (seed: Int) {
   keys = random_keys(seed, ["r", "gk", "gk"])
   expect all_they_watch(sample_with_other_secrets(), seed, keys)
-    == all_they_watch(sample(), seed, keys)
+    == all_they_watch(sample_with_deep_secrets(), seed, keys)
 }
 
 test "no key shows the players what's out of sight, or their true cell" (seed: Int) {
@@ -163,9 +205,13 @@ test "nothing of the game master's view is left in the players'" (seed: Int) {
     text = frame.text()
     if text.contains("GAME MASTER ONLY") { continue }
     for secret in [
-      "hidden", "Hoard", "Vorn", "Wolf", "Scout", "Troll", "Ogre", "Guard", "veer", "think",
+      "hidden", "Vorn", "Wolf", "Scout", "Troll", "Ogre", "Guard", "veer", "think", "rolled",
     ] {
       expect not text.contains(secret)
+    }
+
+    for place in sitting.app.journey.world.places.value {
+      if place.visibility is :secret { expect not text.contains(place.sign.name) }
     }
 
     if key != "p" { continue }

@@ -1,5 +1,5 @@
 // The truth about a journey at one moment, and the rules that move it on.
-part meetings, observable
+part meetings, observable, search
 
 import random { Rng }
 import ./campaign/campaign { Campaign }
@@ -19,7 +19,7 @@ import ./secret { Secret }
 import ./veer { Veer }
 
 // What the party can spend time on.
-pub type Activity = march(Direction) | wait | camp | forage
+pub type Activity = march(Direction) | wait | camp | forage | search
 
 // How much of a supply is gained, or lost if it's negative.
 pub type Change = Int where -max_amount <= it <= max_amount
@@ -42,6 +42,8 @@ pub type World {
   course: Veer = :straight,
   pub readonly pack: Pack,
   pub readonly roamers: List<Roamer>,
+  // The campaign's places as they are now. A secret that has been found is a site.
+  pub readonly places: Frozen<List<Place>>,
   // The same order takes this up again, and any other drops it.
   pub readonly interrupted: Task? = none,
   weather_kind: Size = 0,
@@ -73,6 +75,7 @@ pub fn World.new(take campaign: Campaign, seed: Int) -> World {
     at: campaign.start,
     pack: campaign.pack,
     roamers,
+    places: Frozen.of(campaign.places),
     weather_ends,
     rng,
     campaign: Frozen.of(campaign),
@@ -117,7 +120,7 @@ pub fn World.sight(self) -> Sight {
     }
   }
 
-  claim every place in @campaign.places {
+  claim every place in @places.value {
     if @can_see_place(place) {
       any seen in result.places { @shows_place(seen, place) }
     }
@@ -135,7 +138,7 @@ pub fn World.sight(self) -> Sight {
     weather: @weather().name,
     pack: @pack,
     glimpses: @lookout().glimpses(@campaign.land),
-    places: @lookout().places_seen(@campaign.places),
+    places: @lookout().places_seen(@places.value),
     groups: @lookout().groups_seen(@roamers, @campaign.groups),
   }
 }
@@ -281,7 +284,7 @@ fn World.begin(edit self, activity: Activity) -> Int {
       @hours_to_march(direction)
     }
     :wait => 1
-    :forage => @campaign.tables.day.forage_hours
+    :forage | :search => @campaign.tables.day.forage_hours
     :camp => {
       @observe(:camped)
       calendar.hours_until(@hour, @campaign.tables.day.dawn)
@@ -297,7 +300,7 @@ spec fn World.costs(self, activity: Activity, course: Veer, hours: Int) -> Bool 
   day = @campaign.tables.day
   match activity {
     :wait => hours == 1
-    :forage => hours == day.forage_hours
+    :forage | :search => hours == day.forage_hours
     :camp => 1 <= hours <= 24 and (@hour + hours - day.dawn) % 24 == 0
     :march(direction) => every cell: Hex {
       if course.leads_to(@at, direction.offset, cell) { @costs_to_enter(cell, hours) }
@@ -317,6 +320,7 @@ fn World.complete(edit self, activity: Activity) {
     :march(direction) => @arrive(direction)
     :wait => @observe(:waited)
     :forage => @gather()
+    :search => @search()
     :camp => @straighten()
   }
 }
@@ -367,7 +371,7 @@ fn World.arrive(edit self, direction: Direction) {
 }
 
 fn World.visit_places(edit self) {
-  for place in @campaign.places.filter(place => place.at == @at) {
+  for place in @places.value.filter(place => place.at == @at) {
     if place.visibility is not :secret {
       @observe(:reached(place.sign.name))
       @straighten()

@@ -13,7 +13,7 @@ const three_kinds = """
   Hoard | H | 2,1 | secret   | 900 gold
   """
 
-test "a landmark is seen from afar, a site on entering, and a secret never" {
+test "a landmark is seen from afar, a site on entering, and a secret not by itself" {
   scene = Scene { map: "n . .", places: three_kinds }
   expect play(scene, "").knowledge.pins.value.keys() == ["Tower"]
 

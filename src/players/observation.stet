@@ -42,4 +42,5 @@ pub type Observation =
   | weather_turned(Text)
   | ate(gains: List<Portion>, shortages: List<Text>)
   | foraged(List<Portion>)
+  | searched(found: List<Text>)
   | restocked(List<Portion>)

@@ -31,6 +31,8 @@ pub fn sentences(known: Knowledge, observation: Observation) -> List<Text> {
     ]
     :restocked(gains) => ["Our supplies change: {amounts(gains)}."]
     :foraged(gains) => ["We forage: {amounts(gains)}."]
+    :searched([]) => ["We search: nothing."]
+    :searched(found) => ["We search: {found.join(", ")}!"]
   }
 }
 
