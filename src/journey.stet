@@ -1,6 +1,7 @@
 // A journey from its start: the orders that were given, where they led, and the record of it.
 import ./campaign/campaign { Campaign }
 import ./common/hex { Hex }
+import ./note
 import ./players/knowledge { Entry, Knowledge }
 import ./world { Activity, Change, Event, World }
 
@@ -10,6 +11,8 @@ pub type Order =
   | guide
   | restock(supply: Size, change: Change)
   | disband(group: Size)
+  | players_note(text: Text)
+  | secret_note(text: Text)
 
 // A line of the game master's log. `at` and `believed` are cells of the true map.
 pub data LogEntry { hour: Int, at: Hex, believed: Hex, text: Text, is_secret: Bool }
@@ -49,6 +52,7 @@ pub fn Journey.allows(self, order: Order) -> Bool {
     :spend_time(_) | :guide => true
     :restock(supply, change) => @world.can_restock(supply, change)
     :disband(group) => @world.roamers.any(roamer => roamer.group == group)
+    :players_note(text) | :secret_note(text) => note.is_valid(text)
   }
 }
 
@@ -63,12 +67,16 @@ pub fn Journey.give(edit self, order: Order) uses nothing {
     :guide => World.guide called
     :restock(supply, change) => World.restock(supply: supply, change: change) called
     :disband(group) => World.disband(group: group) called
+    :players_note(text) => World.share_note(text: text) called
+    :secret_note(text) => World.hide_note(text: text) called
   }
 
   claim World.work_at.calls.size
       + World.guide.calls.size
       + World.restock.calls.size
       + World.disband.calls.size
+      + World.share_note.calls.size
+      + World.hide_note.calls.size
     == 1
 
   // The party only learns from the world's events.
@@ -90,6 +98,8 @@ pub fn Journey.give(edit self, order: Order) uses nothing {
     :guide => @world.guide()
     :restock(supply, change) => @world.restock(supply, change)
     :disband(group) => @world.disband(group)
+    :players_note(text) => @world.share_note(text)
+    :secret_note(text) => @world.hide_note(text)
   }
 
   @record_events()

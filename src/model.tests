@@ -78,6 +78,8 @@ fn Model.give(edit self, order: Order) {
       @write("We learn where we are: {@believed.bearing()}.")
     }
     :restock(supply, change) => @write("Our supplies change: {@gain([(supply, change)])}.")
+    :players_note(text) => return @write("Note: {text}")
+    :secret_note(_) => return
     :disband(group) => {
       name = copy @campaign.groups[group].sign.name
       @bands.retain(band => band.group.sign.name != name)

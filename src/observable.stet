@@ -20,6 +20,7 @@ spec fn World.is_observable(self, observation: Observation) -> Bool {
     :weather_turned(name) => @campaign.tables.weathers.get(@weather_kind)?.name == name
     // These only tell of the party's own doings and supplies.
     :set_out | :interrupted | :waited | :camped | :ate(_, _) | :foraged(_) | :restocked(_) => true
+    :noted(_) => true
   }
 }
 

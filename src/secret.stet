@@ -11,6 +11,7 @@ pub type Secret =
   | encountered(group: Text, note: Text)
   | crossed(group: Text, other: Text, at: Hex)
   | disbanded(group: Text)
+  | noted(Text)
 
 pub fn Secret.sentence(self) -> Text {
   match self {
@@ -23,5 +24,6 @@ pub fn Secret.sentence(self) -> Text {
     :encountered(group, note) => "Encounter: {group}. {note}"
     :crossed(group, other, at) => "{group} and {other} meet at {at.grid_name()}."
     :disbanded(group) => "Taken off the map: {group}."
+    :noted(text) => "Note: {text}"
   }
 }

@@ -276,6 +276,12 @@ pub fn World.disband(edit self, group: Size) {
   @look_around()
 }
 
+// The players write in their own diary, which takes no time.
+pub fn World.share_note(edit self, text: Str) { @observe(:noted(text)) }
+
+// The game master writes in her log, which takes no time.
+pub fn World.hide_note(edit self, text: Str) { @keep_secret(:noted(text)) }
+
 // Returns how many hours the activity will take.
 fn World.begin(edit self, activity: Activity) -> Int {
   match activity {

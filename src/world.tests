@@ -61,6 +61,8 @@ test "the log accounts for every ration, with a meal each dusk" (seed: Int, orde
 
   var food = 28
   for entry in journey.log {
+    // A note can say anything about food.
+    if entry.text.starts_with("Note: ") { continue }
     words = entry.text.words().list()
     index = words.find_where(word => word.starts_with("food")) else continue
     if words[index - 1].to_int() is some(change) { food += change }

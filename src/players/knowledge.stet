@@ -80,7 +80,7 @@ pub fn Knowledge.learn(edit self, hour: Int, observation: Observation) -> List<E
       @chart.put(@at.neighbor(direction), ground)
       @is_sure = false
     }
-    :met(_) | :interrupted | :restocked(_) | :searched(_) => {}
+    :met(_) | :interrupted | :restocked(_) | :searched(_) | :noted(_) => {}
     :set_out | :waited | :camped | :weather_turned(_) | :ate(_, _) | :foraged(_) => {}
   }
 

@@ -44,3 +44,5 @@ pub type Observation =
   | foraged(List<Portion>)
   | searched(found: List<Text>)
   | restocked(List<Portion>)
+  // The players have written this themselves.
+  | noted(Text)

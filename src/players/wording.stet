@@ -33,6 +33,7 @@ pub fn sentences(known: Knowledge, observation: Observation) -> List<Text> {
     :foraged(gains) => ["We forage: {amounts(gains)}."]
     :searched([]) => ["We search: nothing."]
     :searched(found) => ["We search: {found.join(", ")}!"]
+    :noted(text) => ["Note: {text}"]
   }
 }
 
