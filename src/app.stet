@@ -1,4 +1,6 @@
 // The state of the interface, and what the game master can do to it.
+import unicode
+import extra/tui { Editor }
 import ./common/board { Camera }
 import ./common/hex
 import ./journey { Journey, Order }
@@ -7,7 +9,7 @@ import ./world { Change }
 // Who may be looking at the screen.
 pub type Audience = master | players
 
-pub type Dialog = help | groups | supplies(changes: List<Change>)
+pub type Dialog = help | groups | supplies(changes: List<Change>) | note(draft: Editor)
 
 pub data App {
   journey: Journey,
@@ -25,7 +27,7 @@ pub data App {
 
 pub fn App.give(edit self, order: Order) {
   // In front of the players, a slip of the finger mustn't tell them where they are.
-  if @audience is :players and order is not :spend_time(_) { return }
+  if @audience is :players and order is not :spend_time(_) | :players_note(_) { return }
 
   // allow(slow-guard): it looks through the groups once for a key.
   @journey.give(order)
@@ -80,4 +82,18 @@ pub fn App.apply_supplies(edit self) {
   for supply, change in changes {
     if change != 0 { @give(:restock(supply, change)) }
   }
+}
+
+pub fn App.open_note(edit self) { @dialog = :note(Editor.new([])) }
+
+// The view that it was written in says who reads it.
+pub fn App.keep_note(edit self) {
+  some(:note(draft)) = @dialog.take() else return
+  typed = draft.text()
+  text = unicode.trim(typed)
+  if text.is_empty() { return }
+  @give(match @audience {
+    :master => :secret_note(text)
+    :players => :players_note(text)
+  })
 }

@@ -11,6 +11,7 @@ const for_everyone = """
 
 const for_players = """
   G back to the game master's view
+  n write a note in the party's diary
   o export the party's diary
 
   @ us    • our trail    ! someone in sight
@@ -19,6 +20,7 @@ const for_players = """
 const for_master = """
   p players' view      r tell them where they are
   i change supplies    g list or remove groups
+  n write a note in your log (or theirs, from their view)
   o export your diary (or theirs, from the players' view)
 
   @ the party    ? where they think they are

@@ -34,7 +34,7 @@ fn press(program: HostProcess, keys: Str, expected: Str) {
 fn start(arguments: Str) -> HostProcess { start_command(arguments, has_terminal: true) }
 
 test "q quits, and Ctrl-C isn't a success" with scenarios {
-  (key, exit_code) = each(("q", 0), ("\x03", 130))
+  (key, exit_code) = each(("q", 0), ("\x03", 130), ("nq\x03", 130))
   with_sample(() => {
     program = start(new_journey)
     press(program, "d", "At 5,8")
@@ -164,7 +164,10 @@ test "every kind of step is saved in a fifth of a second, in either view" with s
       ("u", 3),
       ("ps", 4),
       ("u", 3),
-      ("d?", 4),
+      ("nOurs\r", 4),
+      ("GnMine\r", 5),
+      ("h", 6),
+      ("d?", 7),
     ] {
       program.type_text(typed)
       _ = tasks.sleep(200ms)
@@ -200,6 +203,24 @@ test "a journey with no seed has the same past and future in its next sitting" w
     expect ahead is not none and sitting("trip", "") == ahead
     expect sitting("trip", "uuuu") != ahead
     expect sitting("trip", "frdc") == ahead
+  })
+}
+
+test "notes are in the same diaries in the next sitting, and can be undone there" with scenarios {
+  with_sample(() => {
+    before = sitting("trip --map map.txt --tables tables.txt --seed 3", "dxdee")
+    hers = sitting("trip", "nThe rest follow.\rpn  Two wolves fell, said Zoë.  \reoG")
+    theirs = scenarios.read_file("trip/players-diary.md") else ""
+    expect theirs.contains("\n- 18:00 (3E) Note: Two wolves fell, said Zoë.\n")
+    expect not theirs.contains("The rest follow.")
+    expect hers is some(text)
+      and text.contains(") **Secret:** Note: The rest follow.\n")
+      and text.contains(") Note: Two wolves fell, said Zoë.\n")
+      and text.contains("Day 1, 20:00. ")
+      and text.contains("the party, at 8,8, believing 8,7")
+
+    expect sitting("trip", "poG") == hers and scenarios.read_file("trip/players-diary.md") == theirs
+    expect sitting("trip", "uuu") == before
   })
 }
 

@@ -7,6 +7,7 @@ import ./help
 import ./keys
 import ./master/dialogs
 import ./master/screen as master_screen
+import ./note_box
 import ./players/screen as players_screen
 
 // This runs again after every key or timer, so change the state only inside a handler, such as
@@ -24,6 +25,7 @@ pub fn show(edit app: App) {
     some(:help) => if help.show(app.audience) { app.dialog = none }
     some(:groups) => dialogs.groups(edit app)
     some(:supplies(changes)) => dialogs.supplies(edit app, changes)
+    some(:note(draft)) => note_box.show(edit app, draft)
     none => {}
   }
 }
@@ -68,6 +70,7 @@ fn handle_keys(edit app: App) {
   if ui.is_pressed(:char('q')) { ui.quit() }
 
   if ui.is_pressed(:char('?')) { app.dialog = :help }
+  if ui.is_pressed(:char('n')) { app.open_note() }
   if app.audience is :master {
     if ui.is_pressed(:char('g')) { app.open_groups() }
     if ui.is_pressed(:char('i')) { app.open_supplies() }
