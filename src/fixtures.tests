@@ -165,10 +165,11 @@ pub fn random_scene(edit rng: Rng) -> Scene {
 
 // Most of these are marches. The journey may not allow it.
 pub fn random_order(edit rng: Rng) -> Order {
-  letters = "weadzxweadzxweadzxscfhhrignN".char_list()
+  letters = "weadzxweadzxweadzxscfhhrignNlll".char_list()
   match letters[rng.below(letters.size)] {
     'i' => :restock(rng.below(2), rng.between(-5, 9))
     'g' => :disband(rng.below(6))
+    'l' => :lead(rng.below(6))
     'n' => :players_note("Our feet hurt.")
     'N' => :secret_note("A hidden spy follows.")
     key => keys.order_for(key) else panic("{key} isn't an order")

@@ -13,6 +13,8 @@ pub type Order =
   | disband(group: Size)
   | players_note(text: Text)
   | secret_note(text: Text)
+  // Directions to the place that has this position in the map's table.
+  | lead(place: Size)
 
 // A line of the game master's log. `at` and `believed` are cells of the true map.
 pub data LogEntry { hour: Int, at: Hex, believed: Hex, text: Text, is_secret: Bool }
@@ -47,12 +49,17 @@ pub fn Journey.gap(self) -> Int { @world.at.distance(@believed()) }
 // The orders that led here, without those that were undone.
 pub fn Journey.orders(self) -> List<Order> { @steps.map(step => step.order) }
 
+fn Journey.has_seen(self, place: Size) -> Bool {
+  @knowledge.pins.value.has(@world.places.value[place].sign.name)
+}
+
 pub fn Journey.allows(self, order: Order) -> Bool {
   match order {
     :spend_time(_) | :guide => true
     :restock(supply, change) => @world.can_restock(supply, change)
     :disband(group) => @world.roamers.any(roamer => roamer.group == group)
     :players_note(text) | :secret_note(text) => note.is_valid(text)
+    :lead(place) => place < @world.places.value.size and not @has_seen(place)
   }
 }
 
@@ -69,6 +76,7 @@ pub fn Journey.give(edit self, order: Order) uses nothing {
     :disband(group) => World.disband(group: group) called
     :players_note(text) => World.share_note(text: text) called
     :secret_note(text) => World.hide_note(text: text) called
+    :lead(place) => World.direct_to(index: place) called
   }
 
   claim World.work_at.calls.size
@@ -77,6 +85,7 @@ pub fn Journey.give(edit self, order: Order) uses nothing {
       + World.disband.calls.size
       + World.share_note.calls.size
       + World.hide_note.calls.size
+      + World.direct_to.calls.size
     == 1
 
   // The party only learns from the world's events.
@@ -100,6 +109,7 @@ pub fn Journey.give(edit self, order: Order) uses nothing {
     :disband(group) => @world.disband(group)
     :players_note(text) => @world.share_note(text)
     :secret_note(text) => @world.hide_note(text)
+    :lead(place) => @world.direct_to(place)
   }
 
   @record_events()

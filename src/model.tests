@@ -33,6 +33,7 @@ data Model {
   is_sure: Bool = false,
   chart: Map<Hex, Text> = Map(),
   pins: Map<Text, Hex> = Map(),
+  leads: Map<Text, Hex> = Map(),
   // The names of the secret places that searches have turned up.
   found: Set<Text> = Set(),
   in_sight: List<(Text, Hex)> = [],
@@ -80,6 +81,12 @@ fn Model.give(edit self, order: Order) {
     :restock(supply, change) => @write("Our supplies change: {@gain([(supply, change)])}.")
     :players_note(text) => return @write("Note: {text}")
     :secret_note(_) => return
+    :lead(index) => {
+      place = copy @campaign.places[index]
+      spot = Hex { q: @believed.q + place.at.q - @at.q, r: @believed.r + place.at.r - @at.r }
+      @leads[place.sign.name] = spot
+      return @write("We hear of {place.sign.name}, at {spot.bearing()}.")
+    }
     :disband(group) => {
       name = copy @campaign.groups[group].sign.name
       @bands.retain(band => band.group.sign.name != name)
@@ -312,6 +319,7 @@ fn Model.look(edit self) {
     is_new = not @pins.has(place.sign.name)
     spot = @on_chart(place.at)
     if is_new or @is_sure { @pins[place.sign.name] = spot }
+    _ = @leads.swap_remove(place.sign.name)
     if is_new and place.at != @at { @write("We sight {place.sign.name}, at {spot.bearing()}.") }
   }
 
@@ -362,6 +370,7 @@ fn expect_same(journey: Journey, model: Model) {
   expect Map.of(known.chart.cells(), cell => (cell, known.chart.get(cell)?.name else ""))
     == model.chart
   expect Map.of(known.pins.value.values(), pin => (pin.sign.name, pin.at)) == model.pins
+  expect Map.of(known.leads.value.values(), pin => (pin.sign.name, pin.at)) == model.leads
   expect known.sight.groups.map(seen => (seen.sign.name, known.at.plus(seen.offset)))
     == model.in_sight
 }
@@ -402,7 +411,7 @@ test "the journeys that are compared have all the rarer turns in them" {
 
   for turn in [
     "veer left", "veer right", "break off", "we thought", "go short", "We sight", "Hidden",
-    "search: nothing", "search: Crypt", "at Crypt",
+    "search: nothing", "search: Crypt", "at Crypt", "hear of Tower", "hear of Hoard",
   ] {
     expect log.count(turn) >= 10
   }

@@ -14,6 +14,9 @@ spec fn World.is_observable(self, observation: Observation) -> Bool {
     :reached(name) => @is_at(name)
     :searched(names) => every name in names { @is_at(name) }
     :guided(offset) => hex.leads_to(@campaign.start, offset, @at)
+    :heard_of(sign, offset) => any place in @places.value {
+      place.sign == sign and hex.leads_to(@at, offset, place.at)
+    }
     :met(looks) => any roamer in @roamers {
       roamer.at == @at and @campaign.groups.get(roamer.group)?.looks == looks
     }

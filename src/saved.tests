@@ -18,8 +18,15 @@ test "a journey comes back as it was, whatever was undone" (seed: Int, steps: Li
 }
 
 test "an order that couldn't have been given is refused" {
-  order: Order =
-    each(:disband(6), :restock(2, 1), :restock(0, -29), :players_note(""), :secret_note("a\nb"))
+  order: Order = each(
+    :disband(6),
+    :restock(2, 1),
+    :restock(0, -29),
+    :lead(0),
+    :lead(7),
+    :players_note(""),
+    :secret_note("a\nb"),
+  )
   saved = Saved { map: sample_map(), tables: sample_tables(), seed: 1, orders: [:guide, order] }
   expect saved.replay() fails ImpossibleOrder { step: 2 }
 }

@@ -16,7 +16,8 @@ import ./view
 fn travel(take campaign: Campaign, seed: Int, orders: [Order]) -> Journey {
   var journey = Journey.new(campaign, seed)
   for order in orders.first_items(30) {
-    if journey.allows(order) { journey.give(order) }
+    // A lead is meant to tell them of a place that they can't see.
+    if journey.allows(order) and order is not :lead(_) { journey.give(order) }
   }
 
   journey

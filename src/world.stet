@@ -282,6 +282,12 @@ pub fn World.share_note(edit self, text: Str) { @observe(:noted(text)) }
 // The game master writes in her log, which takes no time.
 pub fn World.hide_note(edit self, text: Str) { @keep_secret(:noted(text)) }
 
+// Someone tells the party how far a place is, and which way by the compass. It takes no time.
+pub fn World.direct_to(edit self, index: Size) {
+  place = @places.value[index]
+  @observe(:heard_of(place.sign, place.at.minus(@at)))
+}
+
 // Returns how many hours the activity will take.
 fn World.begin(edit self, activity: Activity) -> Int {
   match activity {

@@ -16,6 +16,9 @@ pub fn markdown(known: Knowledge, diary: [Entry]) -> Text {
   document.add_list(
     ["`@` us, at {known.at.bearing()}"]
       + known.pins.value.map((name, pin) => "`{pin.sign.symbol}` {name}, at {pin.at.bearing()}")
+      + known.leads.value.map((name, lead) => {
+        "`{lead.sign.symbol}` {name}, said to be at {lead.at.bearing()}"
+      })
       + known.sight.groups.map(group => {
         "`{group.sign.symbol}` {group.sign.name}, at {known.at.plus(group.offset).bearing()}"
       })

@@ -3,7 +3,7 @@ pub module
 
 import ../common/hex { Hex }
 import ./chart { Chart }
-import ./observation { Glimpse, Observation, Sight, Sign }
+import ./observation { Glimpse, Observation, Sight, Sighting, Sign }
 import ./wording
 
 // A line of the party's diary. `at` is a cell of their chart.
@@ -16,8 +16,10 @@ pub type Knowledge {
   // The cell of their chart that they think they're in.
   pub readonly at: Hex = hex.origin,
   pub readonly chart: Chart = Chart.new(),
-  // The places that they know, by name.
+  // The places that they've seen, by name.
   pub readonly pins: Frozen<Map<Text, Pin>> = Frozen.of(Map()),
+  // Those that they've only heard of. They never take their position from one.
+  pub readonly leads: Frozen<Map<Text, Pin>> = Frozen.of(Map()),
   // Whether they've been able to check where they are since their last march.
   is_sure: Bool = false,
   // What they saw when they last looked around.
@@ -76,6 +78,10 @@ pub fn Knowledge.learn(edit self, hour: Int, observation: Observation) -> List<E
     :moved(direction, _) => (@at, @is_sure) = (@at.neighbor(direction), false)
     :reached(place) => if @pins.value.get(place) is some(pin) { (@at, @is_sure) = (pin.at, true) }
     :guided(cell) => (@at, @is_sure) = (cell, true)
+    :heard_of(sign, offset) => {
+      pin = Pin { sign, at: @at.plus(offset) }
+      @leads.edit_value(leads => leads[sign.name] = pin)
+    }
     :blocked(direction, ground) => {
       @chart.put(@at.neighbor(direction), ground)
       @is_sure = false
@@ -109,7 +115,16 @@ fn Knowledge.survey(edit self, sight: Sight) {
     }
   }
 
+  @drop_leads_to(sight.places)
   @sight = sight
+}
+
+fn Knowledge.drop_leads_to(edit self, seen: [Sighting]) {
+  for place in seen {
+    if @leads.value.has(place.sign.name) {
+      @leads.edit_value(leads => leads.retain((name, _) => name != place.sign.name))
+    }
+  }
 }
 
 spec fn is_drawn_from(chart: Chart, cell: Hex, believed: Hex, glimpses: [Glimpse]) -> Bool {

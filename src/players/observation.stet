@@ -35,6 +35,8 @@ pub type Observation =
   | reached(place: Text)
   // Someone has told them how far they really are from where they set out.
   | guided(Hex)
+  // Someone has told them that a place lies this way by the compass, whichever way they veer.
+  | heard_of(Sign, offset: Hex)
   | met(looks: Text)
   | interrupted
   | waited

@@ -20,6 +20,7 @@ pub fn sentences(known: Knowledge, observation: Observation) -> List<Text> {
     ]
     :reached(place) => ["We are at {place}."]
     :guided(cell) => ["We learn where we are: {cell.bearing()}."]
+    :heard_of(sign, offset) => ["We hear of {sign.name}, at {known.at.plus(offset).bearing()}."]
     :met(looks) => ["We meet {looks}!"]
     :interrupted => ["We break off."]
     :waited => ["We wait an hour."]

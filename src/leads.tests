@@ -1,0 +1,97 @@
+// Leads, from the directions that are given to the place that's seen.
+import random
+import ./campaign/places { Visibility }
+import ./fixtures { Scene, carry_on, in_bog, play, random_order, random_scene }
+import ./journey { Journey }
+import ./players/export
+
+// Positions in the bog's table of places.
+const hut = 0
+const cache = 1
+
+fn with_lead(take journey: Journey, place: Size) -> Journey {
+  journey.give(:lead(place))
+  journey
+}
+
+// The diary's lines since the earlier journey.
+fn news(journey: Journey, earlier: Journey) -> List<Text> {
+  journey.diary[earlier.diary.size..].map(entry => entry.text)
+}
+
+// What their export lists below its map, after the party itself.
+fn listed(journey: Journey) -> List<Text> {
+  text = export.markdown(journey.knowledge, journey.diary)
+  text.lines()
+    .filter(line => line.starts_with("- `") and not line.contains("@"))
+    .map(line => "{line[2..]}")
+}
+
+test "a veer doesn't turn a lead, and a search there finds the place" {
+  lost = carry_on(in_bog(1), "d")
+  expect lost.world.at.grid_name() == "3,4" and lost.knowledge.at.bearing() == "1E"
+  told = with_lead(lost, cache)
+  expect news(told, lost) == ["We hear of Cache, at 2N 3E."] and told.world.veer is :right
+
+  there = carry_on(told, "eed")
+  expect (there.world.hour, there.world.at.grid_name()) == (10, "5,2")
+  expect there.knowledge.at.bearing() == "2N 3E"
+  expect news(there, told).all(text => text.starts_with("We march"))
+  expect listed(there) == ["`V` Cache, said to be at 2N 3E"]
+
+  found = carry_on(there, "h")
+  expect news(found, there) == ["We search: Cache!"] and found.world.hour == 14
+  expect listed(found) == ["`V` Cache, at 2N 3E"] and not found.allows(:lead(cache))
+
+  back = carry_on(found, "ad")
+  expect back.diary.last()?.text == "We are at Cache."
+  expect back.log.last() is some(entry) and entry.text == "Cache: Gold." and entry.is_secret
+}
+
+test "entering a place that they've only heard of doesn't change their reckoning" {
+  told = with_lead(in_bog(7), hut)
+  expect told.diary.last()?.text == "We hear of Hut, at 1N 0.5E."
+
+  there = carry_on(told, "d")
+  expect there.world.at.grid_name() == "3,2" and there.knowledge.at.bearing() == "1E"
+  expect news(there, told) == ["We march east: road.", "We are at Hut."]
+  expect listed(there) == ["`H` Hut, at 1E"]
+}
+
+test "a lead stays when they're told where they are, and new directions move it" {
+  guided = carry_on(with_lead(carry_on(in_bog(1), "d"), cache), "rh")
+  expect listed(guided) == ["`V` Cache, said to be at 2N 3E"]
+  expect listed(with_lead(guided, cache)) == ["`V` Cache, said to be at 1N 2.5E"]
+}
+
+test "a landmark that they've heard of is sighted like any other" {
+  told = with_lead(play(Scene { places: "Tower | T | 3,1 | landmark" }, ""), 0)
+  nearer = carry_on(told, "d")
+  expect news(nearer, told).last() == "We sight Tower, at 2E."
+  expect listed(nearer) == ["`T` Tower, at 2E"]
+}
+
+test "a lead tells nothing of a place's kind, note or terrain" {
+  plain = Scene { map: ". . . .", places: "Den | D | 4,1 | site" }
+  other = Scene { map: ". . . ~", places: "Den | D | 4,1 | {each(Visibility.all).name} | Gold." }
+  (one, two) = (with_lead(play(plain, ""), 0), with_lead(play(other, ""), 0))
+  expect one.knowledge == two.knowledge and one.diary == two.diary
+}
+
+test "a journey goes just the same without its leads" (seed: Int) {
+  var rng = random.new(seed)
+  var plain = Journey.new(random_scene(edit rng).campaign(), seed)
+  var told = copy plain
+  for _ in 0..40 {
+    place = rng.below(8)
+    if told.allows(:lead(place)) { told.give(:lead(place)) }
+    order = random_order(edit rng)
+    if not plain.allows(order) or order is :lead(_) { continue }
+    plain.give(order)
+    told.give(order)
+    expect told.knowledge.at == plain.knowledge.at and told.knowledge.pins == plain.knowledge.pins
+  }
+
+  expect told.knowledge.chart == plain.knowledge.chart
+  expect told.log.filter(entry => not entry.text.starts_with("We hear")) == plain.log
+}
