@@ -15,6 +15,7 @@ const for_players = """
   o export the party's diary
 
   @ us    • our trail    ! someone in sight
+  X? a place X that we've only heard of
   """
 
 const for_master = """
@@ -25,6 +26,7 @@ const for_master = """
 
   @ the party    ? where they think they are
   • their trail  ≠ wrong on their map
+  X? on their map, a place X that they've only heard of
   Places are yellow and groups red. Dim cells are blank on
   their map, and only you know what's in purple.
   """

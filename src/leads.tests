@@ -58,6 +58,18 @@ test "entering a place that they've only heard of doesn't change their reckoning
   expect listed(there) == ["`H` Hut, at 1E"]
 }
 
+test "their map has a lead's symbol and a ?, on a blank cell or under their feet" {
+  told = with_lead(carry_on(in_bog(1), "d"), cache)
+  expect export.markdown(told.knowledge, told.diary).contains("```\n             V?\n")
+
+  there = carry_on(told, "eed")
+  expect export.markdown(there.knowledge, there.diary).contains("=@V?")
+
+  found = carry_on(there, "h")
+  text = export.markdown(found.knowledge, found.diary)
+  expect text.contains("=@V ") and not text.contains("?")
+}
+
 test "a lead stays when they're told where they are, and new directions move it" {
   guided = carry_on(with_lead(carry_on(in_bog(1), "d"), cache), "rh")
   expect listed(guided) == ["`V` Cache, said to be at 2N 3E"]

@@ -21,8 +21,8 @@ pub table Tint | rgb: (u8, u8, u8) {
 // What a kind of terrain looks like.
 pub data Ground { name: Text, symbol: Char, tint: Tint }
 
-// Something that's drawn on top of the ground.
-pub data Mark { symbol: Char, color: Color }
+// Something that's drawn on top of the ground. If it's hearsay, a ? follows its symbol.
+pub data Mark { symbol: Char, color: Color, is_hearsay: Bool = false }
 
 pub const party_mark: Mark = Mark { symbol: '@', color: :rgb(255, 255, 255) }
 
@@ -30,7 +30,22 @@ pub const trail_mark: Mark = Mark { symbol: '•', color: :rgb(235, 225, 190) }
 
 pub fn place_mark(symbol: Char) -> Mark { Mark { symbol, color: :rgb(255, 220, 70) } }
 
+pub fn lead_mark(symbol: Char) -> Mark { Mark { ..place_mark(symbol), is_hearsay: true } }
+
 pub fn group_mark(symbol: Char) -> Mark { Mark { symbol, color: :rgb(255, 120, 100) } }
+
+// Lays out marks in at most so many columns, with one for each. Hearsay that only has one column is
+// just a ?, since its symbol alone would pass for a place that has been seen.
+pub fn lay_out(marks: [Mark], columns: Int) -> List<Mark> {
+  var row = List<Mark>()
+  for mark in marks {
+    if row.size >= columns { break }
+    if not mark.is_hearsay or row.size + 1 < columns { row.push(mark) }
+    if mark.is_hearsay { row.push(Mark { ..mark, symbol: '?' }) }
+  }
+
+  row
+}
 
 // The marks of a whole map, by cell. Add the most important first.
 pub data Marks { cells: Map<Hex, List<Mark>> = Map() }
@@ -100,7 +115,7 @@ fn draw_tile(edit frame: Frame, column: Int, row: Int, zoom: Zoom, tile: Tile, s
 
   // From near, the marks have a row of their own. From far, they cover the ground's symbol.
   indent = zoom.columns / 2 - 1
-  for index, mark in tile.marks.first_items(zoom.columns - indent) {
+  for index, mark in lay_out(tile.marks, zoom.columns - indent) {
     style = Style { ..paper, color: mark.color, bold: true }
     frame.put(column + indent + index, row + zoom.rows - 1, "{mark.symbol}", style)
   }

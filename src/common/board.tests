@@ -18,3 +18,15 @@ test "from far, a mark covers the ground" {
 test "from near, a mark is below the ground's symbol" {
   expect drawn((12, 6), :near)[..5] == ["   .   .", "", " .   .   .", "     @", "   .   ."]
 }
+
+test "a lead's symbol is never shown without its ?" {
+  (marks, columns, expected): (List<Mark>, Int, Str) = each(
+    ([lead_mark('V')], 2, "V?"),
+    ([party_mark, lead_mark('V')], 3, "@V?"),
+    ([party_mark, lead_mark('V')], 2, "@?"),
+    ([lead_mark('V'), lead_mark('U')], 3, "V??"),
+    ([party_mark, place_mark('H'), lead_mark('V')], 2, "@H"),
+  )
+
+  expect lay_out(marks, columns).map(mark => "{mark.symbol}").join("") == expected
+}

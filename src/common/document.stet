@@ -8,7 +8,7 @@ import ./pack { Pack }
 
 pub type Document { pub readonly text: Text, day: Int = 0 }
 
-// Each cell of a map has room for its ground and two marks, with a space after them.
+// Each cell of a map has room for its ground and two marks, with a space or a lead's ? after them.
 const cell_columns = 4
 
 pub fn Document.new(title: Str, hour: Int, weather: Str, pack: Pack) -> Document {
@@ -52,7 +52,7 @@ fn extent(numbers: [Int]) -> (Int, Int) {
 
 fn cell_text(tile: Tile) -> Text {
   var text = "{tile.ground?.symbol else ' '}"
-  marks = tile.marks.first_items(cell_columns - 2)
+  marks = board.lay_out(tile.marks.first_items(cell_columns - 2), cell_columns - 1)
   for mark in marks { text.push_char(mark.symbol) }
   text + " ".repeat(cell_columns - 1 - marks.size)
 }

@@ -20,6 +20,10 @@ pub fn marks(known: Knowledge, trail: [Entry]) -> Marks {
     result.at(pin.at).has(board.place_mark(pin.sign.symbol))
   }
 
+  claim every _, lead in known.leads.value {
+    result.at(lead.at).has(board.lead_mark(lead.sign.symbol))
+  }
+
   var found = Marks {}
   found.add(known.at, board.party_mark)
   for group in known.sight.groups {
@@ -29,6 +33,7 @@ pub fn marks(known: Knowledge, trail: [Entry]) -> Marks {
   // A landmark is only marked where they drew it. A second mark, where it now seems to lie, would
   // give a veer away.
   for _, pin in known.pins.value { found.add(pin.at, board.place_mark(pin.sign.symbol)) }
+  for _, lead in known.leads.value { found.add(lead.at, board.lead_mark(lead.sign.symbol)) }
   for entry in trail { found.add_trail(entry.at) }
   found
 }
@@ -37,8 +42,8 @@ pub fn tile_at(known: Knowledge, all_marks: Marks, cell: Hex) -> Tile {
   Tile { ground: known.chart.get(cell), marks: all_marks.at(cell) }
 }
 
-// A mark is the party, a group in sight, a place or the trail, in the cell that they believe it's
-// in.
+// A mark is the party, a group in sight, a place, a lead or the trail, in the cell that they
+// believe it's in.
 spec fn belongs_in(mark: Mark, cell: Hex, known: Knowledge, trail: [Entry]) -> Bool {
   (mark == board.party_mark and cell == known.at)
     or (any group in known.sight.groups {
@@ -46,6 +51,9 @@ spec fn belongs_in(mark: Mark, cell: Hex, known: Knowledge, trail: [Entry]) -> B
     })
     or (any _, pin in known.pins.value {
       mark == board.place_mark(pin.sign.symbol) and cell == pin.at
+    })
+    or (any _, lead in known.leads.value {
+      mark == board.lead_mark(lead.sign.symbol) and cell == lead.at
     })
     or any entry in trail { mark == board.trail_mark and cell == entry.at }
 }
