@@ -9,7 +9,12 @@ import ./world { Change }
 // Who may be looking at the screen.
 pub type Audience = master | players
 
-pub type Dialog = help | groups | supplies(changes: List<Change>) | note(draft: Editor)
+pub type Dialog =
+  | help
+  | groups
+  | supplies(changes: List<Change>)
+  | note(draft: Editor)
+  | leads(places: List<Size>)
 
 pub data App {
   journey: Journey,
@@ -82,6 +87,16 @@ pub fn App.apply_supplies(edit self) {
   for supply, change in changes {
     if change != 0 { @give(:restock(supply, change)) }
   }
+}
+
+pub fn App.open_leads(edit self) {
+  @selected = 0
+  @dialog = :leads(@journey.unseen_places())
+}
+
+pub fn App.give_selected_lead(edit self) {
+  some(:leads(places)) = @dialog.take() else return
+  if places.get(@selected) is some(place) { @give(:lead(place)) }
 }
 
 pub fn App.open_note(edit self) { @dialog = :note(Editor.new([])) }

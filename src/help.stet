@@ -21,6 +21,7 @@ const for_players = """
 const for_master = """
   p players' view      r tell them where they are
   i change supplies    g list or remove groups
+  l give them a lead to a place that they haven't seen
   n write a note in your log (or theirs, from their view)
   o export your diary (or theirs, from the players' view)
 

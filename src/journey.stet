@@ -53,6 +53,16 @@ fn Journey.has_seen(self, place: Size) -> Bool {
   @knowledge.pins.value.has(@world.places.value[place].sign.name)
 }
 
+// The places that a lead can be given to, by their positions in the map's table. The nearest come
+// first, and ties are in the table's order.
+pub fn Journey.unseen_places(self) -> List<Size> {
+  places = @world.places.value
+  List
+    .filled_by(places.size, index => Size(index))
+    .filter(index => not @has_seen(index))
+    .sorted_by(index => @world.at.distance(places[index].at))
+}
+
 pub fn Journey.allows(self, order: Order) -> Bool {
   match order {
     :spend_time(_) | :guide => true

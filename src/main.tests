@@ -167,7 +167,8 @@ test "every kind of step is saved in a fifth of a second, in either view" with s
       ("nOurs\r", 4),
       ("GnMine\r", 5),
       ("h", 6),
-      ("d?", 7),
+      ("l\r", 7),
+      ("d?", 8),
     ] {
       program.type_text(typed)
       _ = tasks.sleep(200ms)
@@ -221,6 +222,18 @@ test "notes are in the same diaries in the next sitting, and can be undone there
 
     expect sitting("trip", "poG") == hers and scenarios.read_file("trip/players-diary.md") == theirs
     expect sitting("trip", "uuu") == before
+  })
+}
+
+test "a lead reaches the players' export, and nothing else of the place does" with scenarios {
+  with_sample(() => {
+    _ = sitting(new_journey, "l\x1b[B\x1b[B\x1b[B\r")
+    _ = sitting("trip", "poG")
+    theirs = scenarios.read_file("trip/players-diary.md") else ""
+    expect theirs.contains("- 06:00 (start) We hear of Vorn's cache, at 3N 7.5E.\n")
+    expect theirs.contains("- `V` Vorn's cache, said to be at 3N 7.5E\n")
+      and theirs.contains("  V?\n")
+    expect not theirs.contains("600 gold") and not theirs.contains("secret")
   })
 }
 

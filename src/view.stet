@@ -25,6 +25,7 @@ pub fn show(edit app: App) {
     some(:help) => if help.show(app.audience) { app.dialog = none }
     some(:groups) => dialogs.groups(edit app)
     some(:supplies(changes)) => dialogs.supplies(edit app, changes)
+    some(:leads(places)) => dialogs.leads(edit app, places)
     some(:note(draft)) => note_box.show(edit app, draft)
     none => {}
   }
@@ -74,6 +75,7 @@ fn handle_keys(edit app: App) {
   if app.audience is :master {
     if ui.is_pressed(:char('g')) { app.open_groups() }
     if ui.is_pressed(:char('i')) { app.open_supplies() }
+    if ui.is_pressed(:char('l')) { app.open_leads() }
   }
 
   // Going back takes a capital, so that a slip or a repeated key can't show the players the truth.

@@ -123,6 +123,54 @@ test "k removes the group that's selected, after others have gone" {
   expect screen_of(journey, "gkg\x1b[Bk").contains("Taken off the map: Oak.")
 }
 
+// The names in the list of leads, from the top.
+fn offered(journey: Journey) -> List<Text> {
+  screen_of(journey, "l").lines().filter(line => line.contains(" away")).flat_map(line => {
+    journey.world.places.value.map(place => place.sign.name).filter(name => line.contains(name))
+  })
+}
+
+test "l lists the places that they haven't seen, nearest first" {
+  // The abbey and the cache are both nine cells away.
+  expect offered(Journey.new(sample(), 1))
+    == ["Witch's Hut", "Broken Tower", "Sunken Abbey", "Vorn's cache", "Old Mine", "Fordhaven"]
+}
+
+test "the list of leads goes by their true cell, with ties in the map's order" {
+  // They veer right to 3,3, and believe that they're at 3,2.
+  places = """
+    Yew | Y | 3,1 | site
+    Oak | O | 4,3 | landmark
+    Ash | A | 2,3 | site
+    Elm | E | 3,3 | secret
+    """
+  lost = play(Scene { map: "f f f f\nf m f f\nf f f f", start: "2,2", places }, "d")
+  expect offered(lost) == ["Elm", "Oak", "Ash", "Yew"]
+}
+
+test "arrows and Enter give a lead, which undo takes off their map" {
+  choose = "l\x1b[B\x1b[B\x1b[B"
+  screen = screen_after("{choose}\rpm")
+  expect screen.contains("We hear of Vorn's cache, at") and screen.contains("  V?")
+  expect not screen.contains("600 gold") and not screen.contains("secret")
+  expect screen_after("{choose}\rupm") == screen_after("pm")
+  expect screen_after("{choose}d\x1b") == screen_after("")
+}
+
+test "an empty list of leads says so" {
+  journey = play(Scene { places: "Inn | I | 1,1 | site" }, "")
+  expect screen_of(journey, "l").contains("no place that they haven't seen")
+  expect screen_of(journey, each("l\r", "l\x1b")) == screen_of(journey, "")
+}
+
+test "the help explains notes, leads and searching, and fits a screen of 80 by 24" {
+  (keys, wanted): (Str, List<Text>) = each(("?", ["l give them a lead"]), ("p?", []))
+  screen = screen_after(keys)
+  for text in wanted + ["Help", "Six keys", "h search", "n write a note", "X? ", "Any key closes"] {
+    expect screen.contains(text)
+  }
+}
+
 test "the dialogs cope with empty lists" {
   var campaign = Scene {}.campaign()
   campaign.pack.stocks.clear()
@@ -132,7 +180,7 @@ test "the dialogs cope with empty lists" {
 test "a dialog keeps keys from the party, and the players can't open the game master's" {
   expect screen_after("?").contains("tell them where") and screen_after("?d") == screen_after("")
   expect screen_after("gdp\x1b") == screen_after("")
-  expect screen_after("p{each("g", "i")}") == screen_after("p")
+  expect screen_after("p{each("g", "i", "l")}") == screen_after("p")
 }
 
 test "the log scrolls back, and returns to its end when there's news" {

@@ -43,3 +43,24 @@ pub fn groups(edit app: App) {
     if ui.is_pressed(:escape) { app.dialog = none }
   })
 }
+
+// `places` are positions in the map's table.
+pub fn leads(edit app: App, places: [Size]) {
+  ui.dialog("leads", "Give a lead", width: :fixed(70), () => {
+    if places.is_empty() {
+      ui.label("There's no place that they haven't seen.")
+    } else {
+      app.selected = ui.list("places", places.size, app.selected, height: :at_most(14), index => {
+        place = app.journey.world.places.value[places[index]]
+        away = app.journey.world.at.distance(place.at).with_noun("cell", "cells")
+        whereabouts = "at {place.at.grid_name()}, {away} away"
+        ui.text("{place.sign.symbol} {place.sign.name} ({place.visibility.name}), {whereabouts}")
+      })
+    }
+
+    ui.label("↑ ↓ choose  Enter give them directions  Esc cancel", style: hint)
+
+    if ui.is_pressed(:enter) { app.give_selected_lead() }
+    if ui.is_pressed(:escape) { app.dialog = none }
+  })
+}
