@@ -40,3 +40,28 @@ test "a journey that an earlier version saved has the same past" {
   expect journey.world.roamers.map(roamer => roamer.at.grid_name()).join(" ")
     == "6,9 11,5 9,8 9,12 11,2 14,8"
 }
+
+test "a journey saved before there were notes, leads and searches can use all three" {
+  // The orders are as that version wrote them.
+  text = concat([
+    `{"map":`,
+    json.encode(sample_map()),
+    `,"tables":`,
+    json.encode(sample_tables()),
+    `,"seed":5,"orders":[{"spend_time":{"march":"east"}},{"spend_time":"wait"},`,
+    `{"spend_time":"forage"},{"spend_time":"camp"},{"restock":[0,1]},{"disband":0},"guide"]}`,
+  ])
+
+  var saved = json.decode_saved<Saved>(text)
+  past = saved.replay()
+  expect export.markdown(past)
+    .contains("Day 2, 06:00. Weather: overcast, 25 food (6 days), 21 water (5 days).")
+  expect past.world.roamers.map(roamer => roamer.at.grid_name()).join(" ")
+    == "13,7 8,8 9,12 10,2 14,8"
+
+  saved.orders += [:players_note("Ours"), :secret_note("Hers"), :lead(6), :spend_time(:search)]
+  diary = json.decode_saved<Saved>(json.encode(saved)).replay().diary.map(entry => entry.text)
+  expect diary[..past.diary.size] == past.diary.map(entry => entry.text)
+  expect diary[past.diary.size..][..2] == ["Note: Ours", "We hear of Vorn's cache, at 3N 7.5E."]
+  expect diary.has("We search: nothing.")
+}

@@ -148,8 +148,10 @@ const shared_keys: List<Text> = [
 
 // Turns in the game master's view, each followed by one in the players'. She also uses `her_keys`.
 fn random_keys(seed: Int, her_keys: [Text]) -> List<Text> {
-  hers = shared_keys + her_keys + ["?p", "gp\x1b", "i]\r", "i-\x1b"]
-  theirs = shared_keys + ["?", "?", "r", "g", "i", "k"]
+  hers = shared_keys
+    + her_keys
+    + ["?p", "gp\x1b", "i]\r", "i-\x1b", "nhidden\r", "nhidden\x1b", "lp\x1b"]
+  theirs = shared_keys + ["?", "?", "r", "g", "i", "k", "l", "nHi\r"]
   var rng = random.new(seed), keys = List<Text>()
   for _ in 0..3 {
     keys += rng.sample(hers, 3) + ["p"] + rng.sample(theirs, 4)
@@ -184,6 +186,13 @@ test "no key shows the players a secret" (seed: Int) {
     == all_they_watch(sample_with_deep_secrets(), seed, keys)
 }
 
+test "the players can't tell what she has noted, or that she has" (seed: Int) {
+  // Undo would take back her note in one journey, and the step before it in the other.
+  keys = random_keys(seed, ["r", "l\r"]).map(key => if key == "u" { "s" } else { "{key}" })
+  with_notes = keys.map(key => if key == "p" { "nThe {seed} follow.\rp" } else { "{key}" })
+  expect all_they_watch(sample(), seed, with_notes) == all_they_watch(sample(), seed, keys)
+}
+
 test "no key shows the players what's out of sight, or their true cell" (seed: Int) {
   (alone, near_land) = islands()
   keys = random_keys(seed, ["r"])
@@ -201,7 +210,7 @@ test "no key shows the players that they've veered" (seed: Int) {
 test "nothing of the game master's view is left in the players'" (seed: Int) {
   var rng = random.new(seed)
   var sitting = Sitting(App { journey: Journey.new(random_scene(edit rng).campaign(), seed) })
-  for key in random_keys(seed, ["r", "gk"]) {
+  for key in random_keys(seed, ["r", "gk", "l\r"]) {
     frame = sitting.press(key)
     text = frame.text()
     if text.contains("GAME MASTER ONLY") { continue }
@@ -211,8 +220,11 @@ test "nothing of the game master's view is left in the players'" (seed: Int) {
       expect not text.contains(secret)
     }
 
-    for place in sitting.app.journey.world.places.value {
-      if place.visibility is :secret { expect not text.contains(place.sign.name) }
+    journey = sitting.app.journey
+    for index, place in journey.world.places.value {
+      if place.visibility is :secret and not journey.orders().has(:lead(index)) {
+        expect not text.contains(place.sign.name)
+      }
     }
 
     if key != "p" { continue }

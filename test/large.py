@@ -7,6 +7,7 @@ import time
 from terminal import PROJECT, play
 
 SIDE, GROUPS, STEPS = 500, 200, 5000
+START = f"{SIDE // 2},{SIDE // 2}"
 dice = random.Random(1)
 
 
@@ -31,9 +32,10 @@ def diaries():
 
 
 lines = ["[map]"] + [" ".join(dice.choices('.fn"^=', k=SIDE)) for _ in range(SIDE)]
-lines += ["[party]", "start | supplies", f"{SIDE // 2},{SIDE // 2} | food 1000000; water 1000000"]
-lines += ["[places]", "name | symbol | at | kind"]
+lines += ["[party]", "start | supplies", f"{START} | food 1000000; water 1000000"]
+lines += ["[places]", "name | symbol | at | kind | find"]
 lines += [f"Tower {n} | T | {cell()} | landmark" for n in range(1000)]
+lines += [f"Hoard {n} | H | {START} | secret | {n % 101}" for n in range(1000)]
 lines += ["[groups]", "name | symbol | looks | at | pace | hunts | route"]
 lines += [f"Band {n} | b | riders | {cell()} | 3 | 5" for n in range(GROUPS)]
 lines += [f"Patrol | p | guards | 1,1 | 2 | | {SIDE},{SIDE}"]
@@ -52,3 +54,16 @@ assert diaries() == first
 timed("undo", ["trip"], "u" * STEPS + "opo")
 assert all("Day 1, 06:00. " in diary and "Day 2" not in diary for diary in diaries())
 assert saved_orders() == []
+
+# Each round is a lead, a note in each view that's pasted past its limit, and a search among the hoards.
+ROUNDS, DOWN = 200, "\x1b[B"
+ours, hers = ("\x1b[200~" + letter * 600 + "\x1b[201~" for letter in "森ж")
+timed("notes, leads and searches", ["trip"], f"l{DOWN * 20}\rn{hers}\rpn{ours}\rhG" * ROUNDS + "opo")
+assert len(saved_orders()) == 4 * ROUNDS
+master, players = diaries()
+assert master.count(f"**Secret:** Note: {'ж' * 500}\n") == ROUNDS and "ж" not in players
+assert players.count(f"Note: {'森' * 500}\n") == players.count("We hear of") == ROUNDS
+assert "We search: Hoard" in players and "said to be at" in players
+
+timed("resume", ["trip"], "opo")
+assert diaries() == (master, players)

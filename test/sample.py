@@ -7,4 +7,7 @@ assert "At 4,8" in drawn, drawn
 with open("trip/players-diary.md") as diary:
     assert "08:00 (1E) We march east: road." in diary.read()
 
+# Unless the terminal is asked to mark pastes, a pasted line break would end a note.
+assert "\x1b[?2004h" in drawn
+
 assert "At 5,8" in play(["trip"], "")
