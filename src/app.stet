@@ -103,6 +103,8 @@ pub fn App.open_note(edit self) { @dialog = :note(Editor.new([])) }
 
 // The view that it was written in says who reads it.
 pub fn App.keep_note(edit self) {
+  claim before Journey.give(_, order) { (order is :secret_note(_)) == (old @audience is :master) }
+
   some(:note(draft)) = @dialog.take() else return
   typed = draft.text()
   text = unicode.trim(typed)

@@ -34,6 +34,8 @@ pub type Journey {
 }
 
 pub fn Journey.new(take campaign: Campaign, seed: Int) -> Journey uses nothing {
+  claim result.world.is_quiet()
+
   start = World.new(campaign, seed)
   var journey = Journey { knowledge: Knowledge.new(start.sight()), world: start }
   journey.record_events()
@@ -97,6 +99,18 @@ pub fn Journey.give(edit self, order: Order) uses nothing {
       + World.hide_note.calls.size
       + World.direct_to.calls.size
     == 1
+
+  // No event is left over for a later step, so nothing of the game master's note reaches the
+  // players, and a lead or a note of theirs changes neither where they believe they are nor what
+  // they've seen.
+  claim @world.is_quiet()
+  claim if (old @world).is_quiet() and order is :secret_note(_) {
+    identical(@knowledge, old @knowledge) and @diary == old @diary
+  }
+
+  claim if (old @world).is_quiet() and order is :lead(_) | :players_note(_) {
+    @knowledge.differs_only_in_leads(old @knowledge)
+  }
 
   // The party only learns from the world's events.
   claim never uses Knowledge.learn except [Journey.record]

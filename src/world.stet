@@ -63,6 +63,8 @@ pub fn World.new(take campaign: Campaign, seed: Int) -> World {
     World.encounter(index: index).calls.size == once_if(roamer.at == result.at)
   }
 
+  claim result.places.value == result.campaign.places
+
   var rng = random.new(seed)
   hour = campaign.tables.day.dawn
   weather_ends = hour + campaign.tables.weathers[0].lasts.roll(edit rng)
@@ -143,6 +145,9 @@ pub fn World.sight(self) -> Sight {
   }
 }
 
+// Nothing has happened since the events were last taken.
+pub spec fn World.is_quiet(self) -> Bool { @events.is_empty() }
+
 // Returns what has happened since the last call.
 pub fn World.take_events(edit self) -> List<Event> { replace(edit @events, []) }
 
@@ -158,11 +163,14 @@ pub fn World.work_at(edit self, activity: Activity) {
   claim World.pass_hour.calls.size == @hour - old @hour
   claim before World.pass_hour(_, doing, _) { doing == activity }
 
+  // Only a search that's carried to its end can make a secret known.
+  claim (activity is :search and @interrupted is none) or identical(@places, old @places)
+
   // However they veer, they're only told of the direction that they meant to take.
   claim before World.observe(_, observation) {
     match observation {
       :moved(direction, _) | :blocked(direction, _) => activity == :march(direction)
-      :guided(_) => false
+      :guided(_) | :heard_of(_, _) | :noted(_) => false
       else => true
     }
   }
@@ -198,6 +206,8 @@ fn World.pass_hour(edit self, activity: Activity, is_last: Bool) -> Bool {
   claim Pack.eat.calls.size == once_if(@hour % 24 == @campaign.tables.day.dusk)
   claim (is_last and activity is :forage)
     or if Pack.eat called { @pack.is_after_meal(old @pack) } else { @pack == old @pack }
+
+  claim (is_last and activity is :search) or identical(@places, old @places)
 
   // They only move as a march ends, and then by one cell on their course, if it can be entered.
   claim if is_last and activity is :march(direction) {
@@ -277,13 +287,29 @@ pub fn World.disband(edit self, group: Size) {
 }
 
 // The players write in their own diary, which takes no time.
-pub fn World.share_note(edit self, text: Str) { @observe(:noted(text)) }
+pub fn World.share_note(edit self, text: Str) {
+  claim identical(self, World { ..old self, events: @events })
+
+  @observe(:noted(text))
+}
 
 // The game master writes in her log, which takes no time.
-pub fn World.hide_note(edit self, text: Str) { @keep_secret(:noted(text)) }
+pub fn World.hide_note(edit self, text: Str) {
+  claim identical(self, World { ..old self, events: @events })
+
+  @keep_secret(:noted(text))
+}
 
 // Someone tells the party how far a place is, and which way by the compass. It takes no time.
 pub fn World.direct_to(edit self, index: Size) {
+  claim identical(self, World { ..old self, events: @events })
+  claim before World.observe(_, observation) {
+    observation is :heard_of(sign, offset)
+      and (old @places).value.get(index) is some(meant)
+      and sign == meant.sign
+      and hex.leads_to(old @at, offset, meant.at)
+  }
+
   place = @places.value[index]
   @observe(:heard_of(place.sign, place.at.minus(@at)))
 }

@@ -72,9 +72,23 @@ pub fn Knowledge.learn(edit self, hour: Int, observation: Observation) -> List<E
     else => identical(@pins, old @pins) and identical(@sight, old @sight)
   }
 
+  // A lead is drawn that far from where they believe they are, and stays until they see its place.
+  claim every name: Text {
+    match observation {
+      :heard_of(sign, offset) if sign.name == name => @leads.value.get(name) is some(lead)
+        and lead.sign == sign
+        and hex.leads_to(@at, offset, lead.at)
+      :looked(sight) if is_among(name, sight.places) => not @leads.value.has(name)
+      else => @leads.value.get(name) == (old @leads).value.get(name)
+    }
+  }
+
   sentences = wording.sentences(self, observation)
   match observation {
-    :looked(sight) => @survey(sight)
+    :looked(sight) => {
+      @survey(sight)
+      @drop_leads_to(sight.places)
+    }
     :moved(direction, _) => (@at, @is_sure) = (@at.neighbor(direction), false)
     :reached(place) => if @pins.value.get(place) is some(pin) { (@at, @is_sure) = (pin.at, true) }
     :guided(cell) => (@at, @is_sure) = (cell, true)
@@ -97,6 +111,7 @@ pub fn Knowledge.learn(edit self, hour: Int, observation: Observation) -> List<E
 // would turn before the players' eyes as soon as they veered.
 fn Knowledge.survey(edit self, sight: Sight) {
   claim @at == old @at and @is_sure == old @is_sure and identical(@sight, sight)
+  claim identical(@leads, old @leads)
   claim every cell: Hex {
     @chart.get(cell) == (old @chart).get(cell) or is_drawn_from(@chart, cell, @at, sight.glimpses)
   }
@@ -115,16 +130,28 @@ fn Knowledge.survey(edit self, sight: Sight) {
     }
   }
 
-  @drop_leads_to(sight.places)
   @sight = sight
 }
 
 fn Knowledge.drop_leads_to(edit self, seen: [Sighting]) {
+  claim @differs_only_in_leads(old self)
+  claim every name: Text {
+    @leads.value.get(name) == if is_among(name, seen) { none } else { (old @leads).value.get(name) }
+  }
+
   for place in seen {
     if @leads.value.has(place.sign.name) {
       @leads.edit_value(leads => leads.retain((name, _) => name != place.sign.name))
     }
   }
+}
+
+pub spec fn Knowledge.differs_only_in_leads(self, other: Knowledge) -> Bool {
+  identical(self, Knowledge { ..other, leads: @leads })
+}
+
+spec fn is_among(name: Str, seen: [Sighting]) -> Bool {
+  any place in seen { place.sign.name == name }
 }
 
 spec fn is_drawn_from(chart: Chart, cell: Hex, believed: Hex, glimpses: [Glimpse]) -> Bool {
