@@ -207,6 +207,8 @@ fn World.pass_hour(edit self, activity: Activity, is_last: Bool) -> Bool {
   claim (is_last and activity is :forage)
     or if Pack.eat called { @pack.is_after_meal(old @pack) } else { @pack == old @pack }
 
+  // A search is made once, as its last hour ends, and nothing else changes a place.
+  claim World.search.calls.size == once_if(is_last and activity is :search)
   claim (is_last and activity is :search) or identical(@places, old @places)
 
   // They only move as a march ends, and then by one cell on their course, if it can be entered.
@@ -303,6 +305,7 @@ pub fn World.hide_note(edit self, text: Str) {
 // Someone tells the party how far a place is, and which way by the compass. It takes no time.
 pub fn World.direct_to(edit self, index: Size) {
   claim identical(self, World { ..old self, events: @events })
+  claim World.observe.calls.size == 1
   claim before World.observe(_, observation) {
     observation is :heard_of(sign, offset)
       and (old @places).value.get(index) is some(meant)
