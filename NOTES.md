@@ -1,7 +1,7 @@
 # Notes
 
 ## Open questions about the spec
-- **What is one of a note's 500 characters?** It's one that a reader sees, so a letter with its accents, or a joined emoji, counts once. The other way is to count code points, which gives some languages less room.
+- **Should a march that was saved before the landmark rule make for its landmark, if it's undone and ordered again?** It doesn't: it rolls as it did, since rule 4 gives the same order the same outcome. Any other step first, even a note, brings in the new rule. The other way is for undo alone to bring it in, which mends an old veer sooner, but changes the later rolls of steps that are only taken back and given again.
 
 ## Rules that must always hold
 1. The players never see or read anything but what their party observed, the leads that I gave them and their own notes.
@@ -13,6 +13,8 @@
 7. A search that finds nothing looks the same to the players, then and afterwards, whether or not something is hidden there.
 8. A lead never changes where the party believes it is.
 9. My notes never reach the players.
+10. A march that's making for a landmark ends in its cell, unless they can't enter it or give the march up.
+11. Whether a march rolls for getting lost never depends on a place that the party can't see.
 
 ## Other rules
 Time and supplies
@@ -25,7 +27,8 @@ Time and supplies
 - Undo in the players' view takes back the game master's own steps too, her notes among them. If they couldn't see the step, they see "Undone." and no change.
 
 Getting lost
-- A march rolls d100 against the `lost` of the terrain that it leaves, plus the weather's and the night's. On terrain with no `lost`, nobody rolls and a veer ends.
+- A march rolls d100 against the `lost` of the terrain that it leaves, plus the weather's and the night's, unless it's making for a landmark or they're already veering. On terrain with no `lost`, nobody rolls, the log has nothing about making for a landmark, and a veer ends.
+- A march is making for a landmark if, as it begins, they aren't veering and can see one in the next cell in the direction ordered. It goes straight, whatever happens on the way, and the game master's log names that cell's first landmark in the map's table. It's the true cell that counts, wherever they drew the landmark.
 - A veer turns the party's sense of direction by one side of a hex, for what it sees as well as where it walks.
 - A veer also ends with a camp that lasts until dawn, on entering a landmark or a site, or when they're told where they are. That alone doesn't mend their reckoning.
 - On entering a place that they've seen before, they believe that they're where they drew it, even if they drew it wrong. It misleads them until they're told, there, where they are.
@@ -51,6 +54,7 @@ Leads
 
 Notes
 - A note written in the players' view goes in their diary and the game master's log. One written in hers is a secret entry.
+- A note's 500 characters are those that a reader sees, so a letter with its accents, or a joined emoji, counts once.
 - A note is one line. A pasted line break, a tab or any other control character becomes a space. The box takes nothing past 500 characters, so a long paste is cut short.
 - Spaces at the ends are trimmed, and a blank note is no step.
 
@@ -70,5 +74,6 @@ Files
 - A new journey is refused in a folder that has one, and only one terminal can have a journey open.
 - Steps are saved within a fifth of a second, and on leaving. If that fails, play goes on under a warning, and leaving unsaved exits with 1.
 - An open journey follows its folder if that's renamed, and is never saved over another. If the folder is deleted, making it again rescues the journey. Links inside it aren't followed.
-- A saved journey is its files, seed and orders, played again. So a change to any rule, or to the order of the rolls, changes the past of saved journeys.
+- A saved journey is its files, seed and orders, played again. So a change to any rule, or to the order of the rolls, has to leave the steps that were saved before it to the old rule.
+- A journey that was saved before the landmark rule keeps its past: those marches roll even toward a landmark, and do so again if they're undone and given in the same order. The rule applies from the first step that's new or different. The save keeps a list of those old steps, even once they're undone.
 - An export replaces the earlier one, and undo doesn't change it.
