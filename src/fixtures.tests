@@ -1,4 +1,5 @@
 // Campaigns for tests to share.
+import json
 import random { Rng }
 import ./campaign/campaign { Campaign }
 import ./journey { Journey, Order }
@@ -12,6 +13,22 @@ pub fn sample_map() -> Text { sample_map_bytes.utf8_lossy() }
 pub fn sample_tables() -> Text { sample_tables_bytes.utf8_lossy() }
 
 pub fn sample() -> Campaign { campaign.parse(sample_map(), sample_tables()) }
+
+// The party starts one cell east of the Broken Tower.
+pub fn map_by_tower() -> Text { sample_map().replace("4,8   | food", "11,5  | food") }
+
+// The file that was written before the landmark rule, after a march at the tower and a search.
+pub fn old_save_by_tower(seed: Int) -> List<u8> {
+  concat([
+    `{"map":`,
+    json.encode(map_by_tower()),
+    `,"tables":`,
+    json.encode(sample_tables()),
+    `,"seed":`,
+    "{seed}",
+    `,"orders":[{"spend_time":{"march":"west"}},{"spend_time":"search"}]}`,
+  ])
+}
 
 pub const bog_tables = """
   [day]

@@ -1,4 +1,4 @@
-import ./fixtures { sample, sample_map, sample_tables }
+import ./fixtures { carry_on, old_save_by_tower, sample, sample_map, sample_tables }
 import ./keys
 import ./master/export
 
@@ -64,4 +64,22 @@ test "a journey saved before there were notes, leads and searches can use all th
   expect diary[..past.diary.size] == past.diary.map(entry => entry.text)
   expect diary[past.diary.size..][..2] == ["Note: Ours", "We hear of Vorn's cache, at 3N 7.5E."]
   expect diary.has("We search: nothing.")
+}
+
+fn old_journey(seed: Int) -> Journey { json.decode_saved<Saved>(old_save_by_tower(seed)).replay() }
+
+fn rolls(journey: Journey) -> List<Text> {
+  journey.log.map(entry => entry.text).filter(text => text.contains("rolled"))
+}
+
+test "a march at a landmark that was saved before the landmark rule still has its roll" {
+  expect rolls(old_journey(9)) == ["They veer right (15% lost, rolled 14).", "Search: rolled 85."]
+  expect old_journey(9).world.at.grid_name() == "10,4" and old_journey(9).world.hour == 17
+  expect rolls(old_journey(1)) == ["On course (15% lost, rolled 58).", "Search: rolled 94."]
+}
+
+test "such a march goes the same way if it's undone and ordered again" {
+  var journey = old_journey(each(1, 9))
+  past = journey.log
+  expect journey.undo() and journey.undo() and carry_on(journey, "ah").log == past
 }
