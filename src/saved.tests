@@ -66,6 +66,16 @@ test "a journey saved before there were notes, leads and searches can use all th
   expect diary.has("We search: nothing.")
 }
 
+test "only the orders from before the landmark rule are old, however often they're saved" {
+  var saved = json.decode_saved<Saved>(old_save_by_tower(9))
+  saved.orders.push(:guide)
+  expect json.decode_saved<Saved>(json.encode(saved)).old_orders
+    == [:spend_time(:march(:west)), :spend_time(:search)]
+
+  fresh = Saved { map: sample_map(), tables: sample_tables(), seed: 9, orders: saved.orders }
+  expect json.decode_saved<Saved>(json.encode(fresh)).old_orders.is_empty()
+}
+
 fn old_journey(seed: Int) -> Journey { json.decode_saved<Saved>(old_save_by_tower(seed)).replay() }
 
 fn rolls(journey: Journey) -> List<Text> {
