@@ -3,7 +3,7 @@ import ./campaign/campaign { Campaign }
 import ./common/hex { Hex }
 import ./note
 import ./players/knowledge { Entry, Knowledge }
-import ./world { Activity, Change, Event, World }
+import ./world { Activity, Change, Event, Rules, World }
 
 // One step of a journey.
 pub type Order =
@@ -21,7 +21,14 @@ pub data LogEntry { hour: Int, at: Hex, believed: Hex, text: Text, is_secret: Bo
 
 // An order that was given, and what undoing it goes back to. The log and the diary only grow, so
 // their sizes are enough.
-type Step { order: Order, world: World, knowledge: Knowledge, log_size: Size, diary_size: Size }
+type Step {
+  order: Order,
+  rules: Rules,
+  world: World,
+  knowledge: Knowledge,
+  log_size: Size,
+  diary_size: Size,
+}
 
 pub type Journey {
   // These two are the game master's.
@@ -31,13 +38,16 @@ pub type Journey {
   pub readonly knowledge: Knowledge,
   pub readonly diary: List<Entry> = [],
   steps: List<Step> = [],
+  // The orders that the journey had before the landmark rule.
+  old_orders: List<Order>,
 }
 
-pub fn Journey.new(take campaign: Campaign, seed: Int) -> Journey uses nothing {
+pub fn Journey.new(take campaign: Campaign, seed: Int, take old_orders: List<Order> = []) -> Journey
+    uses nothing {
   claim result.world.is_quiet()
 
   start = World.new(campaign, seed)
-  var journey = Journey { knowledge: Knowledge.new(start.sight()), world: start }
+  var journey = Journey { knowledge: Knowledge.new(start.sight()), world: start, old_orders }
   journey.record_events()
   journey
 }
@@ -73,6 +83,13 @@ pub fn Journey.allows(self, order: Order) -> Bool {
     :players_note(text) | :secret_note(text) => note.is_valid(text)
     :lead(place) => place < @world.places.value.size and not @has_seen(place)
   }
+}
+
+// A step that was first taken before the landmark rule goes as it did then, whether it's replayed
+// or undone and given again. That ends with the first order that's new or different.
+fn Journey.rules_for(self, order: Order) -> Rules {
+  if @steps.last()?.rules == :current or @old_orders.get(@steps.size) != order { return :current }
+  :before_landmarks
 }
 
 // It can't read the clock or roll other dice, so an order that's undone or replayed goes the same.
@@ -118,8 +135,10 @@ pub fn Journey.give(edit self, order: Order) uses nothing {
   // Nobody is met but by moving, which takes time.
   claim never uses World.encounter except [World.pass_hour]
 
+  rules = @rules_for(order)
   @steps.push(Step {
     order,
+    rules,
     world: @world,
     knowledge: @knowledge,
     log_size: @log.size,
@@ -127,7 +146,7 @@ pub fn Journey.give(edit self, order: Order) uses nothing {
   })
 
   match order {
-    :spend_time(activity) => @world.work_at(activity)
+    :spend_time(activity) => @world.work_at(activity, rules)
     :guide => @world.guide()
     :restock(supply, change) => @world.restock(supply, change)
     :disband(group) => @world.disband(group)

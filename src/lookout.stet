@@ -56,6 +56,13 @@ pub fn Lookout.places_seen(self, places: [Place]) -> List<Sighting> {
   places.filter(place => @can_see_place(place)).map(place => @sighting(place.at, place.sign))
 }
 
+// Returns the first landmark that they can see in a cell.
+pub fn Lookout.landmark_in(self, cell: Hex, places: [Place]) -> read Place? {
+  places.first_where(place => {
+    place.at == cell and place.visibility is :landmark and @can_see_place(place)
+  })
+}
+
 fn Lookout.can_see_place(self, place: Place) -> Bool {
   match place.visibility {
     :landmark => @at.distance(place.at) <= @range

@@ -40,6 +40,11 @@ data Model {
   diary: List<Entry> = [],
   // The game master's lines about who met whom, with the hour and the party's true cell.
   meetings: List<(Int, Hex, Text)> = [],
+  // Her lines about making for a landmark, with the hour.
+  made_for: List<(Int, Text)> = [],
+  // The orders so far, and those that were saved before the landmark rule.
+  given: List<Order> = [],
+  old_orders: List<Order>,
 }
 
 fn turned(offset: Hex, sixths: Int) -> Hex {
@@ -48,7 +53,7 @@ fn turned(offset: Hex, sixths: Int) -> Hex {
   way
 }
 
-fn Model.new(campaign: Campaign, seed: Int) -> Model {
+fn Model.new(campaign: Campaign, seed: Int, old_orders: [Order]) -> Model {
   hour = campaign.tables.day.dawn
   var model = Model {
     campaign,
@@ -62,6 +67,7 @@ fn Model.new(campaign: Campaign, seed: Int) -> Model {
       moves_at: hour + (group.pace else 0),
     }),
     sky: campaign.tables.weathers[0],
+    old_orders,
   }
 
   model.sky_ends = hour + model.sky.lasts.roll(edit model.rng)
@@ -72,6 +78,7 @@ fn Model.new(campaign: Campaign, seed: Int) -> Model {
 }
 
 fn Model.give(edit self, order: Order) {
+  @given.push(order)
   match order {
     :spend_time(activity) => return @spend_time(activity)
     :guide => {
@@ -143,14 +150,30 @@ fn Model.begin(edit self, activity: Activity) -> Int {
       if lost == 0 { @turn = 0 }
       @course = @turn
       chance = lost + @sky.lost + if @is_night() { day.night_lost } else { 0 }
-      if lost > 0 and @turn == 0 and @rng.between(1, 100) <= chance {
-        @course = if @rng.below(2) == 0 { 1 } else { -1 }
+      if lost > 0 and @turn == 0 {
+        if @landmark_toward(direction) is some(name) {
+          @made_for.push((@hour, "On course (making for {name})."))
+        } else if @rng.between(1, 100) <= chance {
+          @course = if @rng.below(2) == 0 { 1 } else { -1 }
+        }
       }
 
       ahead = @terrain(@at.plus(turned(direction.offset, @course)))
       if ahead?.hours is some(hours) { hours + @sky.slows + @hunger } else { 1 }
     }
   }
+}
+
+fn Model.landmark_toward(self, direction: Direction) -> Text? {
+  if @given == @old_orders.first_items(@given.size) { return none }
+  if @is_night() or @here().sight == 0 or @sky.sight == 0 { return none }
+  for place in @campaign.places {
+    if place.visibility is :landmark and place.at == @at.plus(direction.offset) {
+      return place.sign.name
+    }
+  }
+
+  none
 }
 
 fn Model.finish(edit self, activity: Activity) {
@@ -364,6 +387,10 @@ fn expect_same(journey: Journey, model: Model) {
       .filter(entry => entry.text.starts_with("Encounter") or entry.text.contains(" meet at "))
       .map(entry => (entry.hour, entry.at, entry.text))
     == model.meetings
+  expect journey.log
+      .filter(entry => entry.text.contains("making for"))
+      .map(entry => (entry.hour, entry.text))
+    == model.made_for
   expect (now.hour, now.at, known.at) == (model.hour, model.at, model.believed)
   expect now.pack.stocks.map(stock => Int(stock.amount)) == model.amounts
   expect now.roamers.map(roamer => roamer.at) == model.bands.map(band => band.at)
@@ -376,11 +403,17 @@ fn expect_same(journey: Journey, model: Model) {
 }
 
 // Gives both the same orders, and takes some of them back.
-fn compare(campaign: Campaign, seed: Int, edit rng: Rng) -> Journey {
-  var journey = Journey.new(campaign, seed), model = Model.new(campaign, seed), past = List<Model>()
+fn compare(campaign: Campaign, seed: Int, edit rng: Rng, old_orders: [Order] = []) -> Journey {
+  var journey = Journey.new(campaign, seed, old_orders), past = List<Model>()
+  var model = Model.new(campaign, seed, old_orders)
   expect_same(journey, model)
   for _ in 0..60 {
-    order = random_order(edit rng)
+    order = if old_orders.get(past.size) is some(same) and rng.below(10) > 0 {
+      same
+    } else {
+      random_order(edit rng)
+    }
+
     if rng.below(10) == 0 {
       expect journey.undo() == not past.is_empty()
       if past.pop() is some(earlier) { model = earlier }
@@ -401,6 +434,23 @@ test "a journey goes as the plain rules say" (seed: Int) {
   _ = compare(each(sample(), random_scene(edit rng).campaign()), seed, edit rng)
 }
 
+// Most marches here are toward a landmark, and some of those are on water.
+fn among_landmarks(edit rng: Rng) -> Campaign {
+  var scene = random_scene(edit rng)
+  for number in 0..30 {
+    scene.places.add("\nStone {number} | S | {rng.between(1, 6)},{rng.between(1, 6)} | landmark")
+  }
+
+  scene.campaign()
+}
+
+test "so does one among many landmarks, even if it began before the landmark rule" (seed: Int) {
+  var rng = random.new(seed)
+  campaign = among_landmarks(edit rng)
+  old_orders = List.filled_by(each(0, 20), _ => random_order(edit rng))
+  _ = compare(campaign, seed, edit rng, old_orders)
+}
+
 test "the journeys that are compared have all the rarer turns in them" {
   var log = ""
   for seed in 0..40 {
@@ -415,4 +465,15 @@ test "the journeys that are compared have all the rarer turns in them" {
   ] {
     expect log.count(turn) >= 10
   }
+}
+
+test "those among many landmarks often make for one, and often veer all the same" {
+  var log = ""
+  for seed in 0..10 {
+    var rng = random.new(seed)
+    journey = compare(among_landmarks(edit rng), seed, edit rng)
+    for entry in journey.log { log.add(entry.text) }
+  }
+
+  expect log.count("making for") >= 10 and log.count("They veer") >= 10
 }

@@ -37,7 +37,7 @@ pub SavedV1 is Json
 pub data ImpossibleOrder { step: Int }
 
 pub fn Saved.replay(self) -> Journey {
-  var journey = Journey.new(campaign.parse(@map, @tables), @seed)
+  var journey = Journey.new(campaign.parse(@map, @tables), @seed, @old_orders)
   for index, order in @orders {
     if not journey.allows(order) { fail ImpossibleOrder { step: index + 1 } }
     journey.give(order)

@@ -93,3 +93,12 @@ test "such a march goes the same way if it's undone and ordered again" {
   past = journey.log
   expect journey.undo() and journey.undo() and carry_on(journey, "ah").log == past
 }
+
+test "an old journey makes for landmarks from its first step that's new or different" {
+  // How many steps are undone, and what's ordered then. From 10,4 the tower lies to the southwest.
+  (undone, typed) = each((0, "rz"), (1, "rz"), (2, "ra"), (2, "sa"))
+  var journey = old_journey(9)
+  for _ in 0..undone { expect journey.undo() }
+  journey = carry_on(journey, typed)
+  expect journey.log.any(entry => entry.text == "On course (making for Broken Tower).")
+}

@@ -5,6 +5,7 @@ import ./veer { Veer }
 
 pub type Secret =
   | navigated(roll: Int, chance: Int, veer: Veer)
+  | made_for(landmark: Text)
   | straightened
   | entered(Place)
   | searched(roll: Int)
@@ -17,6 +18,7 @@ pub fn Secret.sentence(self) -> Text {
   match self {
     :navigated(roll, chance, :straight) => "On course ({chance}% lost, rolled {roll})."
     :navigated(roll, chance, veer) => "They veer {veer.name} ({chance}% lost, rolled {roll})."
+    :made_for(landmark) => "On course (making for {landmark})."
     :straightened => "They stop veering."
     :entered(place) if place.visibility is :secret => "Hidden here: {place.sign.name}. {place.note}"
     :entered(place) => "{place.sign.name}: {place.note}"

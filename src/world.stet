@@ -21,6 +21,9 @@ import ./veer { Veer }
 // What the party can spend time on.
 pub type Activity = march(Direction) | wait | camp | forage | search
 
+// The rules that a step goes by. Before landmarks, a march rolled even if it was making for one.
+pub type Rules = current | before_landmarks
+
 // How much of a supply is gained, or lost if it's negative.
 pub type Change = Int where -max_amount <= it <= max_amount
 
@@ -152,7 +155,7 @@ pub spec fn World.is_quiet(self) -> Bool { @events.is_empty() }
 pub fn World.take_events(edit self) -> List<Event> { replace(edit @events, []) }
 
 // Spends hours on an activity until it's done, or an encounter interrupts it.
-pub fn World.work_at(edit self, activity: Activity) {
+pub fn World.work_at(edit self, activity: Activity, rules: Rules) {
   // The hours that passed and those that are left come to what the activity costs.
   claim if old @interrupted is some(task) and task.activity == activity {
     @due() - old @hour == task.hours_left and @course == old @course
@@ -184,7 +187,7 @@ pub fn World.work_at(edit self, activity: Activity) {
 
   hours = match @interrupted.take() {
     some(task) if task.activity == activity => task.hours_left
-    else => @begin(activity)
+    else => @begin(activity, rules)
   }
 
   for hours_left in reverse 0..hours {
@@ -318,10 +321,10 @@ pub fn World.direct_to(edit self, index: Size) {
 }
 
 // Returns how many hours the activity will take.
-fn World.begin(edit self, activity: Activity) -> Int {
+fn World.begin(edit self, activity: Activity, rules: Rules) -> Int {
   match activity {
     :march(direction) => {
-      @set_course()
+      @set_course(direction, rules)
       @hours_to_march(direction)
     }
     :wait => 1
@@ -367,10 +370,16 @@ fn World.complete(edit self, activity: Activity) {
 }
 
 // A party that's already veering carries on, unless it's where nobody gets lost, as on a road.
-fn World.set_course(edit self) {
+// Any other rolls, unless it's making for a landmark.
+fn World.set_course(edit self, direction: Direction, rules: Rules) {
   if @terrain().lost == 0 { @straighten() }
   @course = @veer
   if @terrain().lost == 0 or @veer is not :straight { return }
+
+  if rules is :current
+      and @lookout().landmark_in(@at.neighbor(direction), @places.value) is some(landmark) {
+    return @keep_secret(:made_for(landmark.sign.name))
+  }
 
   night = if @is_dark() { @campaign.tables.day.night_lost } else { 0 }
   chance = @terrain().lost + @weather().lost + night

@@ -1,0 +1,102 @@
+// Marches that are making for a landmark in the next cell, and those that only nearly are.
+import ./campaign/campaign
+import ./fixtures { carry_on, map_by_tower, sample_tables }
+import ./journey { Journey }
+
+const moor_tables = """
+  [day]
+  dawn | dusk | forage hours
+  6    | 20   | 4
+  [supplies]
+  name | daily
+  food | 1
+  [terrain]
+  name | symbol | hours      | lost | sight
+  moor | m      | 2          | 100  | 2
+  lake | ~      | impassable
+  [weather]
+  name  | lasts | sight | next
+  clear | 1000  |       | clear 1
+  """
+
+const moor_map = """
+  [map]
+  m m m m m
+   m m m m m
+  m m m m m
+   m ~ m m m
+  m m m m m
+  [party]
+  start | supplies
+  3,3   | food 9
+  [places]
+  name   | symbol | at  | kind
+  Tower  | T      | 4,3 | landmark
+  Oak    | O      | 4,3 | landmark
+  Hut    | H      | 2,3 | site
+  Beacon | B      | 2,4 | landmark
+  Cairn  | C      | 4,1 | landmark
+  """
+
+const first_veer = "They veer right (100% lost, rolled 71)."
+
+fn on_moor(typed: Str, tables: Str = moor_tables, map: Str = moor_map) -> Journey {
+  carry_on(Journey.new(campaign.parse(map, tables), 1), typed)
+}
+
+fn secrets(journey: Journey) -> List<(Int, Text)> {
+  journey.log.filter(entry => entry.is_secret).map(entry => (entry.hour, entry.text))
+}
+
+fn written_at(journey: Journey, hour: Int) -> List<Text> {
+  journey.diary.filter(entry => entry.hour == hour).map(entry => entry.text)
+}
+
+fn cell(journey: Journey) -> Text { journey.world.at.grid_name() }
+
+test "a march at the Broken Tower gets there, and only the game master reads why" {
+  journey = carry_on(Journey.new(campaign.parse(map_by_tower(), sample_tables()), 9), "a")
+  expect secrets(journey)[0] == (6, "On course (making for Broken Tower).")
+  expect written_at(journey, 10) == ["We march west: hills.", "We are at Broken Tower."]
+  expect not journey.diary.any(entry => entry.text.contains("making"))
+}
+
+test "it makes no roll, and the log names the cell's first landmark" {
+  journey = on_moor("dh")
+  expect secrets(journey) == [(6, "On course (making for Tower)."), (12, "Search: rolled 71.")]
+  expect written_at(journey, 8) == ["We march east: moor.", "We are at Tower.", "We are at Oak."]
+}
+
+test "a landmark on impassable ground stops them as usual" {
+  journey = on_moor("z")
+  expect secrets(journey) == [(6, "On course (making for Beacon).")]
+  expect written_at(journey, 7) == ["We can't go southwest: lake."] and cell(journey) == "3,3"
+}
+
+test "dusk on the way doesn't turn it, but a march that begins in the dark rolls" {
+  late = on_moor("s".repeat(13) + "d")
+  expect secrets(late) == [(19, "On course (making for Tower).")]
+  expect written_at(late, 20) == ["Supper: -1 food."]
+  expect written_at(late, 21).has("We are at Tower.")
+
+  dark = on_moor("s".repeat(14) + "d")
+  expect secrets(dark) == [(20, first_veer)] and cell(dark) == "3,4"
+}
+
+test "a march rolls if the weather or their terrain hides the landmark" {
+  (clear, blind) = each(("1000  |       |", "1000 | 0 |"), ("100  | 2", "100 | 0"))
+  journey = on_moor("d", moor_tables.replace(clear, blind))
+  expect secrets(journey) == [(6, first_veer)] and cell(journey) == "3,4"
+}
+
+test "a march toward a site, or a landmark that's two cells off, rolls" {
+  (typed, end) = each(("a", "2,2"), ("e", "4,3"))
+  expect secrets(on_moor(typed))[0] == (6, first_veer) and cell(on_moor(typed)) == end
+}
+
+test "a party that's already veering carries on past a landmark" {
+  expect cell(on_moor("w")) == "3,2"
+  journey = on_moor("wx")
+  expect secrets(journey) == [(6, first_veer)] and cell(journey) == "3,3"
+  expect journey.world.hour == 10
+}
