@@ -1,6 +1,6 @@
 // Marches that are making for a landmark in the next cell, and those that only nearly are.
 import ./campaign/campaign
-import ./fixtures { carry_on, map_by_tower, sample_tables }
+import ./fixtures { Scene, carry_on, map_by_tower, play, sample_tables }
 import ./journey { Journey }
 
 const moor_tables = """
@@ -99,4 +99,66 @@ test "a party that's already veering carries on past a landmark" {
   journey = on_moor("wx")
   expect secrets(journey) == [(6, first_veer)] and cell(journey) == "3,3"
   expect journey.world.hour == 10
+}
+
+// The party is in the middle of a maze, sees one cell, and veers whenever it rolls.
+fn maze_with(places: Str, seed: Int) -> Scene {
+  Scene { map: "m m m m m\n".repeat(5), start: "3,3", maze_sight: 1, places, seed }
+}
+
+const tower_to_the_east = "Tower | T | 4,3 | landmark"
+
+test "fog on the way doesn't turn it" (seed: Int) {
+  weather = "clear | 1 | fog 1\nfog | 99 | fog 1 | | 0"
+  journey = play(Scene { ..maze_with(tower_to_the_east, seed), weather }, "d")
+  expect written_at(journey, 7) == ["The weather turns: fog."] and cell(journey) == "4,3"
+}
+
+test "an interrupted march keeps its course, but one that's given up begins afresh" (seed: Int) {
+  // They set out at 19:00, and the wolf stops them at dusk.
+  groups = "Wolf | w | a wolf | 2,3 | 14 | | 1"
+  stopped = play(Scene { ..maze_with(tower_to_the_east, seed), groups }, "s".repeat(13) + "d")
+  expect stopped.world.hour == 20 and stopped.world.interrupted is not none
+
+  resumed = carry_on(stopped, "d")
+  expect cell(resumed) == "4,3" and secrets(resumed) == secrets(stopped)
+  expect secrets(carry_on(stopped, "sd")).last() is some((21, text)) and text.contains("They veer")
+}
+
+test "a veer that began in the dark isn't mended by taking the march up at dawn" (seed: Int) {
+  groups = "Wolf | w | a wolf | 2,3 | 24 | | 1"
+  stopped = play(Scene { ..maze_with(tower_to_the_east, seed), groups }, "s".repeat(23) + "d")
+  expect stopped.world.hour == 30 and stopped.world.interrupted is not none
+  expect carry_on(stopped, "d").gap() == 1
+}
+
+test "there's no entry on terrain where nobody gets lost" {
+  journey = play(Scene { ..maze_with(tower_to_the_east, 1), maze_lost: 0 }, "d")
+  expect cell(journey) == "4,3" and secrets(journey).is_empty()
+}
+
+test "the log passes over a site or a secret that comes before the landmark" {
+  places = "Inn | I | 4,3 | site\nHoard | H | 4,3 | secret\n{tower_to_the_east}"
+  expect secrets(play(maze_with(places, 1), "d"))[0] == (6, "On course (making for Tower).")
+}
+
+test "a march toward a found secret or a lead rolls" (seed: Int) {
+  found = play(maze_with("Hoard | H | 3,3 | secret\n{tower_to_the_east}", seed), "hda")
+  expect found.knowledge.pins.value.has("Hoard") and found.gap() == 1
+
+  var told = play(Scene { ..maze_with(tower_to_the_east, seed), maze_sight: 0 }, "")
+  told.give(:lead(0))
+  expect carry_on(told, "d").gap() == 1
+}
+
+test "a march is rolled for as if no place that they can't see were there" (seed: Int) {
+  (kind, maze_sight, waits) =
+    each(("site", 1, 0), ("secret", 1, 0), ("landmark", 0, 0), ("landmark", 1, 14))
+  (bare, full) = ("", "Place | P | 4,3 | {kind}")
+  courses = [bare, full].map(places => {
+    scene = Scene { ..maze_with(places, seed), maze_sight, maze_lost: 50 }
+    secrets(play(scene, "s".repeat(waits) + "d"))[0].1
+  })
+
+  expect courses[0].contains("rolled") and courses[1] == courses[0]
 }
