@@ -3,7 +3,7 @@ import json
 import tasks
 import extra/tui
 import server/scenarios { CommandResult, HostProcess, becomes_true, run_command, start_command }
-import ./fixtures { sample_map, sample_tables }
+import ./fixtures { old_save_by_tower, sample_map, sample_tables }
 import ./journey { Order }
 import ./keys
 
@@ -261,6 +261,25 @@ test "a journey is never saved over, by a new one or by a second terminal" with 
 
     scenarios.write_file("map.txt", "The journey has its own copy of this.")
     press(start("trip"), "", "At 6,8")
+  })
+}
+
+test "a journey from before the landmark rule keeps both kinds of march" with scenarios {
+  with_sample(() => {
+    scenarios.write_file("trip/journey.json", old_save_by_tower(9))
+    past = sitting("trip", "") else ""
+    expect past.contains("They veer right (15% lost, rolled 14).")
+
+    longer = sitting("trip", "rz") else ""
+    expect longer.contains("rolled 14") and longer.contains("making for Broken Tower")
+    expect sitting("trip", "") == longer
+
+    // Quitting between an undo and the same orders changes nothing either.
+    expect sitting("trip", "uuuu") is some(undone) and not undone.contains("rolled")
+    expect sitting("trip", "ah") == past
+
+    mended = sitting("trip", "uunAgain\ra") else ""
+    expect mended.contains("We are at Broken Tower.") and sitting("trip", "") == mended
   })
 }
 

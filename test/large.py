@@ -2,6 +2,7 @@
 """Travels for years on a map far larger than a table would use, then resumes and undoes it all."""
 import json
 import random
+import shutil
 import time
 
 from terminal import PROJECT, play
@@ -67,3 +68,22 @@ assert "We search: Hoard" in players and "said to be at" in players
 
 timed("resume", ["trip"], "opo")
 assert diaries() == (master, players)
+
+# They go to and fro on a maze, between two cells whose landmarks come last in a long table.
+lines = ["[map]"] + [" ".join("m" * SIDE)] * SIDE
+lines += ["[party]", "start | supplies", "1,1 | food 1000000; water 1000000"]
+lines += ["[places]", "name | symbol | at | kind"]
+lines += [f"Tower {n} | T | {dice.randint(5, SIDE)},{dice.randint(1, SIDE)} | landmark" for n in range(2000)]
+lines += ["Oak | O | 1,1 | landmark", "Elm | E | 2,1 | landmark"]
+with open("maze.txt", "w") as file:
+    file.write("\n".join(lines))
+with open(f"{PROJECT}/sample/tables.txt") as sample, open("tables.txt", "w") as file:
+    file.write(sample.read().split("[terrain]")[0])
+    file.write("[terrain]\nname | symbol | hours | lost\nmaze | m | 1 | 100\n")
+    file.write("[weather]\nname | lasts | next\nclear | 1000 | clear 1\n")
+
+DAYS = STEPS // 10
+shutil.rmtree("trip")
+timed("landmarks", ["trip", "--map", "maze.txt", "--tables", "tables.txt"], ("da" * 5 + "c") * DAYS + "opo")
+master, players = diaries()
+assert master.count("making for") == players.count("We march") == STEPS and "rolled" not in master
