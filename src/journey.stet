@@ -117,6 +117,11 @@ pub fn Journey.give(edit self, order: Order) uses nothing {
       + World.direct_to.calls.size
     == 1
 
+  // A step only goes by the old rules if it's the order that an old save had at this point.
+  claim before World.work_at(_, _, rules) {
+    rules is :current or (old @old_orders).get(old @steps.size) == order
+  }
+
   // No event is left over for a later step, so nothing of the game master's note reaches the
   // players, and a lead or a note of theirs changes neither where they believe they are nor what
   // they've seen.

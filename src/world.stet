@@ -178,6 +178,23 @@ pub fn World.work_at(edit self, activity: Activity, rules: Rules) {
     }
   }
 
+  // A course is set as a march begins, and only then.
+  claim World.set_course.calls.size
+    == once_if(activity is :march(_) and (old @interrupted)?.activity != activity)
+  claim before World.set_course(_, direction, rules_used) {
+    activity == :march(direction) and rules_used == rules and not World.pass_hour called
+  }
+
+  // A march that's making for a landmark goes straight.
+  claim if rules is :current and activity is :march(direction) and World.set_course called {
+    if (old self).is_making_for_landmark(direction) { @course is :straight }
+  }
+
+  // A straight march ends where it was meant to, even after an interruption.
+  claim if activity is :march(direction) and @course is :straight and World.complete called {
+    @has_gone_straight(old @at, direction)
+  }
+
   // It's completed once, unless an encounter stops it short. No hour passes after an encounter.
   claim World.complete.calls.size == once_if(@hour > old @hour and @interrupted is none)
   claim before World.pass_hour(_, _, _) { not World.encounter called }
@@ -192,6 +209,10 @@ pub fn World.work_at(edit self, activity: Activity, rules: Rules) {
 
   for hours_left in reverse 0..hours {
     invariant World.complete.calls.size == once_if(hours > 0 and hours_left == 0)
+    invariant World.complete called or @at == old @at
+    invariant if activity is :march(direction) and @course is :straight and World.complete called {
+      @has_gone_straight(old @at, direction)
+    }
 
     was_met = @pass_hour(activity, is_last: hours_left == 0)
     if was_met and hours_left > 0 {
@@ -372,6 +393,22 @@ fn World.complete(edit self, activity: Activity) {
 // A party that's already veering carries on, unless it's where nobody gets lost, as on a road.
 // Any other rolls, unless it's making for a landmark.
 fn World.set_course(edit self, direction: Direction, rules: Rules) {
+  spec can_stray = old @veer is :straight and (old @campaign).land.terrain_of(old @at)?.lost != 0
+  spec is_making_for = rules is :current and (old self).is_making_for_landmark(direction)
+
+  // Of all the places, only a landmark that they can see has any say in whether there's a roll.
+  claim Rng.between.calls.size == once_if(can_stray and not is_making_for)
+  claim if is_making_for { @course is :straight and identical(@rng, old @rng) }
+
+  // In place of the roll, she reads the name of the first such landmark.
+  claim if is_making_for { @events.size == old @events.size + once_if(can_stray) }
+
+  claim if is_making_for and can_stray {
+    @events[old @events.size].what is :secret(:made_for(name))
+      and @places.value.first_where(place => @sees_landmark_ahead(direction, place))?.sign.name
+        == name
+  }
+
   if @terrain().lost == 0 { @straighten() }
   @course = @veer
   if @terrain().lost == 0 or @veer is not :straight { return }
@@ -389,6 +426,26 @@ fn World.set_course(edit self, direction: Direction, rules: Rules) {
   }
 
   @keep_secret(:navigated(roll, chance, @course))
+}
+
+// A march that began now in this direction would be making for a landmark.
+spec fn World.is_making_for_landmark(self, direction: Direction) -> Bool {
+  @veer is :straight and any place in @places.value { @sees_landmark_ahead(direction, place) }
+}
+
+spec fn World.sees_landmark_ahead(self, direction: Direction, place: Place) -> Bool {
+  place.visibility is :landmark
+    and hex.leads_to(@at, direction.offset, place.at)
+    and @can_see(place.at)
+}
+
+// The party is in the cell next to `from` in this direction, unless that can't be entered.
+spec fn World.has_gone_straight(self, from: Hex, direction: Direction) -> Bool {
+  every cell: Hex {
+    if hex.leads_to(from, direction.offset, cell) {
+      @at == if @campaign.land.terrain_of(cell)?.hours is none { from } else { cell }
+    }
+  }
 }
 
 fn World.straighten(edit self) {
