@@ -28,6 +28,11 @@ A journey keeps its own copy of the map and tables, so editing them only affects
 
 Give the players `players-diary.md` alone. The folder's other files have your secrets.
 
+## Making for a landmark
+A march is **making for** a landmark if, as it begins, the party isn't veering and can see a landmark in the next cell in the direction ordered. It makes no roll for getting lost and goes straight, whatever dusk, fog or an encounter does on the way. It takes the usual hours, and impassable ground still stops them. In place of the roll, your log has the secret `On course (making for NAME).`, unless their terrain has no `lost`. A site, a found secret, a lead and a landmark that's farther off or out of sight are no such help.
+
+A journey that was saved before this rule keeps its past, and follows the rule from its next new step. An old march that you undo and order again still rolls as it did. To have it make for the landmark, take any other step first, such as a note.
+
 ## Writing a map and tables
 Start from [sample/map.txt](sample/map.txt) and [sample/tables.txt](sample/tables.txt). Each `[section]` is a table with `|` between its columns, which can come in any order. A list has `;` between its items, a cell of the map is written `column,row` from `1,1`, and a line that begins with `#` is a comment. Columns in **bold** can't be blank.
 
@@ -59,6 +64,7 @@ The map:
 - **What they're told.** The same goes for each look that's handed to the party. The ground that they enter or are stopped by, the place that they reach or find, a lead's directions, the group that they meet, the weather and a guide's word are all true at that moment. Recording one of your secret log entries changes neither what they know nor their diary. That they're told of everything, and the amounts in their lines about supplies, are only tested.
 - **Where they put it.** A march is only ever told to the party in the direction that it was meant to take, and they believe that it went there, until it reaches a place that it has seen before or is told otherwise. Each diary entry gets that believed position. Terrain, places, the marks on their map, and the position in each "We see" or "We sight" are all counted from it. How a position is worded, and turning marks and entries into a screen or a file, are only tested.
 - **Their map keeps still.** Unless they've reached a known place or been told where they are since their last march, looking around moves no place that they've drawn, and redraws no cell but their own. A blocked march does redraw the cell that they meant to enter, and players may still work out a veer from what they see.
+- **Landmarks.** A march that's making for a landmark rolls nothing for its course and goes straight. Once it's finished, with or without an interruption, they're in that cell, unless they can't enter it. Any other march rolls once, unless they're already veering or their terrain has no `lost`, so no place that they can't see has a say in whether it does. Your secret entry is for the first such landmark in the map's table. The only marches let off all this are those that an old save had at the same step. The entry's wording, and that an old save keeps its past, are only tested.
 - **Searching.** A search takes the forage hours and rolls one d100, whatever is in the cell. It makes a site of just the secret places there whose `find` is that roll or more, and the party is handed just their names, in the map's order. Finding leaves the party's cell, veer and supplies alone. If it finds nothing, no place changes, and no order but a finished search ever changes one. That a failed search looks the same with or without a secret is only tested.
 - **Leads.** Directions are the true way from the party to the place that you chose, whatever the veer, and are drawn from where they believe they are. A lead stays there until they see the place, when it goes, or hear of it again. Giving one changes nothing that they know but their leads, and they never take their position from one. The list that you choose from is only tested.
 - **Notes.** A note that's kept in your view is given as a secret one, which changes neither what they know nor their diary. A note or a lead leaves the time, the dice, a veer and an interrupted order as they were. Typing a note, and how it's worded, are only tested.
@@ -72,7 +78,7 @@ The map:
 **Checked as it runs.** Each order is checked to be possible, so a supply can't be taken below nothing, and a saved journey that has an impossible one is refused.
 
 **Only tested**
-- Random journeys are compared, step by step, with a plain second version of the rules in src/model.tests. That covers weather, veering, foraging, searching, leads, notes, how groups move and meet, the party's map and every line of their diary.
+- Random journeys are compared, step by step, with a plain second version of the rules in src/model.tests. That covers weather, veering, making for landmarks, foraging, searching, leads, notes, how groups move and meet, the party's map and every line of their diary.
 - The players' screen after each key, with its notices and help, and their exported diary stay the same when your notes, unfound secrets or unseen land change (leads aside), or when the party veers in featureless country. Nothing of your view is left in theirs.
 - Reading your files, the screens and keys, exporting, and saving through signals, kills, failing disks and folders that are renamed or deleted.
-- A script plays 5,000 steps on a map of 500 by 500 with 200 wandering groups, in a few seconds, and then 800 notes, leads and searches. Routes are worked out at each start, so 200 long ones on such a map add up to half a minute.
+- A script plays 5,000 steps on a map of 500 by 500 with 200 wandering groups, in a few seconds, and then 800 notes, leads and searches, and 5,000 marches between landmarks. Routes are worked out at each start, so 200 long ones on such a map add up to half a minute.
