@@ -59,18 +59,24 @@ The map:
 [NOTES.md](NOTES.md) has the finer rules.
 
 ## How far to trust it
-**Proved,** for any map, tables and dice. The proofs start from your files as they were read, and say nothing of a step that panics.
-- **What they see.** A look around yields just the terrain, places and groups that are really there and that the terrain, weather and night let them see, in the direction that they seem to lie. It never yields a secret place that they haven't found, or a site or stealthy group in another cell, and it describes a group only by its looks.
-- **What they're told.** The same goes for each look that's handed to the party. The ground that they enter or are stopped by, the place that they reach or find, a lead's directions, the group that they meet, the weather and a guide's word are all true at that moment. Recording one of your secret log entries changes neither what they know nor their diary. That they're told of everything, and the amounts in their lines about supplies, are only tested.
-- **Where they put it.** A march is only ever told to the party in the direction that it was meant to take, and they believe that it went there, until it reaches a place that it has seen before or is told otherwise. Each diary entry gets that believed position. Terrain, places, the marks on their map, and the position in each "We see" or "We sight" are all counted from it. How a position is worded, and turning marks and entries into a screen or a file, are only tested.
-- **Their map keeps still.** Unless they've reached a known place or been told where they are since their last march, looking around moves no place that they've drawn, and redraws no cell but their own. A blocked march does redraw the cell that they meant to enter, and players may still work out a veer from what they see.
-- **Landmarks.** A march that's making for a landmark rolls nothing for its course and goes straight. Once it's finished, with or without an interruption, they're in that cell, unless they can't enter it. Any other march rolls once, unless they're already veering or their terrain has no `lost`, so no place that they can't see has a say in whether it does. Your secret entry is for the first such landmark in the map's table. The only marches let off all this are those that an old save had at the same step. The entry's wording, and that an old save keeps its past, are only tested.
-- **Searching.** A search takes the forage hours and rolls one d100, whatever is in the cell. It makes a site of just the secret places there whose `find` is that roll or more, and the party is handed just their names, in the map's order. Finding leaves the party's cell, veer and supplies alone. If it finds nothing, no place changes, and no order but a finished search ever changes one. That a failed search looks the same with or without a secret is only tested.
-- **Leads.** Directions are the true way from the party to the place that you chose, whatever the veer, and are drawn from where they believe they are. A lead stays there until they see the place, when it goes, or hear of it again. Giving one changes nothing that they know but their leads, and they never take their position from one. The list that you choose from is only tested.
-- **Notes.** A note that's kept in your view is given as a secret one, which changes neither what they know nor their diary. A note or a lead leaves the time, the dice, a veer and an interrupted order as they were. Typing a note, and how it's worded, are only tested.
-- **Encounters.** In each hour, a group is met once if the party enters its cell, and once if it then enters the party's, and at no other time. So staying together in one cell isn't a new encounter, but a group that follows them into the next is met again. A group in the starting cell is met once, and an order that takes no time meets nobody. An encounter stops the order in that hour. How groups move, and their meetings with each other, are only tested.
-- **Time.** The hours that an order takes, with any that an interruption leaves for later, are what your tables give. The same order takes up just what's left, on the same course. The party only moves in the last hour of a march, by one cell, into terrain that it can enter. Telling them where they are, changing a supply and removing a group take no time and roll no dice, and the first ends a veer and drops an interrupted order. When a veer begins, and its other endings, are only tested.
-- **Supplies.** There's one meal in each hour of dusk, and none in any other. It uses a full ration of each supply, or else all that's left, and then the party is marked as going short. Nothing else in an hour changes the supplies but the end of a forage, whose finds are only tested.
+**Proved,** for any map, tables and dice. The rules below share these gaps:
+- The proofs start from your files as they were read, and from an order once it's given. They say nothing of a step that panics. Which order a key gives, and whose view is showing, are only tested.
+- What the party is told is proved to be true. That everything they should be told reaches their diary, map and reckoning is only tested.
+- The wording of both diaries, with the amounts and directions in their lines, is only tested. So is turning the maps and diaries into a screen or a file.
+
+The rules:
+- **What they see.** A look around shows just the terrain, places and groups that are really there, as far as the terrain, weather and night allow. Each is in the direction that it seems to lie. It never shows a secret place that they haven't found, or a site or stealthy group in another cell. It describes a group only by its looks.
+- **What they're told.** These are all true when the party is told of them: what's in sight, the ground that they enter or are stopped by, a place that they reach or find, a lead's directions, a group that they meet, the weather, and where you tell them they are. A secret entry in your log changes neither what they know nor their diary.
+- **Where they put it.** They believe that each march went the way they meant it to. Only reaching a place that they've seen before, or being told where they are, changes that belief. Each diary entry is placed where they believe they are. The terrain, places and marks on their map are counted from there, and so is the position in each "We see" or "We sight".
+- **Their map keeps still.** Looking around moves no place that they've drawn, and redraws no cell but their own, unless they've reached a known place or been told where they are since their last march. A blocked march does redraw the cell that they meant to enter, and players may still work out a veer from what they see.
+- **Landmarks.** A march that's making for a landmark doesn't roll for getting lost. If it's finished, even after an interruption, they're in the landmark's cell, unless they can't enter it. Your secret entry is for that cell's first landmark in the map's table. Any other march rolls once, unless they're already veering or their terrain has no `lost`. So a place that they can't see never decides whether it rolls.
+- **Journeys saved before the landmark rule.** A march can only go by the old rule if the old save had that same march at that step. That the journey keeps its past, and takes up the new rule at its first different step, is only tested.
+- **Searching.** A search takes the forage hours and rolls one d100, whatever is in the cell. It finds just the secret places there whose `find` is that roll or more. They become sites, and the party is told just their names, in the map's order. Finding leaves the party's cell, veer and supplies alone. Nothing but a search that finds something ever changes a place. That a failed search looks the same with or without a secret is only tested.
+- **Leads.** Directions are the true way from the party to the place, whatever the veer, and are drawn on their map from where they believe they are. A lead stays there until they see the place or hear of it again. Giving one changes nothing that they know but their leads, and they never take their position from one. The list that you choose from, and the position in their line "We hear of", are only tested.
+- **Notes.** A note that you keep in your view is secret: it changes neither what they know nor their diary. A note or a lead leaves the time, the dice, a veer and an interrupted order as they were. Typing a note is only tested.
+- **Encounters.** In each hour, a group is met once if the party enters its cell, once if it then enters the party's, and at no other time. So staying together in one cell isn't a new encounter, but a group that follows them into the next is met again. A group in the starting cell is met once, and an order that takes no time meets nobody. An encounter stops the order in that hour. How groups move, and their meetings with each other, are only tested.
+- **Time.** An order takes the hours that your tables give. If it's interrupted, the same order takes just the hours that are left, on the same course. As the hours pass, the party only moves in the last hour of a march, by one cell, into terrain that it can enter. Telling them where they are, changing a supply and removing a group take no time and roll no dice. Telling them where they are also ends a veer, and drops an interrupted order. When a veer begins, and its other endings, are only tested.
+- **Supplies.** As the hours pass, the party eats once at each dusk. A meal uses a full ration of each supply, or else all that's left, and then they're marked as going short. No other hour changes the supplies, but for the last of a forage. What a forage finds is only tested, and so is that starting an order, such as making camp, uses nothing up.
 - **Undo.** Giving any order and undoing it leaves the whole journey as it was: time, supplies, dice, weather, groups, the party's map and both diaries.
 
 **Enforced by the compiler.** The code that draws the players' map, panels and diary is in src/players, which can't import the true map, the groups or the dice. The banner, its notices, the help and the box for a note are outside it. A step can't read the clock or any dice but the journey's, so one that's undone or replayed goes the same way again. The program can only read the two files that you name, and use the journey's folder.
