@@ -45,3 +45,31 @@ In a scratch copy, these slips passed every proof. The program has none of them,
 - The wrong position in "We hear of", and other words for the direction in "We march".
 - A march that never reaches the party's diary or reckoning.
 - An old save's march going by the old rule even after a different step.
+
+## 2027-01-08, at c7bf06d
+This review looked where the one above didn't. I found one more bug, in drawing the map, and none that loses data or shows the players a secret. The code hasn't changed since that review, so its three bugs are still open.
+
+### Bug
+**4. On a terminal with 16 colors, much of the terrain has an invisible symbol.**
+- Input: start a new journey with `TERM=xterm` and no `COLORTERM`, at 80 by 24. `TERM=screen` and `TERM=linux` do the same. Then press `dxdp` for the players' view.
+- Right: each cell's symbol can be read, as it can with 256 colors or with `NO_COLOR`. It's what tells her the terrain, and README.md asks nothing of a terminal but its size.
+- Seen: 50 of the 90 terrain symbols on her first screen were drawn in the color of their own background. That was all the forest (green on green), hills (red on red) and marsh (cyan on cyan), and 20 of the 36 plains (yellow on yellow). Those cells are bare patches of color. On the players' map, both cells of forest had no symbol to be seen.
+
+### For the owner to decide
+These look deliberate, and I saw each.
+- **Nothing says which order was interrupted.** With seed 3, `dxdee` ends in "We break off." The notice "The same key carries on" goes at the next key, or on quitting, and neither the screen nor her diary gives the direction of that march. After a fight, or a week later, a wrong guess drops the hours already walked, with no warning. Undo mends it, if she notices.
+- **Her log keeps a veer that never took effect.** In that journey, press `s` next. The log has "They veer right (30% lost, rolled 12)" and no "They stop veering", but they aren't veering, and their next march rolls again.
+- **`≠` marks only wrong terrain, though the help says "wrong on their map".** A party that veered in forest drew a site one cell from where it is, and neither her screen nor her export had a `≠`. That's the kind of mistake that misleads them later.
+- **With `NO_COLOR`, her secret entries look just like the players' lines.** Her note and theirs both read `Note: …`, in the same style, so she could read a secret aloud. Her export does mark them.
+- **`q` quits at once in the players' view too,** and it's next to the marching keys `w` and `a`. The program then opens again in her view, in front of whoever is watching.
+- **A note goes into the exported Markdown as it was typed.** `We met <Old Tom>, and owe 2*3*4 gold` isn't escaped, so a viewer may take the name for a tag and the stars for emphasis. I had no viewer to try it in.
+- **Very long sight costs memory at every step, and again on reopening.** With the whole map in sight, 1,000 marches on 100 by 100 took 486 MB. On 500 by 500, 200 marches took 2.3 GB, and 12 s to reopen. With a sight of 10, 2,000 marches took 34 MB.
+
+### What else I tried, and found sound
+- 75 random journeys, saved by three older builds (ddf560e, 5d32dd0 and 4b4908c) and opened in this one. The players' diaries were all the same. Hers differed only from ddf560e's, which is older than the fixes to `≠` and to groups' meetings.
+- 2,000 copies of the sample files with one or two odd cells or lines. 1,721 were refused in one line that named the file. The other 279 each played 80 random keys, on screens from 0 by 0 upward, and none panicked.
+- In the note box: control and function keys, Persian, Hebrew and Sinhala with their invisible marks, a paste that stalls for 12 s, resizing, and Ctrl-Z and `fg`.
+- Saving while each dialog is open or a key is held, and that a private file stays private when it's written again.
+- The list of groups with 67 of them, a group's note of 300 words, and scrolling the log across a change of view.
+- Options in any order, odd folder names, a map inside the journey's folder or behind a link, swapped files, and files in Latin-1 or UTF-16. A start with no terminal fails, but leaves its new journey saved.
+- A march of 1,000,000 hours took 1 s and 710 MB. 200 long routes on a map of 500 by 500 took about 20 s to start and 10 s to reopen, which is within what README.md says.
