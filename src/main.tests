@@ -333,3 +333,39 @@ test "whatever fails, the save is the journey as it was after some step" with sc
     if exit_code == 0 { expect saved_orders().size == 3 }
   })
 }
+
+// Types the keys, and leaves time for a lone Esc to be read and for a save.
+fn press_slowly(program: HostProcess, keys: Str) {
+  program.type_text(keys)
+  _ = tasks.sleep(300ms)
+}
+
+test "Alt in a note neither drops it nor shows the players the truth" with scenarios {
+  with_sample(() => {
+    program = start(new_journey)
+    press(program, "pnWe owe the ferryman", "We owe the ferryman")
+    for keys in ["\x1b\x7f", "\x1bf", "\x1bd", "\x1b\r", "\x1b\x1b", " Greywatch", "\r", "o"] {
+      press_slowly(program, keys)
+      expect screen(program).contains("PLAYERS' VIEW")
+    }
+
+    expect saved_orders() == [:players_note("We owe the ferryman Greywatch")]
+    expect scenarios.read_file("trip/players-diary.md") is some(theirs)
+      and theirs.ends_with("- 06:00 (start) Note: We owe the ferryman Greywatch\n")
+  })
+}
+
+test "Alt-F leaves a list open, Esc closes it, and Alt-D is no march" with scenarios {
+  (key, title) = each(("l", "Give a lead"), ("i", "Change supplies"), ("g", "Groups"))
+  with_sample(() => {
+    program = start(new_journey)
+    press(program, key, title)
+    press_slowly(program, "\x1bf")
+    expect screen(program).contains(title)
+    press_slowly(program, "\x1b")
+    expect not screen(program).contains(title)
+    press_slowly(program, "\x1bd")
+    press(program, "u", "nothing to undo")
+    expect screen(program).contains("Day 1, 06:00")
+  })
+}
