@@ -369,3 +369,28 @@ test "Alt-F leaves a list open, Esc closes it, and Alt-D is no march" with scena
     expect screen(program).contains("Day 1, 06:00")
   })
 }
+
+// What terminals send for each key that's pressed with Alt: Esc and then the key, or for a key that
+// has a sequence, either that or a number in the sequence.
+fn keys_with_alt() -> List<Text> {
+  characters = List.filled_by(128, code => "{Char(u8(code))}") + ["é", "森"]
+  sequences = ["A", "B", "C", "D", "H", "F", "Z", "3~", "5~", "6~"].map(end => "\x1b[{end}")
+  (characters + sequences).map(key => "\x1b{key}")
+    + ["1;3A", "1;3B", "1;3C", "1;3D", "1;7D", "3;3~", "5;3~", "13;3u"].map(end => "\x1b[{end}")
+}
+
+test "no key does anything with Alt, whatever is on the screen" with scenarios {
+  before = each("du", "dxdeecp", "?", "p?", "l", "i+", "g", "nA trap\x1b[D", "pnWe owe\x1b[D")
+  with_sample(() => {
+    program = start(new_journey)
+    press(program, "", "At 4,8")
+    press_slowly(program, before)
+    (drawn, orders) = (program.terminal_output().size, saved_orders())
+    for key in keys_with_alt() {
+      press_slowly(program, key)
+      expect (key, program.terminal_output().size, program.exit_code()) == (key, drawn, none)
+    }
+
+    expect saved_orders() == orders
+  })
+}
