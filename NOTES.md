@@ -1,7 +1,7 @@
 # Notes
 
 ## Open questions about the spec
-- **Should a march that was saved before the landmark rule make for its landmark, if it's undone and ordered again?** It doesn't: it rolls as it did, since rule 4 gives the same order the same outcome. Any other step first, even a note, brings in the new rule. The other way is for undo alone to bring it in, which mends an old veer sooner, but changes the later rolls of steps that are only taken back and given again.
+None.
 
 ## Rules that must always hold
 1. The players never see or read anything but what their party observed, the leads that I gave them and their own notes.
@@ -15,6 +15,7 @@
 9. My notes never reach the players.
 10. A march that's making for a landmark ends in its cell, unless they can't enter it or give the march up.
 11. Whether a march rolls for getting lost never depends on a place that the party can't see.
+12. Nothing that's typed in the note box is an order or changes the view.
 
 ## Other rules
 Time and supplies
@@ -67,6 +68,7 @@ Groups
 
 The screen
 - If the supplies don't all fit, the last of them are left off, so that the position, who's there and the log still show. An export has them all.
+- A key with Alt doesn't even close the help or clear a notice. That goes for Alt-Esc and Ctrl-Alt-C too.
 
 Files
 - A number in the map or tables is at most 1,000,000. A symbol is one narrow character other than `#`, `[` and `@`.

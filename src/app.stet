@@ -22,6 +22,8 @@ pub data App {
   audience: Audience = :master,
   camera: Camera = Camera {},
   dialog: Dialog? = none,
+  // Esc has been read, and cancels unless another key came with it.
+  is_escaping: Bool = false,
   // The row of the dialog's list.
   selected: Size = 0,
   // A diary that's waiting to be written, since a view has no files.

@@ -72,7 +72,7 @@ fn run_on_screen(edit app: App, edit home: Folder) -> ui.Ending {
   (ending, received) = terminal.full_screen(time_to_stop, screen => with ScreenIo = screen.io() {
     // `ui.run` would copy the whole journey at each key.
     ui.run_without_undo(
-      ui.Options { uses_mouse: false, uses_alt: false },
+      ui.Options { uses_mouse: false },
       (edit provider) => with ui.View = edit provider {
         view.show(edit app)
         write_files(edit app, edit home)

@@ -394,3 +394,15 @@ test "no key does anything with Alt, whatever is on the screen" with scenarios {
     expect saved_orders() == orders
   })
 }
+
+test "Esc alone cancels, but not with a second key that comes at once" with scenarios {
+  with_sample(() => {
+    program = start(new_journey)
+    press(program, "pnWe owe", "We owe")
+    press_slowly(program, each("\x1bG", "\x1b\x1bG", "\x1b\x1b\x1b\x1b", "\x1b\x1b\x1b\x7f"))
+    expect screen(program).contains("We owe") and screen(program).contains("6 of 500")
+    press_slowly(program, "\x1b")
+    expect not screen(program).contains("We owe") and screen(program).contains("PLAYERS' VIEW")
+    press(program, "u", "nothing to undo")
+  })
+}

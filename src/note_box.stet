@@ -23,7 +23,6 @@ pub fn show(edit app: App, draft: Editor) {
     ui.label("Enter keep  Esc drop  {used}", style: Style { dim: true })
 
     if ui.is_pressed(:enter) { app.keep_note() }
-    if ui.is_pressed(:escape) { app.dialog = none }
     ui.on_event(
       event => edit app.dialog is some(:note(editor)) and note.type_into(edit editor, event)
     )

@@ -1,13 +1,11 @@
-import ./fixtures { sample }
+import ./fixtures { sample, type_keys }
 import ./journey { Journey, Order }
-import ./view
 
 data Outcome { orders: List<Order>, screen: Text, has_quit: Bool }
 
 fn after(keys: Str, size: (Int, Int) = (80, 24)) -> Outcome {
   var app = App { journey: Journey.new(sample(), 1) }, session = ui.Session.new(size)
-  session.send_keys(keys, uses_alt: false)
-  frame = session.render((edit provider) => with ui.View = edit provider { view.show(edit app) })
+  frame = type_keys(edit session, edit app, keys)
   Outcome { orders: app.journey.orders(), screen: frame.text(), has_quit: session.has_quit() }
 }
 

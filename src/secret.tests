@@ -7,7 +7,9 @@ import ./campaign/campaign { Campaign }
 import ./campaign/places
 import ./common/board { Camera }
 import ./common/hex { Hex }
-import ./fixtures { Scene, bog_map, carry_on, in_bog, random_order, random_scene, sample }
+import ./fixtures {
+  Scene, bog_map, carry_on, in_bog, random_order, random_scene, sample, type_keys,
+}
 import ./journey { Journey, Order }
 import ./players/export
 import ./players/observation { Sign }
@@ -136,10 +138,7 @@ data Sitting { app: App, session: ui.Session }
 // The screen is wide enough for both of the game master's maps.
 fn Sitting.new(take app: App) -> Sitting { Sitting { app, session: ui.Session.new((132, 24)) } }
 
-fn Sitting.press(edit self, keys: Str) -> tui.Frame {
-  @session.send_keys(keys, uses_alt: false)
-  @session.render((edit provider) => with ui.View = edit provider { view.show(edit @app) })
-}
+fn Sitting.press(edit self, keys: Str) -> tui.Frame { type_keys(edit @session, edit @app, keys) }
 
 const shared_keys: List<Text> = [
   "w", "e", "a", "d", "z", "x", "w", "e", "a", "d", "z", "x", "s", "c", "f", "h", "u", "o", "m",

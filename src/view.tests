@@ -1,6 +1,6 @@
 // A Session runs the view with no terminal.
 import ./common/pack { Stock, Supply }
-import ./fixtures { Scene, play, sample }
+import ./fixtures { Scene, play, sample, type_keys }
 import ./journey { Journey }
 
 // Returns the text on the screen after these keys are typed.
@@ -10,9 +10,7 @@ fn screen_after(keys: Str, size: (Int, Int) = (80, 24)) -> Text {
 
 fn screen_of(take journey: Journey, keys: Str, size: (Int, Int) = (80, 24)) -> Text {
   var app = App { journey }, session = ui.Session.new(size)
-  session.send_keys(keys, uses_alt: false)
-  frame = session.render((edit provider) => with ui.View = edit provider { show(edit app) })
-  frame.text()
+  type_keys(edit session, edit app, keys).text()
 }
 
 test "six keys move the party" {

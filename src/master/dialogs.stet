@@ -23,7 +23,6 @@ pub fn supplies(edit app: App, changes: [Change]) {
     }
 
     if ui.is_pressed(:enter) { app.apply_supplies() }
-    if ui.is_pressed(:escape) { app.dialog = none }
   })
 }
 
@@ -40,7 +39,6 @@ pub fn groups(edit app: App) {
     ui.label("k take it off the map  Esc close", style: hint)
 
     if ui.is_pressed(:char('k')) { app.disband_selected() }
-    if ui.is_pressed(:escape) { app.dialog = none }
   })
 }
 
@@ -61,6 +59,5 @@ pub fn leads(edit app: App, places: [Size]) {
     ui.label("↑ ↓ choose  Enter give them directions  Esc cancel", style: hint)
 
     if ui.is_pressed(:enter) { app.give_selected_lead() }
-    if ui.is_pressed(:escape) { app.dialog = none }
   })
 }
