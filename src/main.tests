@@ -406,3 +406,65 @@ test "Esc alone cancels, but not with a second key that comes at once" with scen
     press(program, "u", "nothing to undo")
   })
 }
+
+const save_path = "trip/journey.json"
+
+fn the_save() -> Text {
+  scenarios.read_file(save_path) else panic("trip has no save")
+}
+
+fn expect_unsaved_exit(program: HostProcess, reason: Str) {
+  program.type_text("q")
+  expect program.wait_for_exit(1s) == 1
+  expect program.terminal_output().contains("travel-log: the journey wasn't saved: {reason}")
+}
+
+// Quits with no warning, and opens the journey again.
+fn reopen(program: HostProcess) -> HostProcess {
+  program.type_text("q")
+  expect program.wait_for_exit(1s) == 0
+  start("trip")
+}
+
+// Plays six waits in another folder, and returns that journey's save.
+fn another_save() -> Text {
+  other = start("other --map map.txt --tables tables.txt --seed 2")
+  press(other, "ssssssq", "")
+  expect other.wait_for_exit(1s) == 0
+  scenarios.read_file("other/journey.json") else panic("it was saved")
+}
+
+const different_save = "the folder has a different journey.json"
+
+test "a save that's copied into the open folder is left alone, under a warning" with scenarios {
+  (is_backup, takes_step) = (each(false, true), each(true, false))
+  with_sample(() => {
+    program = start(new_journey)
+    press(program, "d", "At 5,8")
+    copied = if is_backup { the_save() } else { another_save() }
+    press(program, "dd", "At 7,8")
+    scenarios.write_file(save_path, copied)
+    if takes_step {
+      press(program, "s", "Day 1, 16:00")
+      expect the_save() == copied and screen(program).contains("Not saved: {different_save}")
+    }
+
+    expect_unsaved_exit(program, different_save)
+    expect the_save() == copied
+  })
+}
+
+test "once the copied save is moved away, the journey is saved" with scenarios {
+  with_sample(() => {
+    program = start(new_journey)
+    press(program, "ddd", "At 7,8")
+    scenarios.write_file(save_path, another_save())
+    press(program, "s", "Not saved")
+    scenarios.main_host().run_function(() => io.rename("trip/journey.json", "moved.json"))
+    next = reopen(program)
+    press(next, "", "Day 1, 16:00")
+    expect screen(next).contains("At 7,8")
+    press(next, "uuuu", "Undone.")
+    press(next, "u", "nothing to undo")
+  })
+}
