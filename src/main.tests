@@ -1,5 +1,6 @@
 // These tests run the real main on a simulated machine, where waiting takes no time.
 import json
+import random
 import tasks
 import extra/tui
 import server/scenarios { CommandResult, HostProcess, becomes_true, run_command, start_command }
@@ -466,5 +467,65 @@ test "once the copied save is moved away, the journey is saved" with scenarios {
     expect screen(next).contains("At 7,8")
     press(next, "uuuu", "Undone.")
     press(next, "u", "nothing to undo")
+  })
+}
+
+// What can be done during a sitting, at its keyboard or to its folder.
+table Act             | key: Str {
+  wait                | "s"
+  undo                | "u"
+  export              | "o"
+  copy_in_another     | ""
+  restore_first_save  | ""
+  restore_latest_save | ""
+  remove_save         | ""
+  remove_folder       | ""
+  make_folder         | ""
+}
+
+fn put_save(text: Str) {
+  io.make_folders("trip")
+  io.save("trip/journey.json", text)
+}
+
+// `first` and `latest` are saves that the sitting wrote.
+fn meddle(act: Act, first: Str, latest: Str) {
+  scenarios.main_host().run_function(() => match act {
+    :copy_in_another => put_save(first.replace(`"seed":1`, `"seed":2`))
+    :restore_first_save => put_save(first)
+    :restore_latest_save => put_save(latest)
+    :remove_save => io.remove("trip/journey.json")
+    :remove_folder => io.remove_tree("trip")
+    :make_folder => io.make_folders("trip")
+    :wait | :undo | :export => {}
+  })
+}
+
+// A scenario with parameters is only given a few inputs, so this draws its own.
+test "whatever is done to the folder, a different save in it is never overwritten" with scenarios {
+  var rng = random.new(each(0..150))
+  acts = List.filled_by(rng.between(1, 12), _ => Act.all[rng.below(Act.all.size)])
+  with_sample(() => {
+    program = start(new_journey)
+    press(program, "", "At 4,8")
+    first = the_save()
+    var latest = copy first, different: Text? = none
+    for act in acts {
+      meddle(act, first, latest)
+      different = scenarios.read_file(save_path)
+      if different == latest { different = none }
+      press_slowly(program, act.key)
+      if different is some(text) {
+        expect the_save() == text
+        if act is :wait { expect screen(program).contains("Not saved") }
+      } else if scenarios.read_file(save_path) is some(text) {
+        latest = text
+      }
+    }
+
+    if different is some(text) {
+      program.type_text("q")
+      expect program.wait_for_exit(1s) == 1 and the_save() == text
+    }
   })
 }
