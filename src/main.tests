@@ -470,6 +470,37 @@ test "once the copied save is moved away, the journey is saved" with scenarios {
   })
 }
 
+test "a save that was deleted, even with its folder, is made again by q or o" with scenarios {
+  (deleted, exports) = (each("trip", save_path), each(false, true))
+  with_sample(() => {
+    program = start(new_journey)
+    press(program, "ddd", "At 7,8")
+    scenarios.main_host().run_function(() => {
+      if deleted == "trip" { io.remove_tree("trip") } else { io.remove("trip/journey.json") }
+      io.make_folders("trip")
+    })
+
+    if exports {
+      press(program, "o", "Wrote master-diary.md.")
+      expect scenarios.read_file("trip/master-diary.md") is some(hers) and hers.contains("15:00")
+      expect saved_orders().size == 3
+    }
+
+    next = reopen(program)
+    press(next, "", "Day 1, 15:00")
+    expect screen(next).contains("At 7,8")
+  })
+}
+
+test "quitting says so if the folder is gone" with scenarios {
+  with_sample(() => {
+    program = start(new_journey)
+    press(program, "ddd", "At 7,8")
+    scenarios.main_host().run_function(() => io.remove_tree("trip"))
+    expect_unsaved_exit(program, "the folder is gone")
+  })
+}
+
 // What can be done during a sitting, at its keyboard or to its folder.
 table Act             | key: Str {
   wait                | "s"
