@@ -533,30 +533,41 @@ fn meddle(act: Act, first: Str, latest: Str) {
 }
 
 // A scenario with parameters is only given a few inputs, so this draws its own.
-test "whatever is done to the folder, a different save in it is never overwritten" with scenarios {
+test "whatever is done to the folder, no journey is overwritten or silently lost" with scenarios {
   var rng = random.new(each(0..150))
   acts = List.filled_by(rng.between(1, 12), _ => Act.all[rng.below(Act.all.size)])
   with_sample(() => {
     program = start(new_journey)
     press(program, "", "At 4,8")
     first = the_save()
-    var latest = copy first, different: Text? = none
+    var latest = copy first, different: Text? = none, waits = 0, can_save = true
     for act in acts {
       meddle(act, first, latest)
       different = scenarios.read_file(save_path)
       if different == latest { different = none }
+      can_save = different is none and scenarios.main_host().run_function(() => io.exists("trip"))
+
       press_slowly(program, act.key)
-      if different is some(text) {
-        expect the_save() == text
-        if act is :wait { expect screen(program).contains("Not saved") }
-      } else if scenarios.read_file(save_path) is some(text) {
-        latest = text
+      if act is :wait { waits += 1 }
+      if act is :undo and waits > 0 { waits -= 1 }
+      if different is some(text) { expect the_save() == text }
+      if can_save and scenarios.read_file(save_path) is some(text) { latest = text }
+      if act is :wait | :undo | :export {
+        expect screen(program).contains("Not saved") == not can_save
+        if can_save { expect saved_orders().size == waits }
+      }
+
+      if can_save and act is :export {
+        expect scenarios.read_file("trip/master-diary.md")?.count("We wait") == waits
       }
     }
 
-    if different is some(text) {
-      program.type_text("q")
-      expect program.wait_for_exit(1s) == 1 and the_save() == text
+    program.type_text("q")
+    expect program.wait_for_exit(1s) == if can_save { 0 } else { 1 }
+    expect program.terminal_output().contains("wasn't saved") == not can_save
+    if different is some(text) { expect the_save() == text }
+    if can_save {
+      press(start("trip"), "", "Day 1, {(6 + waits).zero_pad(2)}:00")
     }
   })
 }
