@@ -19,6 +19,8 @@ pub type Dialog =
 pub data App {
   journey: Journey,
   is_unsaved: Bool = false,
+  // What stopped the latest save. The players may read this.
+  why_unsaved: Text? = none,
   audience: Audience = :master,
   camera: Camera = Camera {},
   dialog: Dialog? = none,

@@ -1,5 +1,5 @@
 import system { FakeDisk }
-import ./fixtures { Scene, play, sample_map, sample_tables }
+import ./fixtures { Scene, old_save_by_tower, play, sample_map, sample_tables }
 
 // The party means to go east, veers to the right, and comes on a cave and a troll.
 fn lost_journey() -> Journey {
@@ -189,9 +189,52 @@ fn expect_own_save(edit home: Folder) {
 test "a journey whose folder is deleted is saved once the folder is made again" {
   var home = start_in("trip", seed: 1)
   io.remove_tree("trip")
-  expect home.save_a_step() fails io.Error { reason: :missing, .. }
+  expect home.save_a_step() fails Unusable { reason: "the folder is gone" }
   io.make_folders("trip")
   home.save_a_step()
   expect kept_in("trip") == (1, 2)
   expect open("trip") fails Unusable { reason: "its journey is open in another terminal" }
+}
+
+test "a save that failed isn't taken for another's, however far it got" {
+  var home = start_in("trip", seed: 1)
+  if each(false, true) {
+    io.remove_tree("trip")
+    io.make_folders("trip")
+  }
+
+  for failing_change in [each(0..8), each(0..8)] {
+    Fs.failing_changes = [failing_change]
+    home.save_a_step() catch io.Error(_) {}
+  }
+
+  Fs.failing_changes = []
+  home.save_a_step()
+  expect kept_in("trip") == (1, home.saved.orders.size)
+}
+
+test "another journey that's put in a deleted folder's place keeps its diary, and can be opened" {
+  var home = start_in("trip", seed: 1)
+  io.remove_tree("trip")
+  _ = start_in("trip", seed: 2)
+  expect home.save_a_step() fails Unusable { reason: "the folder has a different journey.json" }
+  expect home.export_diary(home.journey(), :master) fails io.Error { .. }
+  expect open("trip").saved.seed == 2
+}
+
+test "a save is only written if the journey has changed" {
+  Fs.files["trip/journey.json"] = old_save_by_tower(9)
+  var home = open("trip")
+  home.save(home.journey())
+  expect io.read("trip/journey.json") == old_save_by_tower(9)
+}
+
+test "a backup is left alone even if it's just what couldn't be saved" {
+  var home = start_in("trip", seed: 1)
+  (earlier, backup) = (home.journey(), io.read("trip/journey.json"))
+  home.save_a_step()
+  io.remove_tree("trip")
+  expect home.save(earlier) fails Unusable { .. }
+  Fs.files["trip/journey.json"] = backup
+  expect home.save_a_step() fails Unusable { reason: "the folder has a different journey.json" }
 }

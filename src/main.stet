@@ -50,16 +50,15 @@ fn open_folder(options: Options) -> Folder {
   folder.create(path, read_campaign(map, tables, options.seed else Random.below(1 << 48)))
 }
 
-fn save_changes(edit app: App, edit home: Folder) {
-  if app.is_unsaved { home.save(app.journey) }
-  app.is_unsaved = false
+fn save_or_warn(edit app: App, edit home: Folder) {
+  app.why_unsaved = none
+  home.save(app.journey) catch e { app.why_unsaved = "{e}" }
+  app.is_unsaved = app.why_unsaved is not none
 }
 
 // The game goes on if a file can't be written, and a save is tried again until it works.
 fn write_files(edit app: App, edit home: Folder) {
-  if app.is_unsaved and ui.every("save", save_interval) {
-    save_changes(edit app, edit home) catch e { app.notice = "Not saved: {e}" }
-  }
+  if app.is_unsaved and ui.every("save", save_interval) { save_or_warn(edit app, edit home) }
 
   if app.diary_to_export.take() is some(audience) {
     app.notice = "Wrote {folder.diary_name(audience)}."
@@ -91,9 +90,9 @@ fn run(options: Options) -> ui.Ending {
   var home = open_folder(options)
   var app = App { journey: home.journey() }
   ending = run_on_screen(edit app, edit home)
-  save_changes(edit app, edit home) catch e {
-    fail Failure { message: "the latest steps couldn't be saved: {e}" }
-  }
+
+  // Even with no new step, the save may have been deleted or replaced.
+  home.save(app.journey) catch e { fail Failure { message: "the journey wasn't saved: {e}" } }
 
   ending
 }

@@ -14,6 +14,10 @@ import ./players/screen as players_screen
 // `if ui.is_pressed(…)` or `if ui.every(…)`.
 pub fn show(edit app: App) {
   banner(app.audience, app.notice)
+  if app.why_unsaved is some(reason) {
+    ui.text("Not saved: {reason}", style: Style { color: :red, bold: true })
+  }
+
   match app.audience {
     :master => master_screen.show(app.journey, app.camera)
     :players => players_screen.show(app.journey.knowledge, app.journey.diary, app.camera)
