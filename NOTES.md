@@ -17,6 +17,7 @@ None.
 11. Whether a march rolls for getting lost never depends on a place that the party can't see.
 12. Nothing that's typed in the note box is an order or changes the view.
 13. A different save that's already in the folder is never overwritten.
+14. If quitting gives no warning, the folder opens as the journey that I left.
 
 ## Other rules
 Time and supplies
@@ -77,7 +78,7 @@ Files
 - A new journey is refused in a folder that has one, and only one terminal can have a journey open.
 - Steps are saved within a fifth of a second, and on leaving. If that fails, it's tried again, and both views have a warning that says why until it works. Leaving unsaved exits with 1.
 - A save is different unless it's byte for byte what this sitting last read or wrote. It's noticed at the next step, export or quit.
-- An open journey follows its folder if that's renamed, and is never saved over another. If the folder is deleted, making it again rescues the journey. Links inside it aren't followed.
+- An open journey follows its folder if that's renamed. Links inside it aren't followed.
 - A saved journey is its files, seed and orders, played again. So a change to any rule, or to the order of the rolls, has to leave the steps that were saved before it to the old rule.
 - A journey that was saved before the landmark rule keeps its past: those marches roll even toward a landmark, and do so again if they're undone and given in the same order. The rule applies from the first step that's new or different. The save keeps a list of those old steps, even once they're undone.
-- An export replaces the earlier one, and undo doesn't change it.
+- An export replaces the earlier one, and undo doesn't change it. It still works beside a different save that was copied in, but not in a folder that was made again and has a different save.

@@ -30,7 +30,9 @@ Esc closes a list or drops a note. A key that's pressed with Alt does nothing. A
 
 Give the players `players-diary.md` alone. The folder's other files have your secrets.
 
-The save is `journey.json`. If you copy a different one into the folder while a journey is open, even a backup of the same journey, it's left alone. Play goes on under a warning, and quitting says that the journey wasn't saved and exits with 1. Move the copy away, and yours is saved again. The program looks just before each save, so a copy that lands during a save isn't noticed, and may be overwritten. To be safe, quit before you copy one in.
+The save is `journey.json`. If it's deleted while the journey is open, the next step, export or quit saves the whole journey again. If the folder is deleted, make it again first, or quitting says that the journey wasn't saved and exits with 1.
+
+If you copy a different save into an open journey's folder, even a backup of the same journey, it's left alone. Play goes on under a warning, and quitting warns too and exits with 1. Move the copy away, and yours is saved again. The program looks just before each save, so a copy that lands during a save isn't noticed, and may be overwritten. To be safe, quit before you copy one in.
 
 ## Making for a landmark
 A march is **making for** a landmark if, as it begins, the party isn't veering and can see a landmark in the next cell in the direction ordered. It makes no roll for getting lost and goes straight, whatever dusk, fog or an encounter does on the way. It takes the usual hours, and impassable ground still stops them. In place of the roll, your log has the secret `On course (making for NAME).`, unless their terrain has no `lost`. A site, a found secret, a lead and a landmark that's farther off or out of sight are no such help.

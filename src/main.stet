@@ -61,6 +61,8 @@ fn write_files(edit app: App, edit home: Folder) {
   if app.is_unsaved and ui.every("save", save_interval) { save_or_warn(edit app, edit home) }
 
   if app.diary_to_export.take() is some(audience) {
+    // This also finds the folder again, if it was deleted and made anew.
+    save_or_warn(edit app, edit home)
     app.notice = "Wrote {folder.diary_name(audience)}."
     home.export_diary(app.journey, audience) catch e { app.notice = "Not exported: {e}" }
   }
@@ -87,6 +89,8 @@ fn run_on_screen(edit app: App, edit home: Folder) -> ui.Ending {
 }
 
 fn run(options: Options) -> ui.Ending {
+  claim if succeeds { last Folder.save returned _ }
+
   var home = open_folder(options)
   var app = App { journey: home.journey() }
   ending = run_on_screen(edit app, edit home)
