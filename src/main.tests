@@ -10,8 +10,10 @@ import ./keys
 
 const new_journey = "trip --map map.txt --tables tables.txt --seed 1"
 
-fn with_sample(scene: fn()) {
-  scenarios.run(main, autostart: false, () => {
+fn with_sample(scene: fn()) { with_sample_on("TERM=xterm", scene) }
+
+fn with_sample_on(setting: Str, scene: fn()) {
+  scenarios.run(main, autostart: false, settings: [setting], () => {
     scenarios.write_file("map.txt", sample_map())
     scenarios.write_file("tables.txt", sample_tables())
     scene()
@@ -568,6 +570,34 @@ test "whatever is done to the folder, no journey is overwritten or silently lost
     if different is some(text) { expect the_save() == text }
     if can_save {
       press(start("trip"), "", "Day 1, {(6 + waits).zero_pad(2)}:00")
+    }
+  })
+}
+
+// Each symbol and mark in the map's panel, as the terminal was told to draw it.
+fn map_symbols(program: HostProcess) -> List<(Char, tui.Style)> {
+  frame(program).runs()[3..22].flat_map(row => {
+    drawn = row.flat_map(run => run.text.char_list().map(symbol => (symbol, run.style)))
+    drawn[1..41].filter(((symbol, _)) => symbol != ' ')
+  })
+}
+
+test "with 16 colors, no symbol has the color of its own background" with scenarios {
+  has_all_colors = each(false, true)
+  with_sample_on("TERM={each("xterm", "screen", "linux")}", () => {
+    if has_all_colors {
+      more = "lava | L | red | 2\nheath | P | purple | 2\npeaks "
+      scenarios.write_file("tables.txt", sample_tables().replace("peaks ", more))
+      row = "~ . . . . f f f f f f f"
+      scenarios.write_file("map.txt", sample_map().replace(row, "~ A ^ L P f f f f f f f"))
+    }
+
+    program = start(new_journey)
+    press(program, "", "At 4,8")
+    for keys in ["", "m", "dxdp", "m"] {
+      press_slowly(program, keys)
+      expect not map_symbols(program).is_empty()
+      expect map_symbols(program).filter(((_, style)) => style.color == style.background).size == 0
     }
   })
 }
