@@ -9,7 +9,7 @@ That starts a journey in the folder `trip`, where it's saved as you go. To carry
 
     tmp/main trip
 
-A journey keeps its own copy of the map and tables, so editing them only affects new journeys. Add `--seed 7` to a new journey to fix its dice. The terminal should have at least 80 columns and 24 rows. From about 130 columns, you see the party's map beside the true one.
+A journey keeps its own copy of the map and tables, so editing them only affects new journeys. Add `--seed 7` to a new journey to fix its dice. The terminal should have at least 80 columns and 24 rows. From about 130 columns, you see the party's map beside the true one. On your map, the cells that are blank on theirs are dim. If the terminal has only 16 colors, those cells are black, and the rest are filled with their terrain's color.
 
 | Key | What it does |
 |-|-|

@@ -1,22 +1,29 @@
 // Draws hexes on the screen. It's told what each cell holds, and knows nothing else of a journey.
 pub module
 
+import colors { ColorSupport }
 import extra/tui { Color, Frame, Style }
 import ./hex { Hex }
 
-// The colors that terrain can have. They're dark, so that marks stand out against them.
-pub table Tint | rgb: (u8, u8, u8) {
-  grey         | (92, 92, 98)
-  white        | (138, 144, 156)
-  green        | (28, 84, 44)
-  lime         | (88, 120, 52)
-  yellow       | (142, 120, 62)
-  brown        | (108, 78, 48)
-  red          | (124, 48, 40)
-  purple       | (88, 58, 116)
-  blue         | (34, 70, 132)
-  teal         | (38, 96, 96)
+// The colors that terrain can have. They're dark, so that marks stand out against them. With 16
+// colors, a symbol is `ink` on `paper`, or if it's faded, `faded_ink` on black.
+pub table Tint | rgb: (u8, u8, u8) | paper: Color | ink: Color   | faded_ink: Color {
+  grey         | (92, 92, 98)      | :white       | :black       | :white
+  white        | (138, 144, 156)   | bright_white | :black       | bright_white
+  green        | (28, 84, 44)      | :green       | :black       | :green
+  lime         | (88, 120, 52)     | bright_green | :black       | bright_green
+  yellow       | (142, 120, 62)    | :yellow      | :black       | :yellow
+  brown        | (108, 78, 48)     | :red         | bright_white | :red
+  red          | (124, 48, 40)     | bright_red   | bright_white | bright_red
+  purple       | (88, 58, 116)     | :magenta     | bright_white | :magenta
+  blue         | (34, 70, 132)     | :blue        | bright_white | bright_blue
+  teal         | (38, 96, 96)      | :cyan        | :black       | :cyan
 }
+
+const bright_red: Color = :numbered(9)
+const bright_green: Color = :numbered(10)
+const bright_blue: Color = :numbered(12)
+const bright_white: Color = :numbered(15)
 
 // What a kind of terrain looks like.
 pub data Ground { name: Text, symbol: Char, tint: Tint }
@@ -71,7 +78,7 @@ pub table Zoom | columns: Int | rows: Int {
 }
 
 // How a map is looked at. `pan` leads from the party to the middle of the picture.
-pub data Camera { zoom: Zoom = :near, pan: Hex = hex.origin }
+pub data Camera { zoom: Zoom = :near, pan: Hex = hex.origin, palette: ColorSupport = :true_color }
 
 pub fn Camera.switch_zoom(edit self) {
   @zoom = if @zoom is :near { :far } else { :near }
@@ -80,7 +87,13 @@ pub fn Camera.switch_zoom(edit self) {
 pub fn Camera.move(edit self, offset: Hex) { @pan = @pan.plus(offset) }
 
 // Fills the frame with the cells around `center`.
-pub fn draw(edit frame: Frame, center: Hex, zoom: Zoom, tile_at: fn(Hex) -> Tile) {
+pub fn draw(
+  edit frame: Frame,
+  center: Hex,
+  zoom: Zoom,
+  palette: ColorSupport,
+  tile_at: fn(Hex) -> Tile,
+) {
   reach_down = frame.rows / zoom.rows / 2 + 1
   reach_across = frame.columns / zoom.columns / 2 + 1
   for r in -reach_down..=reach_down {
@@ -89,7 +102,7 @@ pub fn draw(edit frame: Frame, center: Hex, zoom: Zoom, tile_at: fn(Hex) -> Tile
       cell = center.plus(offset)
       column = (frame.columns + (offset.half_columns() - 1) * zoom.columns).floor_div(2)
       row = (frame.rows - zoom.rows) / 2 + r * zoom.rows
-      draw_tile(edit frame, column, row, zoom, tile_at(cell), shade(cell))
+      draw_tile(edit frame, column, row, zoom, palette, tile_at(cell), shade(cell))
     }
   }
 }
@@ -97,15 +110,18 @@ pub fn draw(edit frame: Frame, center: Hex, zoom: Zoom, tile_at: fn(Hex) -> Tile
 // A brightness in percent that no neighbor shares, so cells of one terrain can be told apart.
 fn shade(cell: Hex) -> Int { 80 + 10 * (cell.q - cell.r).floor_mod(3) }
 
-fn draw_tile(edit frame: Frame, column: Int, row: Int, zoom: Zoom, tile: Tile, shading: Int) {
-  brightness = if tile.is_faded { shading * 2 / 3 } else { shading }
+fn draw_tile(
+  edit frame: Frame,
+  column: Int,
+  row: Int,
+  zoom: Zoom,
+  palette: ColorSupport,
+  tile: Tile,
+  shading: Int,
+) {
   var paper = Style {}
   if tile.ground is some(ground) {
-    paper = Style {
-      color: ground.tint.color(brightness + 110),
-      background: ground.tint.color(brightness),
-    }
-
+    paper = ground.tint.style(palette, tile.is_faded, shading)
     for down in 0..zoom.rows {
       frame.put(column, row + down, " ".repeat(zoom.columns), paper)
     }
@@ -116,8 +132,32 @@ fn draw_tile(edit frame: Frame, column: Int, row: Int, zoom: Zoom, tile: Tile, s
   // From near, the marks have a row of their own. From far, they cover the ground's symbol.
   indent = zoom.columns / 2 - 1
   for index, mark in lay_out(tile.marks, zoom.columns - indent) {
-    style = Style { ..paper, color: mark.color, bold: true }
+    style = mark.style(palette, tile, paper)
     frame.put(column + indent + index, row + zoom.rows - 1, "{mark.symbol}", style)
+  }
+}
+
+// Two shades of a tint would come out as the same one of 16 colors.
+fn Tint.style(self, palette: ColorSupport, is_faded: Bool, shading: Int) -> Style {
+  if palette is not :ansi16 {
+    brightness = if is_faded { shading * 2 / 3 } else { shading }
+    Style { color: @color(brightness + 110), background: @color(brightness) }
+  } else if is_faded {
+    Style { color: @faded_ink, background: :black }
+  } else {
+    Style { color: @ink, background: @paper }
+  }
+}
+
+// With 16 colors, a mark could be lost against the ground, so it brings its own background. That's
+// black just where a cell's would be, since from far it may cover the whole cell.
+fn Mark.style(self, palette: ColorSupport, tile: Tile, paper: Style) -> Style {
+  if palette is not :ansi16 {
+    Style { ..paper, color: @color, bold: true }
+  } else if tile.is_faded or tile.ground is none {
+    Style { color: @color, background: :black, bold: true }
+  } else {
+    Style { color: :black, background: @color }
   }
 }
 

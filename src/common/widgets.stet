@@ -29,7 +29,15 @@ pub fn page(maps: fn(Size), sidebar: fn(Size)) {
 
 pub fn map_panel(title: Str, party: Hex, camera: Camera, tile_at: fn(Hex) -> Tile) {
   ui.panel(title, width: :fill, height: :fill, () => {
-    ui.canvas((edit frame) => board.draw(edit frame, party.plus(camera.pan), camera.zoom, tile_at))
+    ui.canvas(
+      (edit frame) => board.draw(
+        edit frame,
+        party.plus(camera.pan),
+        camera.zoom,
+        camera.palette,
+        tile_at,
+      )
+    )
   })
 }
 
