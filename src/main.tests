@@ -673,3 +673,50 @@ test "with 16 colors, every symbol and mark stands out, on terrain of any color"
     expect "@•?≠GTwf".char_list().filter(symbol => not seen.has(symbol)) == []
   })
 }
+
+const meets_wolves = "trip --map map.txt --tables tables.txt --seed 3"
+
+// It begins and ends in the game master's view.
+fn expect_reminder(program: HostProcess, reminder: Str?) {
+  for (key, title) in [("p", "PLAYERS' VIEW"), ("G", "GAME MASTER ONLY")] {
+    press(program, key, title)
+    shown = screen(program).lines().first_where(line => line.contains("carry on"))
+    expect shown == reminder.map(text => "Interrupted! {text}")
+  }
+}
+
+test "both views name an interrupted march and its key, until it's finished or dropped"
+    with scenarios {
+  reminder = "Press e to carry on with the march northeast."
+  with_sample(() => {
+    first = start(meets_wolves)
+    press(first, "dxdee", "Day 1, 18:00")
+    expect_reminder(first, reminder)
+    press(first, "??nWolves.\r", "Note: Wolves.")
+    expect_reminder(first, reminder)
+
+    next = reopen(first)
+    expect_reminder(next, reminder)
+    for (key, outcome) in [("e", "Day 1, 20:00"), ("s", "Day 1, 19:00"), ("r", "We learn where")] {
+      press(next, key, outcome)
+      expect_reminder(next, none)
+      press(next, "u", "Undone.")
+      expect_reminder(next, reminder)
+    }
+  })
+}
+
+test "both views name an interrupted camp, forage or search, and its key" with scenarios {
+  (key, order, end) = each(
+    ("c", "camp", "Day 2, 06:00"),
+    ("f", "forage", "Day 1, 20:00"),
+    ("h", "search", "Day 1, 20:00"),
+  )
+  with_sample(() => {
+    program = start(meets_wolves)
+    press(program, "dxde{key}", "Day 1, 18:00")
+    expect_reminder(program, "Press {key} to carry on with the {order}.")
+    press(program, key, end)
+    expect_reminder(program, none)
+  })
+}
