@@ -1,7 +1,8 @@
 // A Session runs the view with no terminal.
+import random
 import ./common/pack { Stock, Supply }
-import ./fixtures { Scene, play, sample, type_keys }
-import ./journey { Journey }
+import ./fixtures { Scene, play, random_scene, sample, type_keys }
+import ./journey { Journey, Order }
 
 // Returns the text on the screen after these keys are typed.
 fn screen_after(keys: Str, size: (Int, Int) = (80, 24)) -> Text {
@@ -222,4 +223,33 @@ test "whatever they carry, the screen has where they are, who's there and the ne
 
   screen = screen_of(laden(kinds), keys, (80, 24 + Int(more_rows) % 30))
   for text in wanted + ["Weather: clear", "100 food", "100 water"] { expect screen.contains(text) }
+}
+
+const orders_by_key: List<(Char, Text)> = [
+  ('w', "march northwest"),
+  ('e', "march northeast"),
+  ('a', "march west"),
+  ('d', "march east"),
+  ('z', "march southwest"),
+  ('x', "march southeast"),
+  ('c', "camp"),
+  ('f', "forage"),
+  ('h', "search"),
+]
+
+test "whatever is pressed, the screen names an order and its key just while it can be carried on" (
+  seed: Int,
+) {
+  var rng = random.new(seed)
+  var app = App { journey: Journey.new(random_scene(edit rng).campaign(), seed) }
+  var session = ui.Session.new((80, 24))
+  choices = "weadzxcfhweadzxcfhsruuupGmo?ginl+k\r\r\x1b\x1b".char_list()
+  for _ in 0..60 {
+    screen = type_keys(edit session, edit app, "{choices[rng.below(choices.size)]}").text()
+    unfinished = app.journey.world.interrupted.map(task => Order.spend_time(task.activity))
+    expect screen.lines().filter(line => line.contains("Interrupted")).map(line => copy line)
+      == orders_by_key
+        .filter(((key, _)) => keys.order_for(key) == unfinished)
+        .map(((key, name)) => "Interrupted! Press {key} to carry on with the {name}.")
+  }
 }
