@@ -71,6 +71,7 @@ Groups
 The screen
 - If the supplies don't all fit, the last of them are left off, so that the position, who's there and the log still show. An export has them all.
 - With 16 colors, a mark is black on its own color, or its color on black where their map is blank. Neighbors of one terrain aren't shaded apart.
+- The reminder of an interrupted order is the same in both views. It has the direction that was ordered, and not the hours left.
 - A key with Alt doesn't even close the help or clear a notice. That goes for Alt-Esc and Ctrl-Alt-C too.
 
 Files

@@ -26,6 +26,8 @@ A journey keeps its own copy of the map and tables, so editing them only affects
 | `m`, arrows, PgUp, PgDn | Zoom, pan, scroll the log |
 | `?`, `q` | Explain the keys and the map's marks, quit |
 
+If an encounter interrupts an order, both views name it and its key for as long as it can be carried on. That key finishes it. Another order that takes time drops it, with the hours already spent, and so does `r`.
+
 Esc closes a list or drops a note. A key that's pressed with Alt does nothing. A terminal sends it as Esc and then the key, so Esc and a second key within about 50 ms count as Alt, and neither does anything. If your terminal doesn't mark a paste, a pasted line break acts as Enter: it ends the note, and the rest of the paste acts as keys.
 
 Give the players `players-diary.md` alone. The folder's other files have your secrets.

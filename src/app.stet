@@ -41,10 +41,6 @@ pub fn App.give(edit self, order: Order) {
   // allow(slow-guard): it looks through the groups once for a key.
   @journey.give(order)
   @is_unsaved = true
-  if order is :spend_time(_) and @journey.world.interrupted is not none {
-    @notice = "Interrupted! The same key carries on."
-  }
-
   @camera.pan = hex.origin
 }
 

@@ -1,5 +1,6 @@
 // Which key gives which order.
 import ./journey { Order }
+import ./world { Activity }
 
 // The six keys that march surround S on the keyboard as a hex's neighbors surround it.
 pub table order_for(key: Char) -> Order? {
@@ -16,3 +17,18 @@ pub table order_for(key: Char) -> Order? {
   'r'  => :guide
   else => none
 }
+
+pub table key_for(activity: Activity) -> Char {
+  :march(:north_west) => 'w'
+  :march(:north_east) => 'e'
+  :march(:west)       => 'a'
+  :march(:east)       => 'd'
+  :march(:south_west) => 'z'
+  :march(:south_east) => 'x'
+  :wait               => 's'
+  :camp               => 'c'
+  :forage             => 'f'
+  :search             => 'h'
+}
+
+claim every activity: Activity { order_for(key_for(activity)) == :spend_time(activity) }

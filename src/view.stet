@@ -9,11 +9,13 @@ import ./master/dialogs
 import ./master/screen as master_screen
 import ./note_box
 import ./players/screen as players_screen
+import ./world { Activity }
 
 // This runs again after every key or timer, so change the state only inside a handler, such as
 // `if ui.is_pressed(…)` or `if ui.every(…)`.
 pub fn show(edit app: App) {
   banner(app.audience, app.notice)
+  if app.journey.world.interrupted is some(task) { reminder(task.activity) }
   if app.why_unsaved is some(reason) {
     ui.text("Not saved: {reason}", style: Style { color: :red, bold: true })
   }
@@ -45,6 +47,22 @@ fn banner(audience: Audience, notice: Str) {
     ui.label(title, style: Style { color, reverse: true, bold: true })
     ui.label(notice, style: Style { color: :yellow, bold: true }, width: :fill)
   })
+}
+
+// The players read this too, so it's only told what was ordered.
+fn reminder(activity: Activity) {
+  order: Text = match activity {
+    :march(direction) => "march {direction.title}"
+    :wait => "wait"
+    :camp => "camp"
+    :forage => "forage"
+    :search => "search"
+  }
+
+  ui.label(
+    "Interrupted! Press {keys.key_for(activity)} to carry on with the {order}.",
+    style: Style { color: :yellow, bold: true },
+  )
 }
 
 fn key_hints(audience: Audience) -> Text {
