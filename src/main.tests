@@ -2,6 +2,7 @@
 import colors
 import json
 import random
+import sim
 import tasks
 import extra/tui
 import server/scenarios { CommandResult, HostProcess, becomes_true, run_command, start_command }
@@ -471,6 +472,32 @@ test "once the copied save is moved away, the journey is saved" with scenarios {
     expect screen(next).contains("At 7,8")
     press(next, "uuuu", "Undone.")
     press(next, "u", "nothing to undo")
+  })
+}
+
+test "a copy that lands during a save is only lost if mine replaces it, whole" with scenarios {
+  (was_deleted, operation) = (each(false, true), each(1..=30))
+  with_sample(() => {
+    copied = another_save()
+    program = start(new_journey)
+    press(program, "d", "At 5,8")
+    if was_deleted {
+      scenarios.main_host().run_function(() => io.remove("trip/journey.json"))
+    }
+
+    (_, landed) = sim.pause_at_file_operation(
+      operation,
+      1m,
+      () => press_slowly(program, "s"),
+      _ => scenarios.write_file(save_path, copied),
+    )
+
+    if operation == 30 { expect landed is none }  // So no operation was left out.
+    if landed is not none and (was_deleted or operation == 1) { expect the_save() == copied }
+    program.type_text("q")
+    expect program.wait_for_exit(1s) == if the_save() == copied { 1 } else { 0 }
+    expect the_save() == copied
+      or saved_orders() == [:spend_time(:march(:east)), :spend_time(:wait)]
   })
 }
 
