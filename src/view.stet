@@ -76,27 +76,26 @@ fn key_hints(audience: Audience) -> Text {
 
 // No widget gets a key that was pressed with Alt, or Esc, which closes any dialog. Alt-Esc is read
 // as two presses of Esc, so Esc only counts once it's known that no key came with it.
-fn handle_alt_and_escape(edit app: App) {
+fn intercept_keys(edit app: App) {
   ui.intercept_keys(event => {
-    :key(key, mods) = event else return false
-    has_alt = mods.has_alt or app.is_escaping
-    app.is_escaping = key is :escape and not has_alt
-    has_alt or app.is_escaping
+    if event is :key(key, mods) and (mods.has_alt or key is :escape or app.is_escaping) {
+      app.is_escaping = key is :escape and not mods.has_alt and not app.is_escaping
+      return true
+    }
+
+    // A notice lasts until the next key.
+    app.notice.clear()
+    false
   })
 
+  // Keys that came together are all handled before a timer, so long as it has some delay.
   if app.is_escaping and ui.after("escape", 1ms) {
     (app.is_escaping, app.dialog, app.notice) = (false, none, "")
   }
 }
 
 fn handle_keys(edit app: App) {
-  handle_alt_and_escape(edit app)
-
-  // A notice lasts until the next key.
-  ui.intercept_keys(_ => {
-    app.notice.clear()
-    false
-  })
+  intercept_keys(edit app)
 
   ui.on_event(event => {
     :key(:char(key), :plain) = event else return false

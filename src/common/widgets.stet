@@ -28,16 +28,9 @@ pub fn page(maps: fn(Size), sidebar: fn(Size)) {
 }
 
 pub fn map_panel(title: Str, party: Hex, camera: Camera, tile_at: fn(Hex) -> Tile) {
+  center = party.plus(camera.pan)
   ui.panel(title, width: :fill, height: :fill, () => {
-    ui.canvas(
-      (edit frame) => board.draw(
-        edit frame,
-        party.plus(camera.pan),
-        camera.zoom,
-        camera.palette,
-        tile_at,
-      )
-    )
+    ui.canvas((edit frame) => board.draw(edit frame, center, camera.zoom, camera.palette, tile_at))
   })
 }
 
