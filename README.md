@@ -85,14 +85,18 @@ The rules:
 - **Encounters.** In each hour, a group is met once if the party enters its cell, once if it then enters the party's, and at no other time. So staying together in one cell isn't a new encounter, but a group that follows them into the next is met again. A group in the starting cell is met once, and an order that takes no time meets nobody. An encounter stops the order in that hour. How groups move, and their meetings with each other, are only tested.
 - **Time.** An order takes the hours that your tables give. If it's interrupted, the same order takes just the hours that are left, on the same course. As the hours pass, the party only moves in the last hour of a march, by one cell, into terrain that it can enter. Telling them where they are, changing a supply and removing a group take no time and roll no dice. Telling them where they are also ends a veer, and drops an interrupted order. When a veer begins, and its other endings, are only tested.
 - **Supplies.** As the hours pass, the party eats once at each dusk. A meal uses a full ration of each supply, or else all that's left, and then they're marked as going short. No other hour changes the supplies, but for the last of a forage. What a forage finds is only tested, and so is that starting an order, such as making camp, uses nothing up.
+- **The key that carries on.** The key that's picked for an interrupted order is the one that the table of keys has for that order. Showing the reminder is only tested.
 - **Undo.** Giving any order and undoing it leaves the whole journey as it was: time, supplies, dice, weather, groups, the party's map and both diaries.
 
-**Enforced by the compiler.** The code that draws the players' map, panels and diary is in src/players, which can't import the true map, the groups or the dice. The banner, its notices, the help and the box for a note are outside it. A step can't read the clock or any dice but the journey's, so one that's undone or replayed goes the same way again. The program can only read the two files that you name, and use the journey's folder.
+**Enforced by the compiler.** The code that draws the players' map, panels and diary is in src/players, which can't import the true map, the groups or the dice. The banner, its notices, the reminder of an interrupted order, the warning that a journey isn't saved, the help and the box for a note are outside it. A step can't read the clock or any dice but the journey's, so one that's undone or replayed goes the same way again. The program can only read the two files that you name, and use the journey's folder.
 
 **Checked as it runs.** Each order is checked to be possible, so a supply can't be taken below nothing, and a saved journey that has an impossible one is refused.
 
 **Only tested**
 - Random journeys are compared, step by step, with a plain second version of the rules in src/model.tests. That covers weather, veering, making for landmarks, foraging, searching, leads, notes, how groups move and meet, the party's map and every line of their diary.
 - The players' screen after each key, with its notices and help, and their exported diary stay the same when your notes, unfound secrets or unseen land change (leads aside), or when the party veers in featureless country. Nothing of your view is left in theirs.
-- Reading your files, the screens and keys, exporting, and saving through signals, kills, failing disks and folders that are renamed or deleted.
+- Reading your files, the screens and keys, exporting, and saving through signals, kills and failing disks.
+- Keys with Alt do nothing, in either view or any dialog.
+- In random sittings where saves are copied in or deleted, and the folder is deleted or made again, no different save is overwritten, and quitting either leaves the journey saved or warns. Renaming the folder is tested too.
+- With 16 colors, symbols and marks contrast with their backgrounds, going by the usual colors of xterm and Linux's console.
 - A script plays 5,000 steps on a map of 500 by 500 with 200 wandering groups, in a few seconds, and then 800 notes, leads and searches, and 5,000 marches between landmarks. Routes are worked out at each start, so 200 long ones on such a map add up to half a minute.

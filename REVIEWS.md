@@ -73,3 +73,6 @@ These look deliberate, and I saw each.
 - The list of groups with 67 of them, a group's note of 300 words, and scrolling the log across a change of view.
 - Options in any order, odd folder names, a map inside the journey's folder or behind a link, swapped files, and files in Latin-1 or UTF-16. A start with no terminal fails, but leaves its new journey saved.
 - A march of 1,000,000 hours took 1 s and 710 MB. 200 long routes on a map of 500 by 500 took about 20 s to start and 10 s to reopen, which is within what README.md says.
+
+## Since those reviews
+Bugs 1 to 4 are fixed, and both views now name an interrupted order. The ticket "Five faults at the table" also settled that an old march rolls as it did, and README.md gives the limit on unmarked pastes.
