@@ -747,3 +747,91 @@ test "both views name an interrupted camp, forage or search, and its key" with s
     expect_reminder(program, none)
   })
 }
+
+test "presses of Esc that come at once pair off as Alt-Esc, and one that's left over cancels"
+    with scenarios {
+  presses = each(1..=5)
+  with_sample(() => {
+    program = start(new_journey)
+    press(program, "nWe owe", "We owe")
+    press_slowly(program, "\x1b".repeat(presses))
+    expect screen(program).contains("We owe") == (presses % 2 == 0)
+  })
+}
+
+// Copies another journey's save over this one's, and then has wolves interrupt a march. It ends in
+// the players' view.
+fn interrupt_under(copied: Str) -> HostProcess {
+  program = start(meets_wolves)
+  press(program, "", "At 4,8")
+  press_slowly(program, "dxde")
+  expect saved_orders().size == 4
+  scenarios.write_file(save_path, copied)
+  press_slowly(program, "ep")
+  program
+}
+
+const reminder_row = "Interrupted! Press e to carry on with the march northeast."
+
+test "the warning comes below the reminder, and o exports beside a copied save" with scenarios {
+  with_sample(() => {
+    copied = another_save()
+    program = interrupt_under(copied)
+    expect screen(program).lines()[1..3] == [reminder_row, "Not saved: {different_save}"]
+    press(program, "o", "Wrote players-diary.md.")
+    expect scenarios.read_file("trip/players-diary.md") is some(theirs)
+      and theirs.ends_with("\n- 18:00 (3E) We break off.\n")
+    expect screen(program).lines()[2] == "Not saved: {different_save}" and the_save() == copied
+  })
+}
+
+test "once the copied save is deleted, the journey is saved with no key pressed" with scenarios {
+  with_sample(() => {
+    program = interrupt_under(another_save())
+    scenarios.main_host().run_function(() => io.remove("trip/journey.json"))
+    expect becomes_true(1s, () => not screen(program).contains("Not saved"))
+    expect screen(program).lines()[1] == reminder_row and saved_orders().size == 5
+    expect screen(program).contains("PLAYERS' VIEW")
+    press(reopen(program), "", "GAME MASTER ONLY")
+  })
+}
+
+test "Ctrl-C exits with 1, and not 130, if the journey wasn't saved" with scenarios {
+  with_sample(() => {
+    program = start(new_journey)
+    press(program, "d", "At 5,8")
+    scenarios.main_host().run_function(() => io.remove_tree("trip"))
+    program.type_text("\x03")
+    expect program.wait_for_exit(1s) == 1
+    expect program.terminal_output()
+      .contains("travel-log: the journey wasn't saved: the folder is gone")
+  })
+}
+
+test "a seed is refused for a journey that has begun" with scenarios {
+  with_sample(() => {
+    _ = sitting(new_journey, "dgk")
+    before = the_save()
+    expect run_command("trip --seed 3") == CommandResult {
+      exit_code: 2,
+      stderr: "travel-log: a new journey needs both --map and --tables (see --help)\n",
+    }
+
+    expect the_save() == before
+  })
+}
+
+test "a save with an impossible step is refused, and left alone" with scenarios {
+  with_sample(() => {
+    _ = sitting(new_journey, "dgk")
+    removal = `{"disband":2}`
+    edited = the_save().replace(removal, "{removal},{removal}")
+    scenarios.write_file(save_path, edited)
+    expect run_command("trip") == CommandResult {
+      exit_code: 1,
+      stderr: "travel-log: trip: journey.json is damaged: step 3 is impossible\n",
+    }
+
+    expect the_save() == edited
+  })
+}

@@ -253,3 +253,23 @@ test "whatever is pressed, the screen names an order and its key just while it c
         .map(((key, name)) => "Interrupted! Press {key} to carry on with the {name}.")
   }
 }
+
+test "each supply that's changed is a step of its own" {
+  change = "i==\x1b[B-\r"
+  var app = App { journey: Journey.new(sample(), 1) }, session = ui.Session.new((80, 24))
+  screen = type_keys(edit session, edit app, change).text()
+  expect screen.contains("30 food") and screen.contains("19 water")
+  expect app.journey.log.last_items(2).map(entry => entry.text)
+    == ["Our supplies change: +2 food.", "Our supplies change: -1 water."]
+
+  undone = screen_after("{change}u")
+  expect undone.contains("30 food") and undone.contains("20 water")
+  expect screen_after("{change}uu").contains("28 food")
+}
+
+test "Down pans back from Up, undo ends a pan, and Esc clears its notice" {
+  (up, down) = ("\x1b[A", "\x1b[B")
+  expect screen_after(up) != screen_after("") and screen_after(up + down) == screen_after("")
+  expect screen_after("d{up}u").contains("Undone.")
+  expect screen_after("d{up}u\x1b") == screen_after("")
+}
