@@ -1,11 +1,12 @@
 import system { FakeDisk }
-import ./fixtures { Scene, old_save_by_tower, play, sample_map, sample_tables }
+import ./testing/fixtures {
+  Scene, maze_with_a_view, old_save_by_tower, play, sample_map, sample_tables, small_maze,
+}
 
 // The party means to go east, veers to the right, and comes on a cave and a troll.
 fn lost_journey() -> Journey {
   scene = Scene {
-    map: "f f f\nf m .\nf f f",
-    start: "2,2",
+    ..small_maze,
     places: "Cave | C | 3,3 | site | It floods.",
     groups: "Grub | g | a troll | 3,3 | | | | | | He's asleep.",
   }
@@ -73,15 +74,7 @@ test "the game master's diary has the truth beside the belief" {
 }
 
 test "what a lost party sights is put that far from where they think they are" {
-  // They veer right, and then have the tower on their left hand and the riders straight ahead.
-  scene = Scene {
-    map: "f m f f\n f . f f\nf f . f",
-    start: "2,1",
-    places: "Tower | T | 3,2 | landmark",
-    groups: "Vorn | v | six riders | 3,3",
-  }
-
-  journey = play(scene, "d")
+  journey = play(maze_with_a_view, "d")
   expect journey.world.at.grid_name() == "2,2" and journey.world.veer is :right
   expect players_export.markdown(journey.knowledge, journey.diary) == """
     # The party's diary

@@ -1,4 +1,4 @@
-import ./fixtures { Scene, play, sample }
+import ./testing/fixtures { Scene, play, sample }
 
 test "a march takes the hours of the terrain that it enters" {
   journey = play(Scene { map: ". . f ." }, "dd")

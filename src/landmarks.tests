@@ -1,7 +1,7 @@
 // Marches that are making for a landmark in the next cell, and those that only nearly are.
 import ./campaign/campaign
-import ./fixtures { Scene, carry_on, map_by_tower, play, sample_tables }
 import ./journey { Journey }
+import ./testing/fixtures { Scene, carry_on, map_by_tower, play, sample_tables }
 
 const moor_tables = """
   [day]

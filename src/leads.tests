@@ -1,9 +1,9 @@
 // Leads, from the directions that are given to the place that's seen.
 import random
 import ./campaign/places { Visibility }
-import ./fixtures { Scene, carry_on, in_bog, play, random_order, random_scene }
 import ./journey { Journey }
 import ./players/export
+import ./testing/fixtures { Scene, carry_on, in_bog, play, random_order, random_scene }
 
 // Positions in the bog's table of places.
 const hut = 0

@@ -1,5 +1,5 @@
-import ./fixtures { Scene, play }
 import ./journey { Journey }
+import ./testing/fixtures { Scene, play }
 
 // The party's chart of the row that they started in, from 3 cells west to 6 east.
 fn charted_row(journey: Journey) -> Text {

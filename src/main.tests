@@ -7,9 +7,9 @@ import tasks
 import extra/tui
 import server/scenarios { CommandResult, HostProcess, becomes_true, run_command, start_command }
 import ./common/board { Tint }
-import ./fixtures { old_save_by_tower, sample_map, sample_tables }
 import ./journey { Order }
 import ./keys
+import ./testing/fixtures { old_save_by_tower, sample_map, sample_tables }
 
 const new_journey = "trip --map map.txt --tables tables.txt --seed 1"
 

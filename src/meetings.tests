@@ -1,5 +1,5 @@
-import ./fixtures { Scene, play }
 import ./journey { Journey }
+import ./testing/fixtures { Scene, play }
 
 // The hour and the true cell of each encounter.
 fn encounters(journey: Journey) -> List<(Int, Text)> {

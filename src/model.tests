@@ -8,9 +8,9 @@ import ./campaign/places { Place }
 import ./campaign/tables { Terrain }
 import ./campaign/weather { Weather }
 import ./common/hex { Direction, Hex }
-import ./fixtures { random_order, random_scene, sample }
 import ./journey { Journey, Order }
 import ./players/knowledge { Entry }
+import ./testing/fixtures { random_order, random_scene, sample }
 import ./world { Activity }
 
 data Band { group: Group, at: Hex, moves_at: Int, steps: Int = 0, truce_ends: Int = 0 }

@@ -1,6 +1,6 @@
-import ./fixtures { carry_on, sample }
 import ./journey { Journey }
 import ./players/knowledge { Entry }
+import ./testing/fixtures { carry_on, sample }
 
 test "a note is one trimmed line of up to 500 characters, in any language" {
   character = each("a", "森", "e\u{301}", "👩\u{200d}🌾")

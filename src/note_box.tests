@@ -1,5 +1,5 @@
-import ./fixtures { sample, type_keys }
 import ./journey { Journey, Order }
+import ./testing/fixtures { sample, type_keys }
 
 data Outcome { orders: List<Order>, screen: Text, has_quit: Bool }
 

@@ -1,5 +1,5 @@
-import ./fixtures { Scene, play }
 import ./journey { Journey }
+import ./testing/fixtures { Scene, play }
 
 // Returns where the first group is after each of so many hours of waiting.
 fn track(scene: Scene, hours: Int) -> List<Text> {

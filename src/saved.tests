@@ -1,6 +1,8 @@
-import ./fixtures { carry_on, old_save_by_tower, sample, sample_map, sample_tables }
 import ./keys
 import ./master/export
+import ./testing/fixtures {
+  carry_on, old_save, old_save_by_tower, sample, sample_map, sample_tables,
+}
 
 test "a journey comes back as it was, whatever was undone" (seed: Int, steps: List<Order?>) {
   var journey = Journey.new(sample(), seed)
@@ -43,13 +45,14 @@ test "a journey that an earlier version saved has the same past" {
 
 test "a journey saved before there were notes, leads and searches can use all three" {
   // The orders are as that version wrote them.
-  text = concat([
-    `{"map":`,
-    json.encode(sample_map()),
-    `,"tables":`,
-    json.encode(sample_tables()),
-    `,"seed":5,"orders":[{"spend_time":{"march":"east"}},{"spend_time":"wait"},`,
-    `{"spend_time":"forage"},{"spend_time":"camp"},{"restock":[0,1]},{"disband":0},"guide"]}`,
+  text = old_save(sample_map(), 5, [
+    `{"spend_time":{"march":"east"}}`,
+    `{"spend_time":"wait"}`,
+    `{"spend_time":"forage"}`,
+    `{"spend_time":"camp"}`,
+    `{"restock":[0,1]}`,
+    `{"disband":0}`,
+    `"guide"`,
   ])
 
   var saved = json.decode_saved<Saved>(text)

@@ -1,5 +1,5 @@
-import ./fixtures { Scene, carry_on, in_bog, play }
 import ./journey { Journey }
+import ./testing/fixtures { Scene, carry_on, in_bog, play }
 
 // The log's lines about searches.
 fn searches(journey: Journey) -> List<(Int, Text, Bool)> {

@@ -7,12 +7,12 @@ import ./campaign/campaign { Campaign }
 import ./campaign/places
 import ./common/board { Camera }
 import ./common/hex { Hex }
-import ./fixtures {
-  Scene, bog_map, carry_on, in_bog, random_order, random_scene, sample, type_keys,
-}
 import ./journey { Journey, Order }
 import ./players/export
 import ./players/observation { Sign }
+import ./testing/fixtures {
+  Scene, bog_map, carry_on, in_bog, random_order, random_scene, sample, type_keys,
+}
 import ./view
 
 fn travel(take campaign: Campaign, seed: Int, orders: [Order]) -> Journey {

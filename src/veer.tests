@@ -1,5 +1,5 @@
-import ./fixtures { Scene, play }
 import ./journey { Journey }
+import ./testing/fixtures { Scene, play }
 
 // Everyone gets lost in the maze, which looks the same all over.
 const maze = "m m m m m m m m m\n".repeat(9)

@@ -1,8 +1,10 @@
 // A Session runs the view with no terminal.
 import random
 import ./common/pack { Stock, Supply }
-import ./fixtures { Scene, play, random_scene, sample, type_keys }
 import ./journey { Journey, Order }
+import ./testing/fixtures {
+  Scene, maze_with_a_view, play, random_scene, sample, small_maze, type_keys,
+}
 
 // Returns the text on the screen after these keys are typed.
 fn screen_after(keys: Str, size: (Int, Int) = (80, 24)) -> Text {
@@ -40,15 +42,7 @@ test "the players' view has their map and their reckoning, and no true cell" {
 }
 
 test "the players' screen shows a lost party's surroundings about where they think they are" {
-  // They veer right, and then have the tower on their left hand and the riders straight ahead.
-  scene = Scene {
-    map: "f m f f\n f . f f\nf f . f",
-    start: "2,1",
-    places: "Tower | T | 3,2 | landmark",
-    groups: "Vorn | v | six riders | 3,3",
-  }
-
-  screen = screen_of(play(scene, "d"), "pm")
+  screen = screen_of(play(maze_with_a_view, "d"), "pm")
 
   // The middle of the map's panel.
   expect screen.lines()[10..13].map(line => "{line.first_bytes(40).trim_prefix("│").trim_end()}")
@@ -56,7 +50,7 @@ test "the players' screen shows a lost party's surroundings about where they thi
 
   expect screen.contains("Our reckoning: 1E") and not screen.contains("Here:")
   expect screen.contains("1/06:00 We set out.") and screen.contains("1/08:00 We see six riders")
-  expect screen_of(play(scene, "s".repeat(14)), "p").contains("Day 1, 20:00, night")
+  expect screen_of(play(maze_with_a_view, "s".repeat(14)), "p").contains("Day 1, 20:00, night")
 }
 
 test "only G leaves the players' view" (key: Char) {
@@ -82,14 +76,13 @@ test "any size of screen can be drawn" (columns: u8, rows: u8) {
 }
 
 test "the game master sees where a lost party is, where it thinks it is, and its chart's errors" {
-  scene = Scene { map: "f f f\nf m .\nf f f", start: "2,2" }
-  screen = screen_of(play(scene, "d"), "")
+  screen = screen_of(play(small_maze, "d"), "")
   expect screen.contains("They think 3,2: 1 cell off.") and screen.contains("Veering")
   expect screen.contains("?≠")
 }
 
 test "the players' view ignores the key that would tell them where they are" {
-  lost = play(Scene { map: "f f f\nf m .\nf f f", start: "2,2" }, "d")
+  lost = play(small_maze, "d")
   expect screen_of(lost, "pr") == screen_of(lost, "p")
   expect screen_of(lost, "rp").contains("We learn where we are")
 }
@@ -197,7 +190,7 @@ test "every hint fits on a screen of 80 columns" {
 // The party veers into a troll's cell, with so many kinds of gear beside its food and water.
 fn laden(kinds: Int) -> Journey {
   groups = "Grub | g | a troll | 3,3"
-  var campaign = Scene { map: "f f f\nf m .\nf f f", start: "2,2", groups }.campaign()
+  var campaign = Scene { ..small_maze, groups }.campaign()
   for kind in 0..kinds {
     supply = Supply { name: "gear{kind}", daily: 0, slows: 0 }
     campaign.pack.stocks.push(Stock { supply, amount: 1 })

@@ -1,5 +1,5 @@
-import ./fixtures { Scene, play, sample }
 import ./journey { Journey, Order }
+import ./testing/fixtures { Scene, play, sample }
 
 // What the log says after the party has set out.
 fn logged(journey: Journey) -> List<(Int, Text)> {

@@ -1,4 +1,4 @@
-import ../fixtures { bog_map, bog_tables, sample, sample_map, sample_tables }
+import ../testing/fixtures { bog_map, bog_tables, sample, sample_map, sample_tables }
 
 // Returns what's said of the sample when a piece of one of its files is replaced.
 fn complaint(piece: Str, replacement: Str) -> Text {

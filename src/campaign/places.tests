@@ -1,7 +1,7 @@
 import ../common/hex
-import ../fixtures { Scene, play }
 import ../journey { Journey }
 import ../players/map
+import ../testing/fixtures { Scene, play }
 
 fn diary(journey: Journey) -> List<Text> { journey.diary[1..].map(entry => entry.text) }
 

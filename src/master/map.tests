@@ -1,5 +1,5 @@
 import random
-import ../fixtures { random_order, random_scene }
+import ../testing/fixtures { random_order, random_scene }
 import ./export
 
 test "a cell is marked just if the party has drawn it wrong, on the map or off it" (seed: Int) {

@@ -3,14 +3,14 @@ import json
 import random { Rng }
 import extra/term_ui as ui
 import extra/tui
-import ./app { App }
-import ./campaign/campaign { Campaign }
-import ./journey { Journey, Order }
-import ./keys
-import ./view
+import ../app { App }
+import ../campaign/campaign { Campaign }
+import ../journey { Journey, Order }
+import ../keys
+import ../view
 
-const sample_map_bytes: [u8] = embed "../sample/map.txt"
-const sample_tables_bytes: [u8] = embed "../sample/tables.txt"
+const sample_map_bytes: [u8] = embed "../../sample/map.txt"
+const sample_tables_bytes: [u8] = embed "../../sample/tables.txt"
 
 pub fn sample_map() -> Text { sample_map_bytes.utf8_lossy() }
 
@@ -21,17 +21,24 @@ pub fn sample() -> Campaign { campaign.parse(sample_map(), sample_tables()) }
 // The party starts one cell east of the Broken Tower.
 pub fn map_by_tower() -> Text { sample_map().replace("4,8   | food", "11,5  | food") }
 
-// The file that was written before the landmark rule, after a march at the tower and a search.
-pub fn old_save_by_tower(seed: Int) -> List<u8> {
+// A save as it was written before the landmark rule, with the sample's tables and orders in JSON.
+pub fn old_save(map: Str, seed: Int, orders: [Str]) -> List<u8> {
   concat([
     `{"map":`,
-    json.encode(map_by_tower()),
+    json.encode(map),
     `,"tables":`,
     json.encode(sample_tables()),
     `,"seed":`,
     "{seed}",
-    `,"orders":[{"spend_time":{"march":"west"}},{"spend_time":"search"}]}`,
+    `,"orders":[`,
+    orders.join(","),
+    `]}`,
   ])
+}
+
+// An old save, after a march at the tower and a search.
+pub fn old_save_by_tower(seed: Int) -> List<u8> {
+  old_save(map_by_tower(), seed, [`{"spend_time":{"march":"west"}}`, `{"spend_time":"search"}`])
 }
 
 pub const bog_tables = """
@@ -116,6 +123,19 @@ pub fn Scene.campaign(self) -> Campaign {
       {@weather}
       """,
   )
+}
+
+// The party starts in the one cell of maze, and always veers as it leaves. With this seed, a march
+// east ends at 3,3, and they believe that they're at 3,2.
+pub const small_maze: Scene = Scene { map: "f f f\nf m .\nf f f", start: "2,2" }
+
+// On a march east they veer right, and then have the tower on their left hand and the riders
+// straight ahead.
+pub const maze_with_a_view: Scene = Scene {
+  map: "f m f f\n f . f f\nf f . f",
+  start: "2,1",
+  places: "Tower | T | 3,2 | landmark",
+  groups: "Vorn | v | six riders | 3,3",
 }
 
 // Starts a journey, and gives the orders that these keys stand for.
