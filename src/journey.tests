@@ -1,4 +1,5 @@
 import ./testing/fixtures { Scene, play, sample }
+import ./testing/records { log_of }
 
 test "a march takes the hours of the terrain that it enters" {
   journey = play(Scene { map: ". . f ." }, "dd")
@@ -10,7 +11,7 @@ test "a march takes the hours of the terrain that it enters" {
 test "finding the way blocked takes an hour, and goes nowhere" {
   journey = play(Scene { map: ". ~" }, "da")
   expect journey.world.at.grid_name() == "1,1" and journey.world.hour == 8
-  expect journey.log[1..].map(entry => entry.text)
+  expect log_of(journey).skip(1).texts()
     == ["We can't go east: water.", "We can't go west: the edge of the map."]
 }
 

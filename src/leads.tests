@@ -4,6 +4,7 @@ import ./campaign/places { Visibility }
 import ./journey { Journey }
 import ./players/export
 import ./testing/fixtures { Scene, carry_on, in_bog, play, random_order, random_scene }
+import ./testing/records { diary_of }
 
 // Positions in the bog's table of places.
 const hut = 0
@@ -12,11 +13,6 @@ const cache = 1
 fn with_lead(take journey: Journey, place: Size) -> Journey {
   journey.give(:lead(place))
   journey
-}
-
-// The diary's lines since the earlier journey.
-fn news(journey: Journey, earlier: Journey) -> List<Text> {
-  journey.diary[earlier.diary.size..].map(entry => entry.text)
 }
 
 // What their export lists below its map, after the party itself.
@@ -31,16 +27,18 @@ test "a veer doesn't turn a lead, and a search there finds the place" {
   lost = carry_on(in_bog(1), "d")
   expect lost.world.at.grid_name() == "3,4" and lost.knowledge.at.bearing() == "1E"
   told = with_lead(lost, cache)
-  expect news(told, lost) == ["We hear of Cache, at 2N 3E."] and told.world.veer is :right
+  expect diary_of(told).skip(lost.diary.size).texts() == ["We hear of Cache, at 2N 3E."]
+    and told.world.veer is :right
 
   there = carry_on(told, "eed")
   expect (there.world.hour, there.world.at.grid_name()) == (10, "5,2")
   expect there.knowledge.at.bearing() == "2N 3E"
-  expect news(there, told).all(text => text.starts_with("We march"))
+  expect diary_of(there).skip(told.diary.size).texts().all(text => text.starts_with("We march"))
   expect listed(there) == ["`V` Cache, said to be at 2N 3E"]
 
   found = carry_on(there, "h")
-  expect news(found, there) == ["We search: Cache!"] and found.world.hour == 14
+  expect diary_of(found).skip(there.diary.size).texts() == ["We search: Cache!"]
+    and found.world.hour == 14
   expect listed(found) == ["`V` Cache, at 2N 3E"] and not found.allows(:lead(cache))
 
   back = carry_on(found, "ad")
@@ -54,7 +52,7 @@ test "entering a place that they've only heard of doesn't change their reckoning
 
   there = carry_on(told, "d")
   expect there.world.at.grid_name() == "3,2" and there.knowledge.at.bearing() == "1E"
-  expect news(there, told) == ["We march east: road.", "We are at Hut."]
+  expect diary_of(there).skip(told.diary.size).texts() == ["We march east: road.", "We are at Hut."]
   expect listed(there) == ["`H` Hut, at 1E"]
 }
 
@@ -79,7 +77,7 @@ test "a lead stays when they're told where they are, and new directions move it"
 test "a landmark that they've heard of is sighted like any other" {
   told = with_lead(play(Scene { places: "Tower | T | 3,1 | landmark" }, ""), 0)
   nearer = carry_on(told, "d")
-  expect news(nearer, told).last() == "We sight Tower, at 2E."
+  expect diary_of(nearer).skip(told.diary.size).texts().last() == "We sight Tower, at 2E."
   expect listed(nearer) == ["`T` Tower, at 2E"]
 }
 

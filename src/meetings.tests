@@ -1,5 +1,6 @@
 import ./journey { Journey }
 import ./testing/fixtures { Scene, play }
+import ./testing/records { log_of }
 
 // The hour and the true cell of each encounter.
 fn encounters(journey: Journey) -> List<(Int, Text)> {
@@ -65,15 +66,14 @@ test "an encounter wakes a camp" { expect play(ambush, "c").world.hour == 9 }
 test "groups that meet each other are only in the game master's log" {
   groups = "Cart | c | a cart | 5,1 | 1 | | | 7,1\nTroll | t | a giant | 7,1"
   journey = play(Scene { groups }, "ss")
-  expect journey.log.filter(entry => entry.is_secret).map(entry => (entry.hour, entry.text))
-    == [(8, "Cart and Troll meet at 7,1.")]
+  expect log_of(journey).secret().timed() == [(8, "Cart and Troll meet at 7,1.")]
   expect journey.diary == play(Scene {}, "ss").diary
 }
 
 // The lines about groups that meet each other in three hours.
 fn crossings(groups: [Str]) -> List<Text> {
   journey = play(Scene { map: ". ".repeat(9), groups: groups.join("\n") }, "sss")
-  journey.log.map(entry => entry.text).filter(text => text.contains(" meet at "))
+  log_of(journey).about(" meet at ").texts()
 }
 
 test "groups that travel together, or one behind the other, don't meet at each step" {
@@ -114,7 +114,7 @@ test "each hour, groups meet just if they've come together or passed head on" (s
     logged = journey.log.size
     journey.give(:spend_time(:wait))
     after = journey.world.roamers.map(roamer => roamer.at)
-    lines = journey.log[logged..].map(entry => entry.text)
+    lines = log_of(journey).skip(logged).texts()
     for one, name in ["A", "B", "C", "D"] {
       for two, other in ["A", "B", "C", "D"] {
         has_joined = after[one] == after[two]

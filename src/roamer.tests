@@ -1,5 +1,5 @@
-import ./journey { Journey }
 import ./testing/fixtures { Scene, play }
+import ./testing/records { diary_of }
 
 // Returns where the first group is after each of so many hours of waiting.
 fn track(scene: Scene, hours: Int) -> List<Text> {
@@ -39,18 +39,16 @@ test "after an encounter, a hunter leaves off hunting for a day" {
   expect wolf.choices(campaign.groups[0], campaign, campaign.start, 34).size == 1
 }
 
-fn sightings(journey: Journey) -> List<Text> {
-  journey.diary.map(entry => entry.text).filter(text => text.starts_with("We see"))
-}
-
 test "the party notes a group once as it comes into sight, by its looks" {
   scene = Scene { map: "n . . . .", groups: "Vorn | v | six riders | 4,1 | 1 | | | 2,1" }
-  expect sightings(play(scene, "")).is_empty()
-  expect sightings(play(scene, "sss")) == ["We see six riders, at 2E."]
+  expect diary_of(play(scene, "")).about("We see").texts().is_empty()
+  expect diary_of(play(scene, "sss")).about("We see").texts() == ["We see six riders, at 2E."]
 }
 
 test "the party notes a group that's in sight as it sets out" {
-  expect sightings(play(Scene { groups: "Vorn | v | six riders | 2,1" }, "s"))
+  expect diary_of(play(Scene { groups: "Vorn | v | six riders | 2,1" }, "s"))
+      .about("We see")
+      .texts()
     == ["We see six riders, at 1E."]
 }
 

@@ -3,6 +3,7 @@ import ./master/export
 import ./testing/fixtures {
   carry_on, old_save, old_save_by_tower, sample, sample_map, sample_tables,
 }
+import ./testing/records { diary_of, log_of }
 
 test "a journey comes back as it was, whatever was undone" (seed: Int, steps: List<Order?>) {
   var journey = Journey.new(sample(), seed)
@@ -63,8 +64,8 @@ test "a journey saved before there were notes, leads and searches can use all th
     == "13,7 8,8 9,12 10,2 14,8"
 
   saved.orders += [:players_note("Ours"), :secret_note("Hers"), :lead(6), :spend_time(:search)]
-  diary = json.decode_saved<Saved>(json.encode(saved)).replay().diary.map(entry => entry.text)
-  expect diary[..past.diary.size] == past.diary.map(entry => entry.text)
+  diary = diary_of(json.decode_saved<Saved>(json.encode(saved)).replay()).texts()
+  expect diary[..past.diary.size] == diary_of(past).texts()
   expect diary[past.diary.size..][..2] == ["Note: Ours", "We hear of Vorn's cache, at 3N 7.5E."]
   expect diary.has("We search: nothing.")
 }
@@ -81,14 +82,12 @@ test "only the orders from before the landmark rule are old, however often they'
 
 fn old_journey(seed: Int) -> Journey { json.decode_saved<Saved>(old_save_by_tower(seed)).replay() }
 
-fn rolls(journey: Journey) -> List<Text> {
-  journey.log.map(entry => entry.text).filter(text => text.contains("rolled"))
-}
-
 test "a march at a landmark that was saved before the landmark rule still has its roll" {
-  expect rolls(old_journey(9)) == ["They veer right (15% lost, rolled 14).", "Search: rolled 85."]
+  expect log_of(old_journey(9)).about("rolled").texts()
+    == ["They veer right (15% lost, rolled 14).", "Search: rolled 85."]
   expect old_journey(9).world.at.grid_name() == "10,4" and old_journey(9).world.hour == 17
-  expect rolls(old_journey(1)) == ["On course (15% lost, rolled 58).", "Search: rolled 94."]
+  expect log_of(old_journey(1)).about("rolled").texts()
+    == ["On course (15% lost, rolled 58).", "Search: rolled 94."]
 }
 
 test "such a march goes the same way if it's undone and ordered again" {
@@ -103,5 +102,5 @@ test "an old journey makes for landmarks from its first step that's new or diffe
   var journey = old_journey(9)
   for _ in 0..undone { expect journey.undo() }
   journey = carry_on(journey, typed)
-  expect journey.log.any(entry => entry.text == "On course (making for Broken Tower).")
+  expect log_of(journey).texts().has("On course (making for Broken Tower).")
 }

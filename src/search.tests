@@ -1,20 +1,9 @@
-import ./journey { Journey }
 import ./testing/fixtures { Scene, carry_on, in_bog, play }
-
-// The log's lines about searches.
-fn searches(journey: Journey) -> List<(Int, Text, Bool)> {
-  journey.log
-    .filter(entry => entry.text.lower_ascii().contains("search"))
-    .map(entry => (entry.hour, entry.text, entry.is_secret))
-}
-
-fn pinned(journey: Journey, name: Str) -> Text? {
-  journey.knowledge.pins.value.get(name).map(pin => pin.at.bearing())
-}
+import ./testing/records { log_of, pinned }
 
 test "each search rolls once, and undo hides what it found" {
   var journey = carry_on(in_bog(1), "hhhh")
-  expect searches(journey) == [
+  expect log_of(journey).about("search").in_full() == [
     (10, "Search: rolled 71.", true),
     (10, "We search: nothing.", false),
     (14, "Search: rolled 53.", true),
@@ -24,11 +13,12 @@ test "each search rolls once, and undo hides what it found" {
     (22, "Search: rolled 40.", true),
     (22, "We search: Vault!", false),
   ]
-  expect journey.world.pack.stocks[0].amount == 8 and pinned(journey, "Vault") == "start"
+  expect journey.world.pack.stocks[0].amount == 8 and pinned(journey, "Vault")?.bearing() == "start"
 
   log = journey.log
   expect journey.undo() and journey.world.hour == 18 and journey.world.pack.stocks[0].amount == 9
-  expect journey.world.places.value[2].visibility is :secret and pinned(journey, "Vault") is none
+  expect journey.world.places.value[2].visibility is :secret
+    and pinned(journey, "Vault")?.bearing() is none
   expect carry_on(journey, "h").log == log
 }
 
@@ -42,7 +32,7 @@ test "a search finds each secret in its cell whose chance is the roll or more, a
     Dream | D | 1,1 | secret | | 0
     """
 
-  expect searches(play(Scene { places }, "hhh")).map(line => line.1) == [
+  expect log_of(play(Scene { places }, "hhh")).about("search").texts() == [
     "Search: rolled 71.",
     "We search: Well, Altar!",
     "Search: rolled 53.",
@@ -62,7 +52,7 @@ test "finding a place leaves a lost party lost, and it's a site from then on" (s
   found = play(Scene { map: "m m m m\n".repeat(7), start: "2,4", places, seed }, "dh")
   name = if found.world.veer is :left { "Cave" } else { "Pit" }
   expect found.world.veer is not :straight and found.knowledge.at.bearing() == "1E"
-  expect found.knowledge.pins.value.keys() == [name] and pinned(found, name) == "1E"
+  expect found.knowledge.pins.value.keys() == [name] and pinned(found, name)?.bearing() == "1E"
 
   back = carry_on(found, "da")
   expect back.diary.last()?.text == "We are at {name}." and back.world.veer is :straight
@@ -72,7 +62,9 @@ test "finding a place leaves a lost party lost, and it's a site from then on" (s
 test "an encounter interrupts a search, which only rolls when the same order finishes it" {
   scene = Scene { places: "Hoard | H | 1,1 | secret", groups: "Wolf | w | a wolf | 2,1 | 2 | | 1" }
   stopped = play(scene, "h")
-  expect stopped.world.hour == 8 and searches(stopped).is_empty()
-  expect searches(carry_on(stopped, "h")).last() == (9, "We search: Hoard!", false)
-  expect searches(carry_on(stopped, "f")).is_empty() and carry_on(stopped, "f").world.hour > 9
+  expect stopped.world.hour == 8 and log_of(stopped).about("search").texts().is_empty()
+  expect log_of(carry_on(stopped, "h")).about("search").in_full().last()
+    == (9, "We search: Hoard!", false)
+  expect log_of(carry_on(stopped, "f")).about("search").texts().is_empty()
+    and carry_on(stopped, "f").world.hour > 9
 }

@@ -13,6 +13,7 @@ import ./players/observation { Sign }
 import ./testing/fixtures {
   Scene, bog_map, carry_on, in_bog, random_order, random_scene, sample, type_keys,
 }
+import ./testing/records { log_of }
 import ./view
 
 fn travel(take campaign: Campaign, seed: Int, orders: [Order]) -> Journey {
@@ -96,7 +97,7 @@ test "three searches over a vault look like three over nothing, and roll the sam
   (over_vault, over_nothing) = (carry_on(in_bog(1), "hhh"), carry_on(in_bog(1, no_vault), "hhh"))
   expect all_they_get(over_vault) == all_they_get(over_nothing)
   for journey in [over_vault, over_nothing] {
-    expect journey.log.map(entry => entry.text).filter(text => text.starts_with("Search"))
+    expect log_of(journey).texts().filter(text => text.starts_with("Search"))
       == ["Search: rolled 71.", "Search: rolled 53.", "Search: rolled 58."]
   }
 }

@@ -1,15 +1,11 @@
 import ./journey { Journey, Order }
 import ./testing/fixtures { Scene, play, sample }
-
-// What the log says after the party has set out.
-fn logged(journey: Journey) -> List<(Int, Text)> {
-  journey.log[1..].map(entry => (entry.hour, entry.text))
-}
+import ./testing/records { log_of }
 
 const showers = "clear | 3 | rain 1\nrain | 5 | clear 1 | 2"
 
 test "the weather turns when its hours are up" {
-  expect logged(play(Scene { weather: showers }, "c"))[..4] == [
+  expect log_of(play(Scene { weather: showers }, "c")).skip(1).timed()[..4] == [
     (6, "We make camp."),
     (9, "The weather turns: rain."),
     (14, "The weather turns: clear."),
@@ -35,12 +31,13 @@ fn amounts(journey: Journey) -> List<Int> { journey.world.pack.stocks.map(stock 
 test "the party eats once a day, at dusk, whatever it's doing" {
   expect amounts(play(Scene {}, "s".repeat(13))) == [100, 100]
   expect amounts(play(Scene {}, each("s".repeat(14), "ddddddaa", "fffff", "c"))) == [96, 98]
-  expect logged(play(Scene {}, "c")).last() == (20, "Supper: -4 food, -2 water.")
+  expect log_of(play(Scene {}, "c")).timed().last() == (20, "Supper: -4 food, -2 water.")
 }
 
 test "going short slows a march until the next full meal" {
   scene = Scene { map: "f . .", supplies: "food 3; water 100" }
-  expect logged(play(scene, "c")).last() == (20, "Supper: -3 food, -2 water. We go short of food.")
+  expect log_of(play(scene, "c")).timed().last()
+    == (20, "Supper: -3 food, -2 water. We go short of food.")
   expect play(scene, "cd").world.hour == 30 + 2 + 1
   expect play(scene, "cfcd").world.hour == 54 + 2
   expect play(Scene { supplies: "" }, "cd").world.hour == 30 + 2 + 1 + 2
@@ -50,7 +47,7 @@ test "foraging takes its hours, and finds what the terrain has" {
   journey = play(Scene { map: "f" }, "f")
   expect journey.world.hour == 9 and amounts(journey)[0] == 105
   expect 101 <= amounts(journey)[1] <= 106
-  expect logged(play(Scene {}, "f")) == [(9, "We forage: nothing.")]
+  expect log_of(play(Scene {}, "f")).skip(1).timed() == [(9, "We forage: nothing.")]
 }
 
 test "the log accounts for every ration, with a meal each dusk" (seed: Int, orders: List<Order>) {

@@ -2,10 +2,7 @@ import ../common/hex
 import ../journey { Journey }
 import ../players/map
 import ../testing/fixtures { Scene, play }
-
-fn diary(journey: Journey) -> List<Text> { journey.diary[1..].map(entry => entry.text) }
-
-fn pinned(journey: Journey, name: Str) -> Hex? { journey.knowledge.pins.value.get(name)?.at }
+import ../testing/records { diary_of, log_of, pinned }
 
 const three_kinds = """
   Tower | T | 3,1 | landmark | has a ghost
@@ -19,15 +16,14 @@ test "a landmark is seen from afar, a site on entering, and a secret not by itse
 
   journey = play(scene, "dd")
   expect pinned(journey, "Ruin") == Hex { q: 1, r: 0 } and pinned(journey, "Hoard") is none
-  expect diary(journey) == [
+  expect diary_of(journey).skip(1).texts() == [
     "We sight Tower, at 2E.",
     "We march east: plains.",
     "We are at Ruin.",
     "We march east: plains.",
     "We are at Tower.",
   ]
-  expect journey.log.filter(entry => entry.is_secret).map(entry => entry.text)
-    == ["Hidden here: Hoard. 900 gold", "Tower: has a ghost"]
+  expect log_of(journey).secret().texts() == ["Hidden here: Hoard. 900 gold", "Tower: has a ghost"]
 }
 
 // They leave the inn, veer out of the maze, and come back to the inn from the side.
@@ -44,7 +40,7 @@ test "coming on a place that they've charted tells them where they are" (seed: I
 
   home = play(scene, if lost.world.veer is :left { "adx" } else { "ade" })
   expect home.gap() == 0
-  expect diary(home).last() == "We are at Inn! We aren't where we thought we were."
+  expect diary_of(home).texts().last() == "We are at Inn! We aren't where we thought we were."
   expect home.knowledge.chart.get(hex.origin)?.name == "plains"
 }
 
