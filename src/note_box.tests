@@ -1,12 +1,13 @@
 import ./journey { Journey, Order }
-import ./testing/fixtures { sample, type_keys }
+import ./testing/fixtures { sample }
+import ./testing/screens { Sitting }
 
 data Outcome { orders: List<Order>, screen: Text, has_quit: Bool }
 
 fn after(keys: Str, size: (Int, Int) = (80, 24)) -> Outcome {
-  var app = App { journey: Journey.new(sample(), 1) }, session = ui.Session.new(size)
-  frame = type_keys(edit session, edit app, keys)
-  Outcome { orders: app.journey.orders(), screen: frame.text(), has_quit: session.has_quit() }
+  var sitting = Sitting(App { journey: Journey.new(sample(), 1) }, size)
+  screen = sitting.press(keys).text()
+  Outcome { orders: sitting.app.journey.orders(), screen, has_quit: sitting.session.has_quit() }
 }
 
 // The note that the game master keeps by pressing these keys in the box.

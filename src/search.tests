@@ -17,8 +17,7 @@ test "each search rolls once, and undo hides what it found" {
 
   log = journey.log
   expect journey.undo() and journey.world.hour == 18 and journey.world.pack.stocks[0].amount == 9
-  expect journey.world.places.value[2].visibility is :secret
-    and pinned(journey, "Vault")?.bearing() is none
+  expect journey.world.places.value[2].visibility is :secret and pinned(journey, "Vault") is none
   expect carry_on(journey, "h").log == log
 }
 

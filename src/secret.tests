@@ -1,6 +1,5 @@
 // Whole journeys, checked for anything that reaches the players without having been observed.
 import random
-import extra/term_ui as ui
 import extra/tui { Run }
 import ./app { App }
 import ./campaign/campaign { Campaign }
@@ -10,11 +9,9 @@ import ./common/hex { Hex }
 import ./journey { Journey, Order }
 import ./players/export
 import ./players/observation { Sign }
-import ./testing/fixtures {
-  Scene, bog_map, carry_on, in_bog, random_order, random_scene, sample, type_keys,
-}
+import ./testing/fixtures { Scene, bog_map, carry_on, in_bog, random_order, random_scene, sample }
 import ./testing/records { log_of }
-import ./view
+import ./testing/screens { Sitting }
 
 fn travel(take campaign: Campaign, seed: Int, orders: [Order]) -> Journey {
   var journey = Journey.new(campaign, seed)
@@ -28,9 +25,9 @@ fn travel(take campaign: Campaign, seed: Int, orders: [Order]) -> Journey {
 
 // Their diary, and their screen with its colors.
 fn all_they_get(take journey: Journey) -> (Text, List<List<Run>>) {
-  var app = App { journey, audience: :players }, session = ui.Session.new((120, 40))
-  frame = session.render((edit provider) => with ui.View = edit provider { view.show(edit app) })
-  (export.markdown(app.journey.knowledge, app.journey.diary), frame.runs())
+  diary = export.markdown(journey.knowledge, journey.diary)
+  var sitting = Sitting(App { journey, audience: :players }, (120, 40))
+  (diary, sitting.render().runs())
 }
 
 // No search can find a secret in this, or in `sample_with_other_secrets`.
@@ -133,13 +130,8 @@ test "the players can't tell what lies beyond their sight, or where on the map t
   expect all_they_get(travel(near_land, seed, orders)) == all_they_get(travel(alone, seed, orders))
 }
 
-// The interface as it's used at a table, by keys alone.
-data Sitting { app: App, session: ui.Session }
-
-// The screen is wide enough for both of the game master's maps.
-fn Sitting.new(take app: App) -> Sitting { Sitting { app, session: ui.Session.new((132, 24)) } }
-
-fn Sitting.press(edit self, keys: Str) -> tui.Frame { type_keys(edit @session, edit @app, keys) }
+// This has room for both of the game master's maps.
+const wide_screen = (132, 24)
 
 const shared_keys: List<Text> = [
   "w", "e", "a", "d", "z", "x", "w", "e", "a", "d", "z", "x", "s", "c", "f", "h", "u", "o", "m",
@@ -169,7 +161,7 @@ fn all_they_watch(
   seed: Int,
   keys: [Text],
 ) -> (List<List<List<Run>>>, Text) {
-  var sitting = Sitting(App { journey: Journey.new(campaign, seed) })
+  var sitting = Sitting(App { journey: Journey.new(campaign, seed) }, wide_screen)
   var screens = List<List<List<Run>>>()
   for key in keys {
     frame = sitting.press(key)
@@ -209,7 +201,8 @@ test "no key shows the players that they've veered" (seed: Int) {
 
 test "nothing of the game master's view is left in the players'" (seed: Int) {
   var rng = random.new(seed)
-  var sitting = Sitting(App { journey: Journey.new(random_scene(edit rng).campaign(), seed) })
+  var sitting =
+    Sitting(App { journey: Journey.new(random_scene(edit rng).campaign(), seed) }, wide_screen)
   for key in random_keys(seed, ["r", "gk", "l\r"]) {
     frame = sitting.press(key)
     text = frame.text()
@@ -229,7 +222,8 @@ test "nothing of the game master's view is left in the players'" (seed: Int) {
 
     if key != "p" { continue }
     camera = Camera { zoom: sitting.app.camera.zoom }
-    var fresh = Sitting(App { journey: sitting.app.journey, audience: :players, camera })
+    var fresh =
+      Sitting(App { journey: sitting.app.journey, audience: :players, camera }, wide_screen)
     expect frame.runs() == fresh.press("").runs()
   }
 }

@@ -1,20 +1,9 @@
-// A Session runs the view with no terminal.
 import random
 import ./common/pack { Stock, Supply }
 import ./journey { Journey, Order }
-import ./testing/fixtures {
-  Scene, maze_with_a_view, play, random_scene, sample, small_maze, type_keys,
-}
-
-// Returns the text on the screen after these keys are typed.
-fn screen_after(keys: Str, size: (Int, Int) = (80, 24)) -> Text {
-  screen_of(Journey.new(sample(), 1), keys, size)
-}
-
-fn screen_of(take journey: Journey, keys: Str, size: (Int, Int) = (80, 24)) -> Text {
-  var app = App { journey }, session = ui.Session.new(size)
-  type_keys(edit session, edit app, keys).text()
-}
+import ./testing/fixtures { Scene, maze_with_a_view, play, random_scene, sample, small_maze }
+import ./testing/records { log_of }
+import ./testing/screens { Sitting, screen_after, screen_of }
 
 test "six keys move the party" {
   (key, cell) =
@@ -234,12 +223,11 @@ test "whatever is pressed, the screen names an order and its key just while it c
   seed: Int,
 ) {
   var rng = random.new(seed)
-  var app = App { journey: Journey.new(random_scene(edit rng).campaign(), seed) }
-  var session = ui.Session.new((80, 24))
+  var sitting = Sitting(App { journey: Journey.new(random_scene(edit rng).campaign(), seed) })
   choices = "weadzxcfhweadzxcfhsruuupGmo?ginl+k\r\r\x1b\x1b".char_list()
   for _ in 0..60 {
-    screen = type_keys(edit session, edit app, "{choices[rng.below(choices.size)]}").text()
-    unfinished = app.journey.world.interrupted.map(task => Order.spend_time(task.activity))
+    screen = sitting.press("{choices[rng.below(choices.size)]}").text()
+    unfinished = sitting.app.journey.world.interrupted.map(task => Order.spend_time(task.activity))
     expect screen.lines().filter(line => line.contains("Interrupted")).map(line => copy line)
       == orders_by_key
         .filter(((key, _)) => keys.order_for(key) == unfinished)
@@ -249,10 +237,10 @@ test "whatever is pressed, the screen names an order and its key just while it c
 
 test "each supply that's changed is a step of its own" {
   change = "i==\x1b[B-\r"
-  var app = App { journey: Journey.new(sample(), 1) }, session = ui.Session.new((80, 24))
-  screen = type_keys(edit session, edit app, change).text()
+  var sitting = Sitting(App { journey: Journey.new(sample(), 1) })
+  screen = sitting.press(change).text()
   expect screen.contains("30 food") and screen.contains("19 water")
-  expect app.journey.log.last_items(2).map(entry => entry.text)
+  expect log_of(sitting.app.journey).texts().last_items(2)
     == ["Our supplies change: +2 food.", "Our supplies change: -1 water."]
 
   undone = screen_after("{change}u")

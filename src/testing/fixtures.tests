@@ -1,13 +1,9 @@
 // Campaigns for tests to share.
 import json
 import random { Rng }
-import extra/term_ui as ui
-import extra/tui
-import ../app { App }
 import ../campaign/campaign { Campaign }
 import ../journey { Journey, Order }
 import ../keys
-import ../view
 
 const sample_map_bytes: [u8] = embed "../../sample/map.txt"
 const sample_tables_bytes: [u8] = embed "../../sample/tables.txt"
@@ -215,25 +211,4 @@ pub fn random_order(edit rng: Rng) -> Order {
     'N' => :secret_note("A hidden spy follows.")
     key => keys.order_for(key) else panic("{key} isn't an order")
   }
-}
-
-// Returns the screen after these keys. There's a pause after each Esc, so none of them is Alt.
-pub fn type_keys(edit session: ui.Session, edit app: App, typed: Str) -> tui.Frame {
-  var parser = tui.InputParser.new(1 << 24)
-  parser.push(typed)
-  parser.flush()
-  while parser.next_without_alt() is some(event) {
-    session.send_event(event)
-    if event is :key(:escape, :plain) {
-      _ = render(edit session, edit app)
-      session.advance(50ms)
-      _ = render(edit session, edit app)
-    }
-  }
-
-  render(edit session, edit app)
-}
-
-fn render(edit session: ui.Session, edit app: App) -> tui.Frame {
-  session.render((edit provider) => with ui.View = edit provider { view.show(edit app) })
 }
