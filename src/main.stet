@@ -102,7 +102,7 @@ fn run(options: Options) -> ui.Ending {
   ending
 }
 
-fn main() -> u8 {
+pub fn main() -> u8 {
   options = cli.read<Options>("travel-log") catch e { return cli.report(e) }
   ending = run(options) catch e {
     message = match e {

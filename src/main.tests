@@ -5,39 +5,14 @@ import random
 import sim
 import tasks
 import extra/tui
-import server/scenarios { CommandResult, HostProcess, becomes_true, run_command, start_command }
+import server/scenarios { CommandResult, HostProcess, becomes_true, run_command }
 import ./common/board { Tint }
-import ./journey { Order }
 import ./keys
 import ./testing/fixtures { old_save_by_tower, sample_map, sample_tables }
-
-const new_journey = "trip --map map.txt --tables tables.txt --seed 1"
-
-fn with_sample(scene: fn()) { with_sample_on("TERM=xterm", scene) }
-
-fn with_sample_on(setting: Str, scene: fn()) {
-  scenarios.run(main, autostart: false, settings: [setting], () => {
-    scenarios.write_file("map.txt", sample_map())
-    scenarios.write_file("tables.txt", sample_tables())
-    scene()
-  })
+import ./testing/machine {
+  frame, master_diary, meets_wolves, new_journey, play_sitting, players_diary, press, press_slowly,
+  quit, reopen, save_path, saved_orders, screen, start, the_save, with_sample, with_sample_on,
 }
-
-fn frame(program: HostProcess) -> tui.Frame {
-  var pane = tui.Pane.new(80, 24, 0)
-  _ = pane.push(program.terminal_output().bytes)
-  pane.frame(0)
-}
-
-fn screen(program: HostProcess) -> Text { frame(program).text() }
-
-// Types the keys, and waits for the screen to show the text.
-fn press(program: HostProcess, keys: Str, expected: Str) {
-  program.type_text(keys)
-  expect becomes_true(1s, () => screen(program).contains(expected))
-}
-
-fn start(arguments: Str) -> HostProcess { start_command(arguments, has_terminal: true) }
 
 test "q quits, and Ctrl-C isn't a success" with scenarios {
   (key, exit_code) = each(("q", 0), ("\x03", 130), ("nq\x03", 130))
@@ -57,7 +32,7 @@ test "a mistake is reported with its file and line" with scenarios {
       stderr: "travel-log: map.txt:2: no terrain has the symbol %\n",
     }
 
-    expect scenarios.read_file("trip/journey.json") is none
+    expect scenarios.read_file(save_path) is none
     expect run_command("trip --tables tables.txt").exit_code == 2
     expect run_command("trip --map none --tables tables.txt").stderr.contains("no such file")
   })
@@ -74,10 +49,10 @@ test "o exports the diary of the view that's showing, and not the other" with sc
   with_sample(() => {
     program = start(new_journey)
     press(program, "dpo", "Wrote players-diary.md.")
-    expect scenarios.read_file("trip/master-diary.md") is none
+    expect master_diary() is none
     press(program, "Go", "Wrote master-diary.md.")
-    expect scenarios.read_file("trip/master-diary.md") is some(hers) and hers.contains("Vorn")
-    expect scenarios.read_file("trip/players-diary.md") is some(theirs)
+    expect master_diary() is some(hers) and hers.contains("Vorn")
+    expect players_diary() is some(theirs)
       and theirs.contains("We march east")
       and not theirs.contains("Vorn")
   })
@@ -93,8 +68,7 @@ fn all_the_players_get(folder: Str, map: Str) -> (List<List<List<tui.Run>>>, Tex
     screens.push(frame(program).runs())
   }
 
-  program.type_text("q")
-  expect program.wait_for_exit(1s) == 0
+  expect quit(program) == 0
   (screens, scenarios.read_file("{folder}/players-diary.md"))
 }
 
@@ -132,10 +106,6 @@ test "however the program is stopped, the journey carries on with its undo" with
     press(second, "", "At 6,8")
     press(second, "u", "At 5,8")
   })
-}
-
-fn saved_orders() -> List<Order> {
-  json.decode_saved<Saved>(scenarios.read_file("trip/journey.json") else "").orders
 }
 
 test "a step is saved on leaving, even before it was due to be" with scenarios {
@@ -195,29 +165,20 @@ test "keys that keep coming don't put a save off" with scenarios {
   })
 }
 
-// Plays a sitting, and returns the game master's diary as it ends.
-fn sitting(arguments: Str, typed: Str) -> Text? {
-  program = start(arguments)
-  press(program, "{typed}o", "Wrote master-diary.md.")
-  program.type_text("q")
-  expect program.wait_for_exit(1s) == 0
-  scenarios.read_file("trip/master-diary.md")
-}
-
 test "a journey with no seed has the same past and future in its next sitting" with scenarios {
   with_sample(() => {
-    ahead = sitting("trip --map map.txt --tables tables.txt", "deei]\rgkcdfrdc")
-    expect ahead is not none and sitting("trip", "") == ahead
-    expect sitting("trip", "uuuu") != ahead
-    expect sitting("trip", "frdc") == ahead
+    ahead = play_sitting("trip --map map.txt --tables tables.txt", "deei]\rgkcdfrdc")
+    expect ahead is not none and play_sitting("trip", "") == ahead
+    expect play_sitting("trip", "uuuu") != ahead
+    expect play_sitting("trip", "frdc") == ahead
   })
 }
 
 test "notes are in the same diaries in the next sitting, and can be undone there" with scenarios {
   with_sample(() => {
-    before = sitting("trip --map map.txt --tables tables.txt --seed 3", "dxdee")
-    hers = sitting("trip", "nThe rest follow.\rpn  Two wolves fell, said Zoë.  \reoG")
-    theirs = scenarios.read_file("trip/players-diary.md") else ""
+    before = play_sitting("trip --map map.txt --tables tables.txt --seed 3", "dxdee")
+    hers = play_sitting("trip", "nThe rest follow.\rpn  Two wolves fell, said Zoë.  \reoG")
+    theirs = players_diary() else ""
     expect theirs.contains("\n- 18:00 (3E) Note: Two wolves fell, said Zoë.\n")
     expect not theirs.contains("The rest follow.")
     expect hers is some(text)
@@ -226,16 +187,16 @@ test "notes are in the same diaries in the next sitting, and can be undone there
       and text.contains("Day 1, 20:00. ")
       and text.contains("the party, at 8,8, believing 8,7")
 
-    expect sitting("trip", "poG") == hers and scenarios.read_file("trip/players-diary.md") == theirs
-    expect sitting("trip", "uuu") == before
+    expect play_sitting("trip", "poG") == hers and players_diary() == theirs
+    expect play_sitting("trip", "uuu") == before
   })
 }
 
 test "a lead reaches the players' export, and nothing else of the place does" with scenarios {
   with_sample(() => {
-    _ = sitting(new_journey, "l\x1b[B\x1b[B\x1b[B\r")
-    _ = sitting("trip", "poG")
-    theirs = scenarios.read_file("trip/players-diary.md") else ""
+    _ = play_sitting(new_journey, "l\x1b[B\x1b[B\x1b[B\r")
+    _ = play_sitting("trip", "poG")
+    theirs = players_diary() else ""
     expect theirs.contains("- 06:00 (start) We hear of Vorn's cache, at 3N 7.5E.\n")
     expect theirs.contains("- `V` Vorn's cache, said to be at 3N 7.5E\n")
       and theirs.contains("  V?\n")
@@ -261,8 +222,7 @@ test "a journey is never saved over, by a new one or by a second terminal" with 
     press(first, "d", "At 5,8")
     expect run_command("trip").stderr.contains("open in another terminal")
     press(first, "d", "At 6,8")
-    first.type_text("q")
-    expect first.wait_for_exit(1s) == 0
+    expect quit(first) == 0
     expect run_command(new_journey).stderr.contains("it already has a journey")
 
     scenarios.write_file("map.txt", "The journey has its own copy of this.")
@@ -272,30 +232,30 @@ test "a journey is never saved over, by a new one or by a second terminal" with 
 
 test "a journey from before the landmark rule keeps both kinds of march" with scenarios {
   with_sample(() => {
-    scenarios.write_file("trip/journey.json", old_save_by_tower(9))
-    past = sitting("trip", "") else ""
+    scenarios.write_file(save_path, old_save_by_tower(9))
+    past = play_sitting("trip", "") else ""
     expect past.contains("They veer right (15% lost, rolled 14).")
 
-    longer = sitting("trip", "rz") else ""
+    longer = play_sitting("trip", "rz") else ""
     expect longer.contains("rolled 14") and longer.contains("making for Broken Tower")
-    expect sitting("trip", "") == longer
+    expect play_sitting("trip", "") == longer
 
     // Quitting between an undo and the same orders changes nothing either.
-    expect sitting("trip", "uuuu") is some(undone) and not undone.contains("rolled")
-    expect sitting("trip", "ah") == past
+    expect play_sitting("trip", "uuuu") is some(undone) and not undone.contains("rolled")
+    expect play_sitting("trip", "ah") == past
 
-    mended = sitting("trip", "uunAgain\ra") else ""
-    expect mended.contains("We are at Broken Tower.") and sitting("trip", "") == mended
+    mended = play_sitting("trip", "uunAgain\ra") else ""
+    expect mended.contains("We are at Broken Tower.") and play_sitting("trip", "") == mended
   })
 }
 
 test "a damaged save is left alone" with scenarios {
   damage = each("\{", `{"map":"","tables":"","seed":1}`)
   with_sample(() => {
-    scenarios.write_file("trip/journey.json", damage)
+    scenarios.write_file(save_path, damage)
     result = run_command("trip")
     expect result.exit_code == 1 and result.stderr.contains("journey.json is damaged")
-    expect scenarios.read_file("trip/journey.json") == damage
+    expect scenarios.read_file(save_path) == damage
   })
 }
 
@@ -311,8 +271,7 @@ test "a full disk is reported, and the save is tried again" with scenarios {
       scenarios.main_host().edit_disk(disk => disk.free_bytes = 1 << 30)
     }
 
-    program.type_text("q")
-    expect program.wait_for_exit(1s) == if has_room_again { 0 } else { 1 }
+    expect quit(program) == if has_room_again { 0 } else { 1 }
     press(start("trip"), "", if has_room_again { "At 5,8" } else { "At 4,8" })
   })
 }
@@ -330,7 +289,7 @@ test "whatever fails, the save is the journey as it was after some step" with sc
       exit_code = program.wait_for_exit(10s)
     })
 
-    if scenarios.read_file("trip/journey.json") is some(text) {
+    if scenarios.read_file(save_path) is some(text) {
       orders = json.decode_saved<Saved>(text).orders
       expect orders == "dds".char_list().filter_map(keys.order_for).first_items(orders.size)
     }
@@ -338,12 +297,6 @@ test "whatever fails, the save is the journey as it was after some step" with sc
     // A success means that nothing was lost.
     if exit_code == 0 { expect saved_orders().size == 3 }
   })
-}
-
-// Types the keys, and leaves time for a lone Esc to be read and for a save.
-fn press_slowly(program: HostProcess, keys: Str) {
-  program.type_text(keys)
-  _ = tasks.sleep(300ms)
 }
 
 test "Alt in a note neither drops it nor shows the players the truth" with scenarios {
@@ -356,7 +309,7 @@ test "Alt in a note neither drops it nor shows the players the truth" with scena
     }
 
     expect saved_orders() == [:players_note("We owe the ferryman Greywatch")]
-    expect scenarios.read_file("trip/players-diary.md") is some(theirs)
+    expect players_diary() is some(theirs)
       and theirs.ends_with("- 06:00 (start) Note: We owe the ferryman Greywatch\n")
   })
 }
@@ -413,30 +366,16 @@ test "Esc alone cancels, but not with a second key that comes at once" with scen
   })
 }
 
-const save_path = "trip/journey.json"
-
-fn the_save() -> Text {
-  scenarios.read_file(save_path) else panic("trip has no save")
-}
-
 fn expect_unsaved_exit(program: HostProcess, reason: Str) {
-  program.type_text("q")
-  expect program.wait_for_exit(1s) == 1
+  expect quit(program) == 1
   expect program.terminal_output().contains("travel-log: the journey wasn't saved: {reason}")
-}
-
-// Quits with no warning, and opens the journey again.
-fn reopen(program: HostProcess) -> HostProcess {
-  program.type_text("q")
-  expect program.wait_for_exit(1s) == 0
-  start("trip")
 }
 
 // Plays six waits in another folder, and returns that journey's save.
 fn another_save() -> Text {
   other = start("other --map map.txt --tables tables.txt --seed 2")
-  press(other, "ssssssq", "")
-  expect other.wait_for_exit(1s) == 0
+  press(other, "ssssss", "Day 1, 12:00")
+  expect quit(other) == 0
   scenarios.read_file("other/journey.json") else panic("it was saved")
 }
 
@@ -466,7 +405,7 @@ test "once the copied save is moved away, the journey is saved" with scenarios {
     press(program, "ddd", "At 7,8")
     scenarios.write_file(save_path, another_save())
     press(program, "s", "Not saved")
-    scenarios.main_host().run_function(() => io.rename("trip/journey.json", "moved.json"))
+    scenarios.main_host().run_function(() => io.rename(save_path, "moved.json"))
     next = reopen(program)
     press(next, "", "Day 1, 16:00")
     expect screen(next).contains("At 7,8")
@@ -482,7 +421,7 @@ test "a copy that lands during a save is only lost if mine replaces it, whole" w
     program = start(new_journey)
     press(program, "d", "At 5,8")
     if was_deleted {
-      scenarios.main_host().run_function(() => io.remove("trip/journey.json"))
+      scenarios.main_host().run_function(() => io.remove(save_path))
     }
 
     (_, landed) = sim.pause_at_file_operation(
@@ -494,8 +433,7 @@ test "a copy that lands during a save is only lost if mine replaces it, whole" w
 
     if operation == 30 { expect landed is none }  // So no operation was left out.
     if landed is not none and (was_deleted or operation == 1) { expect the_save() == copied }
-    program.type_text("q")
-    expect program.wait_for_exit(1s) == if the_save() == copied { 1 } else { 0 }
+    expect quit(program) == if the_save() == copied { 1 } else { 0 }
     expect the_save() == copied
       or saved_orders() == [:spend_time(:march(:east)), :spend_time(:wait)]
   })
@@ -507,13 +445,13 @@ test "a save that was deleted, even with its folder, is made again by q or o" wi
     program = start(new_journey)
     press(program, "ddd", "At 7,8")
     scenarios.main_host().run_function(() => {
-      if deleted == "trip" { io.remove_tree("trip") } else { io.remove("trip/journey.json") }
+      if deleted == "trip" { io.remove_tree("trip") } else { io.remove(save_path) }
       io.make_folders("trip")
     })
 
     if exports {
       press(program, "o", "Wrote master-diary.md.")
-      expect scenarios.read_file("trip/master-diary.md") is some(hers) and hers.contains("15:00")
+      expect master_diary() is some(hers) and hers.contains("15:00")
       expect saved_orders().size == 3
     }
 
@@ -547,7 +485,7 @@ table Act             | key: Str {
 
 fn put_save(text: Str) {
   io.make_folders("trip")
-  io.save("trip/journey.json", text)
+  io.save(save_path, text)
 }
 
 // `first` and `latest` are saves that the sitting wrote.
@@ -556,7 +494,7 @@ fn meddle(act: Act, first: Str, latest: Str) {
     :copy_in_another => put_save(first.replace(`"seed":1`, `"seed":2`))
     :restore_first_save => put_save(first)
     :restore_latest_save => put_save(latest)
-    :remove_save => io.remove("trip/journey.json")
+    :remove_save => io.remove(save_path)
     :remove_folder => io.remove_tree("trip")
     :make_folder => io.make_folders("trip")
     :wait | :undo | :export => {}
@@ -588,13 +526,10 @@ test "whatever is done to the folder, no journey is overwritten or silently lost
         if can_save { expect saved_orders().size == waits }
       }
 
-      if can_save and act is :export {
-        expect scenarios.read_file("trip/master-diary.md")?.count("We wait") == waits
-      }
+      if can_save and act is :export { expect master_diary()?.count("We wait") == waits }
     }
 
-    program.type_text("q")
-    expect program.wait_for_exit(1s) == if can_save { 0 } else { 1 }
+    expect quit(program) == if can_save { 0 } else { 1 }
     expect program.terminal_output().contains("wasn't saved") == not can_save
     if different is some(text) { expect the_save() == text }
     if can_save {
@@ -701,8 +636,6 @@ test "with 16 colors, every symbol and mark stands out, on terrain of any color"
   })
 }
 
-const meets_wolves = "trip --map map.txt --tables tables.txt --seed 3"
-
 // It begins and ends in the game master's view.
 fn expect_reminder(program: HostProcess, reminder: Str?) {
   for (key, title) in [("p", "PLAYERS' VIEW"), ("G", "GAME MASTER ONLY")] {
@@ -779,8 +712,7 @@ test "the warning comes below the reminder, and o exports beside a copied save" 
     program = interrupt_under(copied)
     expect screen(program).lines()[1..3] == [reminder_row, "Not saved: {different_save}"]
     press(program, "o", "Wrote players-diary.md.")
-    expect scenarios.read_file("trip/players-diary.md") is some(theirs)
-      and theirs.ends_with("\n- 18:00 (3E) We break off.\n")
+    expect players_diary() is some(theirs) and theirs.ends_with("\n- 18:00 (3E) We break off.\n")
     expect screen(program).lines()[2] == "Not saved: {different_save}" and the_save() == copied
   })
 }
@@ -788,7 +720,7 @@ test "the warning comes below the reminder, and o exports beside a copied save" 
 test "once the copied save is deleted, the journey is saved with no key pressed" with scenarios {
   with_sample(() => {
     program = interrupt_under(another_save())
-    scenarios.main_host().run_function(() => io.remove("trip/journey.json"))
+    scenarios.main_host().run_function(() => io.remove(save_path))
     expect becomes_true(1s, () => not screen(program).contains("Not saved"))
     expect screen(program).lines()[1] == reminder_row and saved_orders().size == 5
     expect screen(program).contains("PLAYERS' VIEW")
@@ -810,7 +742,7 @@ test "Ctrl-C exits with 1, and not 130, if the journey wasn't saved" with scenar
 
 test "a seed is refused for a journey that has begun" with scenarios {
   with_sample(() => {
-    _ = sitting(new_journey, "dgk")
+    _ = play_sitting(new_journey, "dgk")
     before = the_save()
     expect run_command("trip --seed 3") == CommandResult {
       exit_code: 2,
@@ -823,7 +755,7 @@ test "a seed is refused for a journey that has begun" with scenarios {
 
 test "a save with an impossible step is refused, and left alone" with scenarios {
   with_sample(() => {
-    _ = sitting(new_journey, "dgk")
+    _ = play_sitting(new_journey, "dgk")
     removal = `{"disband":2}`
     edited = the_save().replace(removal, "{removal},{removal}")
     scenarios.write_file(save_path, edited)
