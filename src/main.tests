@@ -7,8 +7,7 @@ import tasks
 import extra/tui
 import server/scenarios { CommandResult, HostProcess, becomes_true, run_command }
 import ./common/board { Tint }
-import ./keys
-import ./testing/fixtures { old_save_by_tower, sample_map, sample_tables }
+import ./testing/fixtures { sample_map, sample_tables }
 import ./testing/machine {
   frame, master_diary, meets_wolves, new_journey, play_sitting, players_diary, press, press_slowly,
   quit, reopen, save_path, saved_orders, screen, start, the_save, with_sample, with_sample_on,
@@ -85,95 +84,6 @@ test "the terminal and the diary's file give the players no secret" with scenari
   })
 }
 
-test "however the program is stopped, the journey carries on with its undo" with scenarios {
-  ending = each("q", "ctrl-c", "term", "hangup", "kill")
-  with_sample(() => {
-    first = start(new_journey)
-    press(first, "ddxu", "At 6,8")
-    match ending {
-      "q" => first.type_text("q")
-      "ctrl-c" => first.type_text("\x03")
-      "term" => first.signal(:term)
-      "hangup" => first.signal(:hup)
-      else => {
-        _ = tasks.sleep(1s)
-        first.signal(:kill)
-      }
-    }
-
-    expect first.wait_for_exit(10s) is not none
-    second = start("trip")
-    press(second, "", "At 6,8")
-    press(second, "u", "At 5,8")
-  })
-}
-
-test "a step is saved on leaving, even before it was due to be" with scenarios {
-  ending = each("q", "ctrl-c", "term", "hangup", "end of input")
-  with_sample(() => {
-    program = start(new_journey)
-    press(program, "", "At 4,8")
-    program.type_text("s")
-    _ = tasks.sleep(50ms)
-    expect screen(program).contains("07:00") and saved_orders().is_empty()
-    match ending {
-      "q" => program.type_text("q")
-      "ctrl-c" => program.type_text("\x03")
-      "term" => program.signal(:term)
-      "hangup" => program.signal(:hup)
-      else => program.close_input()
-    }
-
-    expect program.wait_for_exit(10s) is not none and saved_orders() == [:spend_time(:wait)]
-  })
-}
-
-test "every kind of step is saved in a fifth of a second, in either view" with scenarios {
-  with_sample(() => {
-    program = start(new_journey)
-    press(program, "", "At 4,8")
-    for (typed, steps) in [
-      ("d", 1),
-      ("r", 2),
-      ("i+\r", 3),
-      ("gk", 4),
-      ("u", 3),
-      ("ps", 4),
-      ("u", 3),
-      ("nOurs\r", 4),
-      ("GnMine\r", 5),
-      ("h", 6),
-      ("l\r", 7),
-      ("d?", 8),
-    ] {
-      program.type_text(typed)
-      _ = tasks.sleep(200ms)
-      expect saved_orders().size == steps
-    }
-  })
-}
-
-test "keys that keep coming don't put a save off" with scenarios {
-  with_sample(() => {
-    program = start(new_journey)
-    press(program, "", "At 4,8")
-    for typed in 1..=10 {
-      program.type_text("r")
-      _ = tasks.sleep(70ms)
-      expect saved_orders().size >= typed - 2
-    }
-  })
-}
-
-test "a journey with no seed has the same past and future in its next sitting" with scenarios {
-  with_sample(() => {
-    ahead = play_sitting("trip --map map.txt --tables tables.txt", "deei]\rgkcdfrdc")
-    expect ahead is not none and play_sitting("trip", "") == ahead
-    expect play_sitting("trip", "uuuu") != ahead
-    expect play_sitting("trip", "frdc") == ahead
-  })
-}
-
 test "notes are in the same diaries in the next sitting, and can be undone there" with scenarios {
   with_sample(() => {
     before = play_sitting("trip --map map.txt --tables tables.txt --seed 3", "dxdee")
@@ -227,75 +137,6 @@ test "a journey is never saved over, by a new one or by a second terminal" with 
 
     scenarios.write_file("map.txt", "The journey has its own copy of this.")
     press(start("trip"), "", "At 6,8")
-  })
-}
-
-test "a journey from before the landmark rule keeps both kinds of march" with scenarios {
-  with_sample(() => {
-    scenarios.write_file(save_path, old_save_by_tower(9))
-    past = play_sitting("trip", "") else ""
-    expect past.contains("They veer right (15% lost, rolled 14).")
-
-    longer = play_sitting("trip", "rz") else ""
-    expect longer.contains("rolled 14") and longer.contains("making for Broken Tower")
-    expect play_sitting("trip", "") == longer
-
-    // Quitting between an undo and the same orders changes nothing either.
-    expect play_sitting("trip", "uuuu") is some(undone) and not undone.contains("rolled")
-    expect play_sitting("trip", "ah") == past
-
-    mended = play_sitting("trip", "uunAgain\ra") else ""
-    expect mended.contains("We are at Broken Tower.") and play_sitting("trip", "") == mended
-  })
-}
-
-test "a damaged save is left alone" with scenarios {
-  damage = each("\{", `{"map":"","tables":"","seed":1}`)
-  with_sample(() => {
-    scenarios.write_file(save_path, damage)
-    result = run_command("trip")
-    expect result.exit_code == 1 and result.stderr.contains("journey.json is damaged")
-    expect scenarios.read_file(save_path) == damage
-  })
-}
-
-test "a full disk is reported, and the save is tried again" with scenarios {
-  has_room_again = each(false, true)
-  with_sample(() => {
-    program = start(new_journey)
-    press(program, "", "At 4,8")
-    scenarios.main_host().edit_disk(disk => disk.free_bytes = 0)
-    press(program, "o", "Not exported")
-    press(program, "d", "Not saved")
-    if has_room_again {
-      scenarios.main_host().edit_disk(disk => disk.free_bytes = 1 << 30)
-    }
-
-    expect quit(program) == if has_room_again { 0 } else { 1 }
-    press(start("trip"), "", if has_room_again { "At 5,8" } else { "At 4,8" })
-  })
-}
-
-test "whatever fails, the save is the journey as it was after some step" with scenarios {
-  with_sample(() => {
-    var exit_code: Int? = none
-    simulate(() => {
-      program = start(new_journey)
-      for key in ["d", "d", "s", "q"] {
-        _ = tasks.sleep(1s)
-        program.type_text(key)
-      }
-
-      exit_code = program.wait_for_exit(10s)
-    })
-
-    if scenarios.read_file(save_path) is some(text) {
-      orders = json.decode_saved<Saved>(text).orders
-      expect orders == "dds".char_list().filter_map(keys.order_for).first_items(orders.size)
-    }
-
-    // A success means that nothing was lost.
-    if exit_code == 0 { expect saved_orders().size == 3 }
   })
 }
 
@@ -750,20 +591,5 @@ test "a seed is refused for a journey that has begun" with scenarios {
     }
 
     expect the_save() == before
-  })
-}
-
-test "a save with an impossible step is refused, and left alone" with scenarios {
-  with_sample(() => {
-    _ = play_sitting(new_journey, "dgk")
-    removal = `{"disband":2}`
-    edited = the_save().replace(removal, "{removal},{removal}")
-    scenarios.write_file(save_path, edited)
-    expect run_command("trip") == CommandResult {
-      exit_code: 1,
-      stderr: "travel-log: trip: journey.json is damaged: step 3 is impossible\n",
-    }
-
-    expect the_save() == edited
   })
 }

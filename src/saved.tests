@@ -1,8 +1,10 @@
+import server/scenarios { CommandResult, run_command }
 import ./keys
 import ./master/export
 import ./testing/fixtures {
   carry_on, old_save, old_save_by_tower, sample, sample_map, sample_tables,
 }
+import ./testing/machine { new_journey, play_sitting, save_path, the_save, with_sample }
 import ./testing/records { diary_of, log_of }
 
 test "a journey comes back as it was, whatever was undone" (seed: Int, steps: List<Order?>) {
@@ -103,4 +105,57 @@ test "an old journey makes for landmarks from its first step that's new or diffe
   for _ in 0..undone { expect journey.undo() }
   journey = carry_on(journey, typed)
   expect log_of(journey).texts().has("On course (making for Broken Tower).")
+}
+
+test "a journey with no seed has the same past and future in its next sitting" with scenarios {
+  with_sample(() => {
+    ahead = play_sitting("trip --map map.txt --tables tables.txt", "deei]\rgkcdfrdc")
+    expect ahead is not none and play_sitting("trip", "") == ahead
+    expect play_sitting("trip", "uuuu") != ahead
+    expect play_sitting("trip", "frdc") == ahead
+  })
+}
+
+test "a journey from before the landmark rule keeps both kinds of march" with scenarios {
+  with_sample(() => {
+    scenarios.write_file(save_path, old_save_by_tower(9))
+    past = play_sitting("trip", "") else ""
+    expect past.contains("They veer right (15% lost, rolled 14).")
+
+    longer = play_sitting("trip", "rz") else ""
+    expect longer.contains("rolled 14") and longer.contains("making for Broken Tower")
+    expect play_sitting("trip", "") == longer
+
+    // Quitting between an undo and the same orders changes nothing either.
+    expect play_sitting("trip", "uuuu") is some(undone) and not undone.contains("rolled")
+    expect play_sitting("trip", "ah") == past
+
+    mended = play_sitting("trip", "uunAgain\ra") else ""
+    expect mended.contains("We are at Broken Tower.") and play_sitting("trip", "") == mended
+  })
+}
+
+test "a damaged save is left alone" with scenarios {
+  damage = each("\{", `{"map":"","tables":"","seed":1}`)
+  with_sample(() => {
+    scenarios.write_file(save_path, damage)
+    result = run_command("trip")
+    expect result.exit_code == 1 and result.stderr.contains("journey.json is damaged")
+    expect scenarios.read_file(save_path) == damage
+  })
+}
+
+test "a save with an impossible step is refused, and left alone" with scenarios {
+  with_sample(() => {
+    _ = play_sitting(new_journey, "dgk")
+    removal = `{"disband":2}`
+    edited = the_save().replace(removal, "{removal},{removal}")
+    scenarios.write_file(save_path, edited)
+    expect run_command("trip") == CommandResult {
+      exit_code: 1,
+      stderr: "travel-log: trip: journey.json is damaged: step 3 is impossible\n",
+    }
+
+    expect the_save() == edited
+  })
 }
