@@ -1,9 +1,11 @@
 // Leads, from the directions that are given to the place that's seen.
 import random
+import server/scenarios
 import ./campaign/places { Visibility }
 import ./journey { Journey }
 import ./players/export
 import ./testing/fixtures { Scene, carry_on, in_bog, play, random_order, random_scene }
+import ./testing/machine { new_journey, play_sitting, players_diary, with_sample }
 import ./testing/records { diary_of }
 
 // Positions in the bog's table of places.
@@ -104,4 +106,16 @@ test "a journey goes just the same without its leads" (seed: Int) {
 
   expect told.knowledge.chart == plain.knowledge.chart
   expect told.log.filter(entry => not entry.text.starts_with("We hear")) == plain.log
+}
+
+test "a lead reaches the players' export, and nothing else of the place does" with scenarios {
+  with_sample(() => {
+    _ = play_sitting(new_journey, "l\x1b[B\x1b[B\x1b[B\r")
+    _ = play_sitting("trip", "poG")
+    theirs = players_diary() else ""
+    expect theirs.contains("- 06:00 (start) We hear of Vorn's cache, at 3N 7.5E.\n")
+    expect theirs.contains("- `V` Vorn's cache, said to be at 3N 7.5E\n")
+      and theirs.contains("  V?\n")
+    expect not theirs.contains("600 gold") and not theirs.contains("secret")
+  })
 }

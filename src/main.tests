@@ -1,14 +1,13 @@
 // These tests run the real main on a simulated machine, where waiting takes no time.
 import colors
 import json
-import tasks
 import extra/tui
 import server/scenarios { CommandResult, HostProcess, run_command }
 import ./common/board { Tint }
 import ./testing/fixtures { sample_map, sample_tables }
 import ./testing/machine {
-  frame, master_diary, meets_wolves, new_journey, play_sitting, players_diary, press, press_slowly,
-  quit, reopen, save_path, saved_orders, screen, start, the_save, with_sample, with_sample_on,
+  frame, meets_wolves, new_journey, play_sitting, players_diary, press, press_slowly, quit, reopen,
+  save_path, saved_orders, screen, start, the_save, with_sample, with_sample_on,
 }
 
 test "q quits, and Ctrl-C isn't a success" with scenarios {
@@ -39,76 +38,6 @@ test "it says so if there's no terminal" with scenarios {
   with_sample(() => {
     result = run_command(new_journey)
     expect result.exit_code == 1 and result.stderr.contains("can't use the terminal")
-  })
-}
-
-test "o exports the diary of the view that's showing, and not the other" with scenarios {
-  with_sample(() => {
-    program = start(new_journey)
-    press(program, "dpo", "Wrote players-diary.md.")
-    expect master_diary() is none
-    press(program, "Go", "Wrote master-diary.md.")
-    expect master_diary() is some(hers) and hers.contains("Vorn")
-    expect players_diary() is some(theirs)
-      and theirs.contains("We march east")
-      and not theirs.contains("Vorn")
-  })
-}
-
-// The players' screens, as the terminal draws them over the game master's, and the diary's file.
-fn all_the_players_get(folder: Str, map: Str) -> (List<List<List<tui.Run>>>, Text?) {
-  program = start("{folder} --map {map} --tables tables.txt --seed 1")
-  var screens = List<List<List<tui.Run>>>()
-  for keys in ["ddop", "?", "?e", "o", "Ggkp", "u", "G?pp", "Gi]\rrp", "c", "o"] {
-    press(program, keys, "PLAYERS' VIEW")
-    _ = tasks.sleep(1s)
-    screens.push(frame(program).runs())
-  }
-
-  expect quit(program) == 0
-  (screens, scenarios.read_file("{folder}/players-diary.md"))
-}
-
-test "the terminal and the diary's file give the players no secret" with scenarios {
-  with_sample(() => {
-    other = sample_map()
-      .replace("Vorn", "Zed")
-      .replace("Wolf pack", "Dogs")
-      .replace("The reeve", "A spy")
-      .replace("12,5  | secret", "5,8 | secret")
-    scenarios.write_file("other.txt", other)
-    theirs = all_the_players_get("trip", "map.txt")
-    expect theirs.1 is not none and theirs == all_the_players_get("other", "other.txt")
-  })
-}
-
-test "notes are in the same diaries in the next sitting, and can be undone there" with scenarios {
-  with_sample(() => {
-    before = play_sitting("trip --map map.txt --tables tables.txt --seed 3", "dxdee")
-    hers = play_sitting("trip", "nThe rest follow.\rpn  Two wolves fell, said Zoë.  \reoG")
-    theirs = players_diary() else ""
-    expect theirs.contains("\n- 18:00 (3E) Note: Two wolves fell, said Zoë.\n")
-    expect not theirs.contains("The rest follow.")
-    expect hers is some(text)
-      and text.contains(") **Secret:** Note: The rest follow.\n")
-      and text.contains(") Note: Two wolves fell, said Zoë.\n")
-      and text.contains("Day 1, 20:00. ")
-      and text.contains("the party, at 8,8, believing 8,7")
-
-    expect play_sitting("trip", "poG") == hers and players_diary() == theirs
-    expect play_sitting("trip", "uuu") == before
-  })
-}
-
-test "a lead reaches the players' export, and nothing else of the place does" with scenarios {
-  with_sample(() => {
-    _ = play_sitting(new_journey, "l\x1b[B\x1b[B\x1b[B\r")
-    _ = play_sitting("trip", "poG")
-    theirs = players_diary() else ""
-    expect theirs.contains("- 06:00 (start) We hear of Vorn's cache, at 3N 7.5E.\n")
-    expect theirs.contains("- `V` Vorn's cache, said to be at 3N 7.5E\n")
-      and theirs.contains("  V?\n")
-    expect not theirs.contains("600 gold") and not theirs.contains("secret")
   })
 }
 

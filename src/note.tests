@@ -1,6 +1,8 @@
+import server/scenarios
 import ./journey { Journey }
 import ./players/knowledge { Entry }
 import ./testing/fixtures { carry_on, sample }
+import ./testing/machine { play_sitting, players_diary, with_sample }
 
 test "a note is one trimmed line of up to 500 characters, in any language" {
   character = each("a", "森", "e\u{301}", "👩\u{200d}🌾")
@@ -31,4 +33,22 @@ test "notes go to their own readers, and leave a veer and an interrupted march a
     == (20, "8,8", "8,7")
   expect carry_on(arrived, "ddc").log.filter(entry => not entry.text.starts_with("Note"))
     == carry_on(stopped, "eddc").log
+}
+
+test "notes are in the same diaries in the next sitting, and can be undone there" with scenarios {
+  with_sample(() => {
+    before = play_sitting("trip --map map.txt --tables tables.txt --seed 3", "dxdee")
+    hers = play_sitting("trip", "nThe rest follow.\rpn  Two wolves fell, said Zoë.  \reoG")
+    theirs = players_diary() else ""
+    expect theirs.contains("\n- 18:00 (3E) Note: Two wolves fell, said Zoë.\n")
+    expect not theirs.contains("The rest follow.")
+    expect hers is some(text)
+      and text.contains(") **Secret:** Note: The rest follow.\n")
+      and text.contains(") Note: Two wolves fell, said Zoë.\n")
+      and text.contains("Day 1, 20:00. ")
+      and text.contains("the party, at 8,8, believing 8,7")
+
+    expect play_sitting("trip", "poG") == hers and players_diary() == theirs
+    expect play_sitting("trip", "uuu") == before
+  })
 }

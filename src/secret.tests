@@ -1,6 +1,8 @@
 // Whole journeys, checked for anything that reaches the players without having been observed.
 import random
+import tasks
 import extra/tui { Run }
+import server/scenarios
 import ./app { App }
 import ./campaign/campaign { Campaign }
 import ./campaign/places
@@ -9,7 +11,10 @@ import ./common/hex { Hex }
 import ./journey { Journey, Order }
 import ./players/export
 import ./players/observation { Sign }
-import ./testing/fixtures { Scene, bog_map, carry_on, in_bog, random_order, random_scene, sample }
+import ./testing/fixtures {
+  Scene, bog_map, carry_on, in_bog, random_order, random_scene, sample, sample_map,
+}
+import ./testing/machine { frame, press, quit, start, with_sample }
 import ./testing/records { log_of }
 import ./testing/screens { Sitting }
 
@@ -258,4 +263,31 @@ test "the chart of a party that never veers is true, and has just the cells that
     truth = journey.world.campaign.land.terrain_at(cell)?.ground.name else "the edge of the map"
     expect chart.get(cell.minus(start))?.name == truth
   }
+}
+
+// The players' screens, as the terminal draws them over the game master's, and the diary's file.
+fn all_the_players_get(folder: Str, map: Str) -> (List<List<List<Run>>>, Text?) {
+  program = start("{folder} --map {map} --tables tables.txt --seed 1")
+  var screens = List<List<List<Run>>>()
+  for keys in ["ddop", "?", "?e", "o", "Ggkp", "u", "G?pp", "Gi]\rrp", "c", "o"] {
+    press(program, keys, "PLAYERS' VIEW")
+    _ = tasks.sleep(1s)
+    screens.push(frame(program).runs())
+  }
+
+  expect quit(program) == 0
+  (screens, scenarios.read_file("{folder}/players-diary.md"))
+}
+
+test "the terminal and the diary's file give the players no secret" with scenarios {
+  with_sample(() => {
+    other = sample_map()
+      .replace("Vorn", "Zed")
+      .replace("Wolf pack", "Dogs")
+      .replace("The reeve", "A spy")
+      .replace("12,5  | secret", "5,8 | secret")
+    scenarios.write_file("other.txt", other)
+    theirs = all_the_players_get("trip", "map.txt")
+    expect theirs.1 is not none and theirs == all_the_players_get("other", "other.txt")
+  })
 }
