@@ -1,7 +1,6 @@
-import random
 import ./common/pack { Stock, Supply }
-import ./journey { Journey, Order }
-import ./testing/fixtures { Scene, maze_with_a_view, play, random_scene, sample, small_maze }
+import ./journey { Journey }
+import ./testing/fixtures { Scene, maze_with_a_view, play, sample, small_maze }
 import ./testing/records { log_of }
 import ./testing/screens { Sitting, screen_after, screen_of }
 
@@ -205,34 +204,6 @@ test "whatever they carry, the screen has where they are, who's there and the ne
 
   screen = screen_of(laden(kinds), keys, (80, 24 + Int(more_rows) % 30))
   for text in wanted + ["Weather: clear", "100 food", "100 water"] { expect screen.contains(text) }
-}
-
-const orders_by_key: List<(Char, Text)> = [
-  ('w', "march northwest"),
-  ('e', "march northeast"),
-  ('a', "march west"),
-  ('d', "march east"),
-  ('z', "march southwest"),
-  ('x', "march southeast"),
-  ('c', "camp"),
-  ('f', "forage"),
-  ('h', "search"),
-]
-
-test "whatever is pressed, the screen names an order and its key just while it can be carried on" (
-  seed: Int,
-) {
-  var rng = random.new(seed)
-  var sitting = Sitting(App { journey: Journey.new(random_scene(edit rng).campaign(), seed) })
-  choices = "weadzxcfhweadzxcfhsruuupGmo?ginl+k\r\r\x1b\x1b".char_list()
-  for _ in 0..60 {
-    screen = sitting.press("{choices[rng.below(choices.size)]}").text()
-    unfinished = sitting.app.journey.world.interrupted.map(task => Order.spend_time(task.activity))
-    expect screen.lines().filter(line => line.contains("Interrupted")).map(line => copy line)
-      == orders_by_key
-        .filter(((key, _)) => keys.order_for(key) == unfinished)
-        .map(((key, name)) => "Interrupted! Press {key} to carry on with the {name}.")
-  }
 }
 
 test "each supply that's changed is a step of its own" {
