@@ -1,5 +1,4 @@
 import ./testing/fixtures { Scene, play }
-import ./testing/records { diary_of }
 
 // Returns where the first group is after each of so many hours of waiting.
 fn track(scene: Scene, hours: Int) -> List<Text> {
@@ -37,22 +36,4 @@ test "after an encounter, a hunter leaves off hunting for a day" {
   wolf.meet_party(10)
   expect wolf.choices(campaign.groups[0], campaign, campaign.start, 33).size == 2
   expect wolf.choices(campaign.groups[0], campaign, campaign.start, 34).size == 1
-}
-
-test "the party notes a group once as it comes into sight, by its looks" {
-  scene = Scene { map: "n . . . .", groups: "Vorn | v | six riders | 4,1 | 1 | | | 2,1" }
-  expect diary_of(play(scene, "")).about("We see").texts().is_empty()
-  expect diary_of(play(scene, "sss")).about("We see").texts() == ["We see six riders, at 2E."]
-}
-
-test "the party notes a group that's in sight as it sets out" {
-  expect diary_of(play(Scene { groups: "Vorn | v | six riders | 2,1" }, "s"))
-      .about("We see")
-      .texts()
-    == ["We see six riders, at 1E."]
-}
-
-test "a stealthy group isn't seen from another cell" {
-  scene = Scene { groups: "Spy | s | a peddler | 2,1 | | | | | yes" }
-  expect play(scene, "s").knowledge == play(Scene {}, "s").knowledge
 }

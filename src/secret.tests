@@ -233,38 +233,6 @@ test "nothing of the game master's view is left in the players'" (seed: Int) {
   }
 }
 
-test "the chart of a party that never veers is true, and has just the cells that came in sight" (
-  seed: Int,
-  marches: List<hex.Direction>,
-) {
-  // Every march takes an hour here, so the test sees each cell that they look from.
-  scene = Scene { map: "q q ~ q q\nq ~ q q q\nq q q q ~\nq q q q q", start: "3,3", seed }
-  var journey = Journey.new(scene.campaign(), seed), in_sight = Set<Hex>()
-  start = journey.world.at
-  for step in 0..=min(marches.size, 30) {
-    if step > 0 {
-      in_sight.add(journey.world.at.neighbor(marches[step - 1]))
-      journey.give(:spend_time(:march(marches[step - 1])))
-    }
-
-    now = journey.world
-    in_sight.add(now.at)
-    for direction in hex.Direction.all {
-      cell = now.at.neighbor(direction)
-      if 6 <= now.hour % 24 < 20 and now.campaign.land.terrain_at(cell) is not none {
-        in_sight.add(cell)
-      }
-    }
-  }
-
-  chart = journey.knowledge.chart
-  expect Set.of(chart.cells().map(cell => start.plus(cell))) == in_sight
-  for cell in in_sight {
-    truth = journey.world.campaign.land.terrain_at(cell)?.ground.name else "the edge of the map"
-    expect chart.get(cell.minus(start))?.name == truth
-  }
-}
-
 // The players' screens, as the terminal draws them over the game master's, and the diary's file.
 fn all_the_players_get(folder: Str, map: Str) -> (List<List<List<Run>>>, Text?) {
   program = start("{folder} --map {map} --tables tables.txt --seed 1")

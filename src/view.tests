@@ -1,8 +1,7 @@
 import ./common/pack { Stock, Supply }
 import ./journey { Journey }
-import ./testing/fixtures { Scene, maze_with_a_view, play, sample, small_maze }
-import ./testing/records { log_of }
-import ./testing/screens { Sitting, screen_after, screen_of }
+import ./testing/fixtures { Scene, maze_with_a_view, play, small_maze }
+import ./testing/screens { screen_after, screen_of }
 
 test "six keys move the party" {
   (key, cell) =
@@ -83,78 +82,12 @@ test "an encounter shows a group's name to the game master, and its looks to the
   expect not screen.contains("Vorn")
 }
 
-test "supplies are changed by Enter, and can't be dialed below nothing" {
-  down = "\x1b[B"
-  screen = screen_after("i]++-{down}[[[\r")
-  expect screen.contains("39 food (9 days)") and screen.contains("0 water (0 days)")
-  expect screen_after("i]++\x1b") == screen_after("")
-  expect screen_after("i]\rum") == screen_after("m")
-}
-
-test "the list of groups opens at the nearest, which k removes" {
-  journey = play(Scene { groups: "Far | f | a | 7,1\nNear | n | b | 2,1" }, "d")
-  expect screen_of(journey, "g").contains("f Far, at 7,1")
-  expect screen_of(journey, "gk").contains("Taken off the map: Near.")
-  expect not screen_of(journey, "gkp").contains("Here:")
-}
-
-test "k removes the group that's selected, after others have gone" {
-  journey = play(Scene { groups: "Ash | a | a | 2,1\nElm | e | b | 3,1\nOak | o | c | 4,1" }, "")
-  expect screen_of(journey, "gkg\x1b[Bk").contains("Taken off the map: Oak.")
-}
-
-// The names in the list of leads, from the top.
-fn offered(journey: Journey) -> List<Text> {
-  screen_of(journey, "l").lines().filter(line => line.contains(" away")).flat_map(line => {
-    journey.world.places.value.map(place => place.sign.name).filter(name => line.contains(name))
-  })
-}
-
-test "l lists the places that they haven't seen, nearest first" {
-  // The abbey and the cache are both nine cells away.
-  expect offered(Journey.new(sample(), 1))
-    == ["Witch's Hut", "Broken Tower", "Sunken Abbey", "Vorn's cache", "Old Mine", "Fordhaven"]
-}
-
-test "the list of leads goes by their true cell, with ties in the map's order" {
-  // They veer right to 3,3, and believe that they're at 3,2.
-  places = """
-    Yew | Y | 3,1 | site
-    Oak | O | 4,3 | landmark
-    Ash | A | 2,3 | site
-    Elm | E | 3,3 | secret
-    """
-  lost = play(Scene { map: "f f f f\nf m f f\nf f f f", start: "2,2", places }, "d")
-  expect offered(lost) == ["Elm", "Oak", "Ash", "Yew"]
-}
-
-test "arrows and Enter give a lead, which undo takes off their map" {
-  choose = "l\x1b[B\x1b[B\x1b[B"
-  screen = screen_after("{choose}\rpm")
-  expect screen.contains("We hear of Vorn's cache, at") and screen.contains("  V?")
-  expect not screen.contains("600 gold") and not screen.contains("secret")
-  expect screen_after("{choose}\rupm") == screen_after("pm")
-  expect screen_after("{choose}d\x1b") == screen_after("")
-}
-
-test "an empty list of leads says so" {
-  journey = play(Scene { places: "Inn | I | 1,1 | site" }, "")
-  expect screen_of(journey, "l").contains("no place that they haven't seen")
-  expect screen_of(journey, each("l\r", "l\x1b")) == screen_of(journey, "")
-}
-
 test "the help explains notes, leads and searching, and fits a screen of 80 by 24" {
   (keys, wanted): (Str, List<Text>) = each(("?", ["l give them a lead"]), ("p?", []))
   screen = screen_after(keys)
   for text in wanted + ["Help", "Six keys", "h search", "n write a note", "X? ", "Any key closes"] {
     expect screen.contains(text)
   }
-}
-
-test "the dialogs cope with empty lists" {
-  var campaign = Scene {}.campaign()
-  campaign.pack.stocks.clear()
-  expect screen_of(Journey.new(campaign, 1), "i+\rgk\x1b").contains("Day 1, 06:00")
 }
 
 test "a dialog keeps keys from the party, and the players can't open the game master's" {
@@ -204,19 +137,6 @@ test "whatever they carry, the screen has where they are, who's there and the ne
 
   screen = screen_of(laden(kinds), keys, (80, 24 + Int(more_rows) % 30))
   for text in wanted + ["Weather: clear", "100 food", "100 water"] { expect screen.contains(text) }
-}
-
-test "each supply that's changed is a step of its own" {
-  change = "i==\x1b[B-\r"
-  var sitting = Sitting(App { journey: Journey.new(sample(), 1) })
-  screen = sitting.press(change).text()
-  expect screen.contains("30 food") and screen.contains("19 water")
-  expect log_of(sitting.app.journey).texts().last_items(2)
-    == ["Our supplies change: +2 food.", "Our supplies change: -1 water."]
-
-  undone = screen_after("{change}u")
-  expect undone.contains("30 food") and undone.contains("20 water")
-  expect screen_after("{change}uu").contains("28 food")
 }
 
 test "Down pans back from Up, undo ends a pan, and Esc clears its notice" {

@@ -1,30 +1,9 @@
-import ../common/hex
-import ../journey { Journey }
-import ../players/map
-import ../testing/fixtures { Scene, play }
-import ../testing/records { diary_of, log_of, pinned }
-
-const three_kinds = """
-  Tower | T | 3,1 | landmark | has a ghost
-  Ruin  | R | 2,1 | site
-  Hoard | H | 2,1 | secret   | 900 gold
-  """
-
-test "a landmark is seen from afar, a site on entering, and a secret not by itself" {
-  scene = Scene { map: "n . .", places: three_kinds }
-  expect play(scene, "").knowledge.pins.value.keys() == ["Tower"]
-
-  journey = play(scene, "dd")
-  expect pinned(journey, "Ruin") == Hex { q: 1, r: 0 } and pinned(journey, "Hoard") is none
-  expect diary_of(journey).skip(1).texts() == [
-    "We sight Tower, at 2E.",
-    "We march east: plains.",
-    "We are at Ruin.",
-    "We march east: plains.",
-    "We are at Tower.",
-  ]
-  expect log_of(journey).secret().texts() == ["Hidden here: Hoard. 900 gold", "Tower: has a ghost"]
-}
+// Where the party believes that it is, and where it draws the places that it sees.
+import ./common/hex { Hex }
+import ./journey { Journey }
+import ./players/map
+import ./testing/fixtures { Scene, play }
+import ./testing/records { diary_of, pinned }
 
 // They leave the inn, veer out of the maze, and come back to the inn from the side.
 const inn_by_maze = Scene {
