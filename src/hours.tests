@@ -2,6 +2,11 @@ import ./journey { Journey, Order }
 import ./testing/fixtures { Scene, play, sample }
 import ./testing/records { log_of }
 
+test "a wait is an hour, and a camp lasts until the next dawn" {
+  expect play(Scene {}, "ss").world.hour == 8
+  expect play(Scene {}, each("c", "sc", "s".repeat(23) + "c")).world.hour == 30
+}
+
 const showers = "clear | 3 | rain 1\nrain | 5 | clear 1 | 2"
 
 test "the weather turns when its hours are up" {
