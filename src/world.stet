@@ -45,9 +45,11 @@ pub type World {
   course: Veer = :straight,
   pub readonly pack: Pack,
   pub readonly roamers: List<Roamer>,
-  // The campaign's places as they are now. A secret that has been found is a site.
+  // The places as they are now, so a secret that has been found is a site. Read these, and not the
+  // campaign's, which stay as the journey began.
   pub readonly places: Frozen<List<Place>>,
-  // The same order takes this up again, and any other drops it.
+  // What an encounter cut short. The same activity takes it up again. Any other activity drops it,
+  // and so does telling them where they are. The other steps that take no time leave it alone.
   pub readonly interrupted: Task? = none,
   weather_kind: Size = 0,
   weather_ends: Int,

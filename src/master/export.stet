@@ -15,7 +15,7 @@ pub fn markdown(journey: Journey) -> Text {
   )
   document.add_list(
     ["`@` the party, at {position(now.at, journey.believed())}"]
-      + now.campaign.places.map(place => legend(place.sign, place.at))
+      + now.places.value.map(place => legend(place.sign, place.at))
       + now.roamers.map(roamer => legend(now.group_of(roamer).sign, roamer.at))
   )
 

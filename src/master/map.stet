@@ -17,7 +17,7 @@ pub fn marks(journey: Journey, trail: [LogEntry]) -> Marks {
   }
 
   if journey.gap() > 0 { found.add(journey.believed(), belief_mark) }
-  for place in now.campaign.places { found.add(place.at, board.place_mark(place.sign.symbol)) }
+  for place in now.places.value { found.add(place.at, board.place_mark(place.sign.symbol)) }
   for entry in trail { found.add_trail(entry.at) }
   found
 }
