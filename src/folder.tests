@@ -1,15 +1,18 @@
+// These use a Folder on a fake disk. folder_changes.tests and saving.tests run the whole program.
 import system { FakeDisk }
 import ./testing/fixtures { old_save_by_tower, sample_map, sample_tables }
 
-// The seed tells one journey from another.
-fn start_in(name: Str, seed: Int) -> Folder {
-  create("./{name}", Saved { map: sample_map(), tables: sample_tables(), seed })
+// A journey that's open in a terminal. The seed tells it from any other.
+data Game { seed: Int, home: Folder, journey: Journey }
+
+fn start_in(name: Str, seed: Int) -> Game {
+  home = create("./{name}", Saved { map: sample_map(), tables: sample_tables(), seed })
+  Game { seed, journey: home.journey(), home }
 }
 
-fn Folder.save_a_step(edit self) {
-  var journey = @journey()
-  journey.give(:guide)
-  @save(journey)
+fn Game.save_a_step(edit self) {
+  @journey.give(:guide)
+  @home.save(@journey)
 }
 
 // The seed of the journey that's saved under this name, and how many steps it has.
@@ -29,7 +32,7 @@ test "a journey whose folder is renamed isn't saved over the one that took its n
   first.save_a_step()
   expect kept_in("trip") == (2, 2) and kept_in("old") == (1, 1)
 
-  first.export_diary(first.journey(), :master)
+  first.home.export_diary(first.journey, :master)
   expect io.exists("old/master-diary.md") and not io.exists("trip/master-diary.md")
 }
 
@@ -41,7 +44,7 @@ type Act = start(Name) | step(terminal: u8) | rename(Name) | remove(Name) | make
 test "whatever is done to the folders, a save changes its own journey and no other" (
   acts: List<Act>,
 ) {
-  var terminals: List<Folder> = [start_in("a", seed: 0)]
+  var terminals: List<Game> = [start_in("a", seed: 0)]
   for act in acts.first_items(12) {
     match act {
       :start(name) => if not io.exists("./{name.name}") {
@@ -56,11 +59,11 @@ test "whatever is done to the folders, a save changes its own journey and no oth
 }
 
 // It has to succeed if its journey is still on the disk, and mustn't seem to if it's nowhere.
-fn expect_own_save(edit home: Folder) {
-  (seed, before) = (home.saved.seed, Name.all.map(name => kept_in(name.name)))
+fn expect_own_save(edit game: Game) {
+  (seed, before) = (game.seed, Name.all.map(name => kept_in(name.name)))
   var is_saved = true
-  home.save_a_step() catch _ { is_saved = false }
-  latest = (seed, home.saved.orders.size)
+  game.save_a_step() catch _ { is_saved = false }
+  latest = (seed, game.journey.orders().size)
   after = Name.all.map(name => kept_in(name.name))
   expect is_saved == after.has(latest)
   for index, earlier in before {
@@ -71,17 +74,17 @@ fn expect_own_save(edit home: Folder) {
 }
 
 test "a journey whose folder is deleted is saved once the folder is made again" {
-  var home = start_in("trip", seed: 1)
+  var game = start_in("trip", seed: 1)
   io.remove_tree("trip")
-  expect home.save_a_step() fails Unusable { reason: "the folder is gone" }
+  expect game.save_a_step() fails Unusable { reason: "the folder is gone" }
   io.make_folders("trip")
-  home.save_a_step()
+  game.save_a_step()
   expect kept_in("trip") == (1, 2)
   expect open("trip") fails Unusable { reason: "its journey is open in another terminal" }
 }
 
 test "a save that failed isn't taken for another's, however far it got" {
-  var home = start_in("trip", seed: 1)
+  var game = start_in("trip", seed: 1)
   if each(false, true) {
     io.remove_tree("trip")
     io.make_folders("trip")
@@ -89,20 +92,46 @@ test "a save that failed isn't taken for another's, however far it got" {
 
   for failing_change in [each(0..8), each(0..8)] {
     Fs.failing_changes = [failing_change]
-    home.save_a_step() catch io.Error(_) {}
+    game.save_a_step() catch io.Error(_) {}
   }
 
   Fs.failing_changes = []
-  home.save_a_step()
-  expect kept_in("trip") == (1, home.saved.orders.size)
+  game.save_a_step()
+  expect kept_in("trip") == (1, game.journey.orders().size)
+}
+
+test "nor is one that couldn't be read back" {
+  var game = start_in("trip", seed: 1)
+  first_failure = each(0..=40)
+  Fs.failing_calls = List.filled_by(40, later => first_failure + later)
+  var has_failed = false
+  game.save_a_step() catch io.Error(_) { has_failed = true }
+  if first_failure == 40 { expect not has_failed }  // So no call was left out.
+
+  Fs.failing_calls = []
+  game.save_a_step()
+  expect kept_in("trip") == (1, 2)
+}
+
+test "a step that's undone doesn't stay in the folder, though its save seemed to fail" {
+  var game = start_in("trip", seed: 1)
+  Fs.failing_changes = [each(0..8)]
+  game.save_a_step() catch io.Error(_) {}
+  expect game.journey.undo()
+  Fs.failing_changes = [each(0..8)]
+  game.home.save(game.journey) catch io.Error(_) {}
+
+  Fs.failing_changes = []
+  game.home.save(game.journey)
+  expect kept_in("trip") == (1, 0)
 }
 
 test "another journey that's put in a deleted folder's place keeps its diary, and can be opened" {
-  var home = start_in("trip", seed: 1)
+  var game = start_in("trip", seed: 1)
   io.remove_tree("trip")
   _ = start_in("trip", seed: 2)
-  expect home.save_a_step() fails Unusable { reason: "the folder has a different journey.json" }
-  expect home.export_diary(home.journey(), :master) fails io.Error { .. }
+  expect game.save_a_step() fails Unusable { reason: "the folder has a different journey.json" }
+  expect game.home.export_diary(game.journey, :master) fails io.Error { .. }
   expect open("trip").saved.seed == 2
 }
 
@@ -114,11 +143,11 @@ test "a save is only written if the journey has changed" {
 }
 
 test "a backup is left alone even if it's just what couldn't be saved" {
-  var home = start_in("trip", seed: 1)
-  (earlier, backup) = (home.journey(), io.read("trip/journey.json"))
-  home.save_a_step()
+  var game = start_in("trip", seed: 1)
+  (earlier, backup) = (game.journey, io.read("trip/journey.json"))
+  game.save_a_step()
   io.remove_tree("trip")
-  expect home.save(earlier) fails Unusable { .. }
+  expect game.home.save(earlier) fails Unusable { .. }
   Fs.files["trip/journey.json"] = backup
-  expect home.save_a_step() fails Unusable { reason: "the folder has a different journey.json" }
+  expect game.save_a_step() fails Unusable { reason: "the folder has a different journey.json" }
 }
