@@ -16,11 +16,16 @@ pub type Dialog =
   | note(draft: Editor)
   | leads(places: List<Size>)
 
+pub type SaveStatus =
+  | saved
+  // A step or an undo is waiting to be saved.
+  | due
+  // This lasts until a save works, whatever steps are taken. The players may read the reason.
+  | failed(reason: Text)
+
 pub data App {
   journey: Journey,
-  is_unsaved: Bool = false,
-  // What stopped the latest save. The players may read this.
-  why_unsaved: Text? = none,
+  save_status: SaveStatus = :saved,
   audience: Audience = :master,
   camera: Camera = Camera {},
   dialog: Dialog? = none,
@@ -40,13 +45,16 @@ pub fn App.give(edit self, order: Order) {
 
   // allow(slow-guard): it looks through the groups once for a key.
   @journey.give(order)
-  @is_unsaved = true
-  @camera.pan = hex.origin
+  @after_change()
 }
 
 pub fn App.undo(edit self) {
   @notice = if @journey.undo() { "Undone." } else { "There's nothing to undo." }
-  @is_unsaved = true
+  @after_change()
+}
+
+fn App.after_change(edit self) {
+  if @save_status is :saved { @save_status = :due }
   @camera.pan = hex.origin
 }
 

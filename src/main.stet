@@ -52,14 +52,15 @@ fn open_folder(options: Options) -> Folder {
 }
 
 fn save_or_warn(edit app: App, edit home: Folder) {
-  app.why_unsaved = none
-  home.save(app.journey) catch e { app.why_unsaved = "{e}" }
-  app.is_unsaved = app.why_unsaved is not none
+  app.save_status = :saved
+  home.save(app.journey) catch e { app.save_status = :failed("{e}") }
 }
 
 // The game goes on if a file can't be written, and a save is tried again until it works.
 fn write_files(edit app: App, edit home: Folder) {
-  if app.is_unsaved and ui.every("save", save_interval) { save_or_warn(edit app, edit home) }
+  if app.save_status is not :saved and ui.every("save", save_interval) {
+    save_or_warn(edit app, edit home)
+  }
 
   if app.diary_to_export.take() is some(audience) {
     // This also finds the folder again, if it was deleted and made anew.

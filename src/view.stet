@@ -16,7 +16,7 @@ import ./world { Activity }
 pub fn show(edit app: App) {
   banner(app.audience, app.notice)
   if app.journey.world.interrupted is some(task) { reminder(task.activity) }
-  if app.why_unsaved is some(reason) {
+  if app.save_status is :failed(reason) {
     ui.text("Not saved: {reason}", style: Style { color: :red, bold: true })
   }
 
