@@ -1,6 +1,7 @@
 // The state of the interface, and what the game master can do to it.
 import unicode
 import extra/tui { Editor }
+import ./alt_and_esc { KeyFilter }
 import ./common/board { Camera }
 import ./common/hex
 import ./journey { Journey, Order }
@@ -29,8 +30,7 @@ pub data App {
   audience: Audience = :master,
   camera: Camera = Camera {},
   dialog: Dialog? = none,
-  // Esc has been read, and cancels unless another key came with it.
-  is_escaping: Bool = false,
+  key_filter: KeyFilter = KeyFilter.new(),
   // The row of the dialog's list.
   selected: Size = 0,
   // A diary that's waiting to be written, since a view has no files.
@@ -62,6 +62,12 @@ fn App.after_change(edit self) {
 pub fn App.show_to(edit self, audience: Audience) {
   @audience = audience
   @camera.pan = hex.origin
+}
+
+// What Esc does. Any dialog closes, and what was typed or dialed in it is dropped.
+pub fn App.cancel(edit self) {
+  @dialog = none
+  @notice.clear()
 }
 
 // Opens the list of groups at the one that's nearest to the party.

@@ -1,4 +1,5 @@
 // The dialog that explains the keys and the marks.
+// Esc never reaches a dialog: `handle_keys` in view.stet takes it, and calls `App.cancel`.
 import extra/term_ui as ui
 import ./app { Audience }
 

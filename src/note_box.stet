@@ -1,4 +1,5 @@
 // The dialog in which a note is written, in either view.
+// Esc never reaches a dialog: `handle_keys` in view.stet takes it, and calls `App.cancel`.
 import unicode
 import extra/term_ui as ui
 import extra/tui { Editor, Style }

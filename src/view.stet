@@ -74,28 +74,17 @@ fn key_hints(audience: Audience) -> Text {
   "weadzx go  s wait  c camp  f forage  u undo  {switch}  o export  ? help  q quit"
 }
 
-// No widget gets a key that was pressed with Alt, or Esc, which closes any dialog. Alt-Esc is read
-// as two presses of Esc, so Esc only counts once it's known that no key came with it.
-fn intercept_keys(edit app: App) {
+fn handle_keys(edit app: App) {
+  // This is one handler, since a second made every key about 15% slower.
   ui.intercept_keys(event => {
-    if event is :key(key, mods) and (mods.has_alt or key is :escape or app.is_escaping) {
-      app.is_escaping = key is :escape and not mods.has_alt and not app.is_escaping
-      return true
-    }
+    if app.key_filter.takes(event) { return true }
 
     // A notice lasts until the next key.
     app.notice.clear()
     false
   })
 
-  // Keys that came together are all handled before a timer, so long as it has some delay.
-  if app.is_escaping and ui.after("escape", 1ms) {
-    (app.is_escaping, app.dialog, app.notice) = (false, none, "")
-  }
-}
-
-fn handle_keys(edit app: App) {
-  intercept_keys(edit app)
+  if app.key_filter.is_esc_pressed() { app.cancel() }
 
   ui.on_event(event => {
     :key(:char(key), :plain) = event else return false

@@ -1,4 +1,5 @@
 // The dialogs in which the game master records what happened at the table.
+// Esc never reaches a dialog: `handle_keys` in view.stet takes it, and calls `App.cancel`.
 import extra/term_ui as ui
 import extra/tui { Style }
 import ../app { App }
