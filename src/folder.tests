@@ -100,13 +100,15 @@ test "a save that failed isn't taken for another's, however far it got" {
   expect kept_in("trip") == (1, game.journey.orders().size)
 }
 
-test "nor is one that couldn't be read back" {
+test "a save that failed isn't taken for another's, even if it couldn't be read back" {
   var game = start_in("trip", seed: 1)
-  first_failure = each(0..=40)
-  Fs.failing_calls = List.filled_by(40, later => first_failure + later)
+
+  // The disk answers this many calls, and fails the rest.
+  good_calls = each(0..=40)
+  Fs.failing_calls = [good_calls] + List.filled(40, 0)
   var has_failed = false
   game.save_a_step() catch io.Error(_) { has_failed = true }
-  if first_failure == 40 { expect not has_failed }  // So no call was left out.
+  if good_calls == 40 { expect not has_failed }  // So no call was left out.
 
   Fs.failing_calls = []
   game.save_a_step()
