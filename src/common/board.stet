@@ -29,34 +29,29 @@ pub fn draw(
       cell = center.plus(offset)
       column = (frame.columns + (offset.half_columns() - 1) * zoom.columns).floor_div(2)
       row = (frame.rows - zoom.rows) / 2 + r * zoom.rows
-      draw_tile(edit frame, column, row, zoom, palette, tile_at(cell), shade(cell))
+      tile = tile_at(cell)
+      draw_tile(edit frame, (column, row), zoom, tile, Coloring.new(palette, cell, tile))
     }
   }
 }
 
-fn draw_tile(
-  edit frame: Frame,
-  column: Int,
-  row: Int,
-  zoom: Zoom,
-  palette: ColorSupport,
-  tile: Tile,
-  shading: Int,
-) {
-  var paper = Style {}
+// `corner` is the tile's top left in the frame.
+fn draw_tile(edit frame: Frame, corner: (Int, Int), zoom: Zoom, tile: Tile, coloring: Coloring) {
+  (column, row) = corner
+  var ground_style = Style {}
   if tile.ground is some(ground) {
-    paper = ground.tint.style(palette, tile.is_faded, shading)
+    ground_style = coloring.ground_style(ground.tint)
     for down in 0..zoom.rows {
-      frame.put(column, row + down, " ".repeat(zoom.columns), paper)
+      frame.put(column, row + down, " ".repeat(zoom.columns), ground_style)
     }
 
-    frame.put(column + zoom.columns / 2 - 1, row, "{ground.symbol}", paper)
+    frame.put(column + zoom.columns / 2 - 1, row, "{ground.symbol}", ground_style)
   }
 
   // From near, the marks have a row of their own. From far, they cover the ground's symbol.
   indent = zoom.columns / 2 - 1
   for index, mark in lay_out(tile.marks, zoom.columns - indent) {
-    style = mark.style(palette, tile, paper)
+    style = coloring.mark_style(mark, ground_style)
     frame.put(column + indent + index, row + zoom.rows - 1, "{mark.symbol}", style)
   }
 }

@@ -2,8 +2,8 @@
 part of board
 
 // The colors that terrain can have. They're dark, so that marks stand out against them. With 16
-// colors, a symbol is `ink` on `paper`, or if it's faded, `faded_ink` on black.
-pub table Tint | rgb: (u8, u8, u8) | paper: Color | ink: Color   | faded_ink: Color {
+// colors, a symbol is `ink` on `fill`, or if it's faded, `faded_ink` on black.
+pub table Tint | rgb: (u8, u8, u8) | fill: Color  | ink: Color   | faded_ink: Color {
   grey         | (92, 92, 98)      | :white       | :black       | :white
   white        | (138, 144, 156)   | bright_white | :black       | bright_white
   green        | (28, 84, 44)      | :green       | :black       | :green
@@ -21,30 +21,51 @@ const bright_green: Color = :numbered(10)
 const bright_blue: Color = :numbered(12)
 const bright_white: Color = :numbered(15)
 
-// A brightness in percent that no neighbor shares, so cells of one terrain can be told apart.
-fn shade(cell: Hex) -> Int { 80 + 10 * (cell.q - cell.r).floor_mod(3) }
+// How one cell is colored. Two shades of a tint would come out as the same one of 16 colors, so
+// with only those, a cell is either filled or black.
+type Coloring =
+  // In percent of the tint's `rgb`.
+  | shaded(brightness: Int)
+  | filled
+  | on_black
 
-// Two shades of a tint would come out as the same one of 16 colors.
-fn Tint.style(self, palette: ColorSupport, is_faded: Bool, shading: Int) -> Style {
-  if palette is not :ansi16 {
-    brightness = if is_faded { shading * 2 / 3 } else { shading }
-    Style { color: @color(brightness + 110), background: @color(brightness) }
-  } else if is_faded {
-    Style { color: @faded_ink, background: :black }
-  } else {
-    Style { color: @ink, background: @paper }
+fn Coloring.new(palette: ColorSupport, cell: Hex, tile: Tile) -> Coloring {
+  if palette is not :ansi16 { return :shaded(brightness_of(cell, tile.is_faded)) }
+  if tile.is_faded or tile.ground is none { :on_black } else { :filled }
+}
+
+fn brightness_of(cell: Hex, is_faded: Bool) -> Int {
+  // No neighbor shares this, so cells of one terrain can be told apart.
+  shade = 80 + 10 * (cell.q - cell.r).floor_mod(3)
+
+  // At two thirds, the brightest faded cell (66) is plainly darker than any other (80 or more), and
+  // still shows its tint.
+  if is_faded { shade * 2 / 3 } else { shade }
+}
+
+// How much brighter a terrain's symbol is than its cell. It more than doubles any cell's
+// brightness, and since it's added and isn't a factor, a faded cell's symbol is still bright enough
+// to read.
+const symbol_boost = 110
+
+fn Coloring.ground_style(self, tint: Tint) -> Style {
+  match self {
+    :shaded(brightness) => Style {
+      color: tint.color(brightness + symbol_boost),
+      background: tint.color(brightness),
+    }
+    :filled => Style { color: tint.ink, background: tint.fill }
+    :on_black => Style { color: tint.faded_ink, background: :black }
   }
 }
 
 // With 16 colors, a mark could be lost against the ground, so it brings its own background. That's
-// black just where a cell's would be, since from far it may cover the whole cell.
-fn Mark.style(self, palette: ColorSupport, tile: Tile, paper: Style) -> Style {
-  if palette is not :ansi16 {
-    Style { ..paper, color: @color, bold: true }
-  } else if tile.is_faded or tile.ground is none {
-    Style { color: @color, background: :black, bold: true }
-  } else {
-    Style { color: :black, background: @color }
+// black just where the cell's is, since from far a mark may cover the whole cell.
+fn Coloring.mark_style(self, mark: Mark, ground_style: Style) -> Style {
+  match self {
+    :shaded(_) => Style { ..ground_style, color: mark.color, bold: true }
+    :filled => Style { color: :black, background: mark.color }
+    :on_black => Style { color: mark.color, background: :black, bold: true }
   }
 }
 
