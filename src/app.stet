@@ -1,4 +1,5 @@
 // The state of the interface, and what the game master can do to it.
+import colors { ColorSupport }
 import unicode
 import extra/tui { Editor }
 import ./alt_and_esc { KeyFilter }
@@ -29,6 +30,8 @@ pub data App {
   save_status: SaveStatus = :saved,
   audience: Audience = :master,
   camera: Camera = Camera {},
+  // The colors that the terminal has.
+  palette: ColorSupport = :true_color,
   dialog: Dialog? = none,
   key_filter: KeyFilter = KeyFilter.new(),
   // The row of the dialog's list.

@@ -9,7 +9,6 @@ import terminal
 import extra/term_ui as ui
 import ./app { App }
 import ./campaign/campaign
-import ./common/board { Camera }
 import ./folder { Folder }
 import ./saved { Saved }
 import ./view
@@ -94,7 +93,7 @@ fn run(options: Options) -> ui.Ending {
   claim if succeeds { last Folder.save returned _ }
 
   var home = open_folder(options)
-  var app = App { journey: home.journey(), camera: Camera { palette: terminal.palette(:output) } }
+  var app = App { journey: home.journey(), palette: terminal.palette(:output) }
   ending = run_on_screen(edit app, edit home)
 
   // Even with no new step, the save may have been deleted or replaced.

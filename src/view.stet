@@ -20,9 +20,10 @@ pub fn show(edit app: App) {
     ui.text("Not saved: {reason}", style: Style { color: :red, bold: true })
   }
 
+  journey = app.journey
   match app.audience {
-    :master => master_screen.show(app.journey, app.camera)
-    :players => players_screen.show(app.journey.knowledge, app.journey.diary, app.camera)
+    :master => master_screen.show(journey, app.camera, app.palette)
+    :players => players_screen.show(journey.knowledge, journey.diary, app.camera, app.palette)
   }
 
   ui.label(key_hints(app.audience), style: Style { dim: true })

@@ -8,7 +8,7 @@ pub table Zoom | columns: Int | rows: Int {
 }
 
 // `pan` leads from the party to the middle of the picture.
-pub data Camera { zoom: Zoom = :near, pan: Hex = hex.origin, palette: ColorSupport = :true_color }
+pub data Camera { zoom: Zoom = :near, pan: Hex = hex.origin }
 
 pub fn Camera.switch_zoom(edit self) {
   @zoom = if @zoom is :near { :far } else { :near }

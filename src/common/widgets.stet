@@ -1,6 +1,7 @@
 // The parts that a view is put together from.
 pub module
 
+import colors { ColorSupport }
 import extra/term_ui as ui
 import extra/tui { Run, Style }
 import ./board { Camera, Tile }
@@ -27,10 +28,16 @@ pub fn page(maps: fn(Size), sidebar: fn(Size)) {
   }))
 }
 
-pub fn map_panel(title: Str, party: Hex, camera: Camera, tile_at: fn(Hex) -> Tile) {
+pub fn map_panel(
+  title: Str,
+  party: Hex,
+  camera: Camera,
+  palette: ColorSupport,
+  tile_at: fn(Hex) -> Tile,
+) {
   center = party.plus(camera.pan)
   ui.panel(title, width: :fill, height: :fill, () => {
-    ui.canvas((edit frame) => board.draw(edit frame, center, camera.zoom, camera.palette, tile_at))
+    ui.canvas((edit frame) => board.draw(edit frame, center, camera.zoom, palette, tile_at))
   })
 }
 

@@ -1,4 +1,5 @@
 // The game master's view, which shows the truth.
+import colors { ColorSupport }
 import extra/term_ui as ui
 import extra/tui { Style }
 import ../common/board { Camera }
@@ -12,9 +13,9 @@ const secret_style = Style { color: :magenta }
 // With this much room, the party's map is shown beside the true one.
 const columns_for_two_maps = 88
 
-pub fn show(journey: Journey, camera: Camera) {
+pub fn show(journey: Journey, camera: Camera, palette: ColorSupport) {
   widgets.page(
-    columns => map_panels(journey, camera, columns),
+    columns => map_panels(journey, camera, palette, columns),
     rows => {
       status_panel(journey, rows)
       log_panel(journey)
@@ -22,16 +23,17 @@ pub fn show(journey: Journey, camera: Camera) {
   )
 }
 
-fn map_panels(journey: Journey, camera: Camera, columns: Size) {
+fn map_panels(journey: Journey, camera: Camera, palette: ColorSupport, columns: Size) {
   marks = map.marks(journey, journey.log.last_items(widgets.trail_entries))
   widgets.map_panel(
     "The truth",
     journey.world.at,
     camera,
+    palette,
     cell => map.tile_at(journey, marks, cell),
   )
   if columns >= columns_for_two_maps {
-    players_screen.map_panel("Their map", journey.knowledge, journey.diary, camera)
+    players_screen.map_panel("Their map", journey.knowledge, journey.diary, camera, palette)
   }
 }
 

@@ -1,6 +1,7 @@
 // The players' view.
 pub module
 
+import colors { ColorSupport }
 import extra/term_ui as ui
 import ../common/board { Camera }
 import ../common/hex
@@ -8,10 +9,10 @@ import ../common/widgets
 import ./knowledge { Entry, Knowledge }
 import ./map
 
-pub fn show(known: Knowledge, diary: [Entry], camera: Camera) {
+pub fn show(known: Knowledge, diary: [Entry], camera: Camera, palette: ColorSupport) {
   sight = known.sight
   widgets.page(
-    _ => map_panel("Our map", known, diary, camera),
+    _ => map_panel("Our map", known, diary, camera, palette),
     rows => {
       widgets.status_panel(rows, sight.hour, sight.is_dark, sight.weather, sight.pack, () => {
         ui.text("Our reckoning: {known.at.bearing()}")
@@ -27,7 +28,13 @@ pub fn show(known: Knowledge, diary: [Entry], camera: Camera) {
   )
 }
 
-pub fn map_panel(title: Str, known: Knowledge, diary: [Entry], camera: Camera) {
+pub fn map_panel(
+  title: Str,
+  known: Knowledge,
+  diary: [Entry],
+  camera: Camera,
+  palette: ColorSupport,
+) {
   marks = map.marks(known, diary.last_items(widgets.trail_entries))
-  widgets.map_panel(title, known.at, camera, cell => map.tile_at(known, marks, cell))
+  widgets.map_panel(title, known.at, camera, palette, cell => map.tile_at(known, marks, cell))
 }
