@@ -73,10 +73,3 @@ The screen
 Files
 - A number in the map or tables is at most 1,000,000. A symbol is one narrow character other than `#`, `[` and `@`.
 - An export replaces the earlier one, and undo doesn't change it.
-
-Saving
-- A new journey is refused in a folder that has one, and only one terminal can have a journey open.
-- Steps are saved within a fifth of a second. If that fails, it's tried again, and both views have a warning that says why until it works.
-- A save is different unless it's byte for byte what this sitting last read or wrote. It's noticed at the next step, export or quit.
-- An export works beside a different save that was copied in, but not in a folder that was made again and has a different save.
-- An open journey follows its folder if that's renamed. Links inside it aren't followed.

@@ -1,50 +1,43 @@
 # The Party's Travel Log
-A game master's aid that walks an adventuring party across a wilderness of hexes. It spends hours and supplies, rolls the weather, moves roaming groups, and lets lost travelers veer without knowing it. You see the truth. The players see only what their party observed, placed where they believe they were.
+This program helps a game master run a journey across a wilderness of hexes. You give it a map and your travel tables, and move the party one cell at a time as the players direct. It spends hours and supplies, rolls the weather, moves roaming groups, and lets lost travelers veer without knowing it.
 
-## Running it
+It has two views, each with its own diary. Yours shows the truth. The players' shows only what their party observed, placed where they believe they were.
+
+## A first journey
+You need a terminal with at least 80 columns and 24 rows. These commands build the program, and start a journey on the sample map in a new folder, `trip`. The seed fixes the dice, so you'll see just what's shown here.
+
     stet build
-    tmp/main trip --map sample/map.txt --tables sample/tables.txt
+    tmp/main trip --map sample/map.txt --tables sample/tables.txt --seed 3
 
-That starts a journey in the folder `trip`, where it's saved as you go. To carry on another day:
+The screen says `GAME MASTER ONLY`, and it's `Day 1, 06:00`. The party is the `@` on the map, and the panel beside it says `At 4,8, road.`
+
+1. Press `d`, `x` and `d` to follow the road east, southeast and east. Then press `e` to go northeast into the trees. The panel says `At 7,8, forest.`
+2. Press `e` to march on. The party loses its way, and your log says `They veer right (30% lost, rolled 12).` Then wolves find them, and the screen says `Interrupted! Press e to carry on with the march northeast.` This is where you would play out the fight.
+3. Press `e` to finish the march. They meant to go northeast, but have gone east. The panel says `At 8,8, forest.` and `They think 8,7: 1 cell off.` A `?` on your map marks where they think they are.
+4. Press `p`. The screen says `PLAYERS' VIEW`, and you can turn it to face them. It shows nothing of the veer. `Our reckoning: 1N 3.5E` means that they believe they're one row north and three and a half cells east of their start.
+5. Press `o` to export their diary. The screen says `Wrote players-diary.md.`
+6. Press a capital `G` to go back to your view, and `o` to export your diary. The screen says `Wrote master-diary.md.`
+7. Press `q` to quit.
+
+In `trip/players-diary.md`, the last march is where they believe it ended:
+
+    - 20:00 (1N 3.5E) We march northeast: forest.
+
+In `trip/master-diary.md`, these lines tell you what really happened:
+
+    - 16:00 (7,8) **Secret:** They veer right (30% lost, rolled 12).
+    - 20:00 (8,8, believing 8,7) We march northeast: forest.
+
+Give the players `players-diary.md` alone, since the folder's other files have your secrets.
+
+The journey was saved as you went. To carry on with it, give only its folder:
 
     tmp/main trip
-
-A journey keeps its own copy of the map and tables, so editing them only affects new journeys. Add `--seed 7` to a new journey to fix its dice. The terminal should have at least 80 columns and 24 rows. From about 130 columns, you see the party's map beside the true one. On your map, the cells that are blank on theirs are dim. If the terminal has only 16 colors, those cells are black, and the rest are filled with their terrain's color.
-
-| Key | What it does |
-|-|-|
-| `w` `e` `a` `d` `z` `x` | March a cell. They surround `s` as the six directions surround a hex |
-| `s`, `c`, `f` | Wait an hour, camp until dawn, forage |
-| `h` | Search the party's cell for secret places, which takes as long as a forage |
-| `n` | Write a note of up to 500 characters: in the party's diary from their view, and as a secret from yours |
-| `u` | Undo a step, as far back as the start |
-| `p`, `G` | Show the players' view, go back to yours |
-| `o` | Export the diary of the view that's showing, to `players-diary.md` or `master-diary.md` in the folder |
-| `r` | Tell the party where it really is (your view only) |
-| `l` | Give them a lead to a place that they haven't seen, which their map shows as its symbol and a `?` (your view only) |
-| `i`, `g` | Change supplies, list or remove groups (your view only) |
-| `m`, arrows, PgUp, PgDn | Zoom, pan, scroll the log |
-| `?`, `q` | Explain the keys and the map's marks, quit |
-
-If an encounter interrupts an order, both views name it and its key for as long as it can be carried on. That key finishes it. Another order that takes time drops it, with the hours already spent, and so does `r`.
-
-Esc closes a list or drops a note. A key that's pressed with Alt does nothing. A terminal sends it as Esc and then the key, so Esc and a second key within about 50 ms count as Alt, and neither does anything. If your terminal doesn't mark a paste, a pasted line break acts as Enter: it ends the note, and the rest of the paste acts as keys.
-
-Give the players `players-diary.md` alone. The folder's other files have your secrets.
-
-The save is `journey.json`. If it's deleted while the journey is open, the next step, export or quit saves the whole journey again. If the folder is deleted, make it again first, or quitting says that the journey wasn't saved and exits with 1.
-
-If you copy a different save into an open journey's folder, even a backup of the same journey, it's left alone. Play goes on under a warning, and quitting warns too and exits with 1. Move the copy away, and yours is saved again. The program looks just before each save, so a copy that lands during a save isn't noticed, and may be overwritten. To be safe, quit before you copy one in.
-
-## Making for a landmark
-A march is **making for** a landmark if, as it begins, the party isn't veering and can see a landmark in the next cell in the direction ordered. It makes no roll for getting lost and goes straight, whatever dusk, fog or an encounter does on the way. It takes the usual hours, and impassable ground still stops them. In place of the roll, your log has the secret `On course (making for NAME).`, unless their terrain has no `lost`. A site, a found secret, a lead and a landmark that's farther off or out of sight are no such help.
-
-A journey that was saved before this rule keeps its past, and follows the rule from its next new step. An old march that you undo and order again still rolls as it did. To have it make for the landmark, take any other step first, such as a note.
 
 ## Writing a map and tables
 Start from [sample/map.txt](sample/map.txt) and [sample/tables.txt](sample/tables.txt). Each `[section]` is a table with `|` between its columns, which can come in any order. A list has `;` between its items, a cell of the map is written `column,row` from `1,1`, and a line that begins with `#` is a comment. Columns in **bold** can't be blank.
 
-The tables:
+The tables file has these sections.
 
 | Section | Columns |
 |-|-|
@@ -55,7 +48,7 @@ The tables:
 
 The colors are grey, white, green, lime, yellow, brown, red, purple, blue and teal.
 
-The map:
+The map file has these sections.
 
 | Section | Columns |
 |-|-|
@@ -64,7 +57,52 @@ The map:
 | `[places]` | **name**, **symbol**, **at**, your `note`, and a **kind**: a `landmark` is seen from afar, a `site` on entering, and a `secret` only once a search finds it. A secret may have `find`, the chance in percent that a search does (100 if blank) |
 | `[groups]` | **name**, **symbol** and `note` for you, **looks** for the players, **at**, `pace` in hours a cell (blank to stay put), the `terrain` that it keeps to, and `stealthy` (`yes` if it's only seen on meeting). It wanders, unless it has a `route` of stops to go round, or `hunts` a party within so many cells |
 
-[NOTES.md](NOTES.md) has the finer rules.
+## Running a journey
+Start each journey in a folder of its own, with `--map` and `--tables`. Leave out `--seed` to get fresh dice. A journey keeps its own copy of the map and tables, so editing them only affects new journeys.
+
+| Key | What it does |
+|-|-|
+| `w` `e` `a` `d` `z` `x` | March a cell. These keys surround `s` as the six directions surround a hex. |
+| `s`, `c`, `f` | Wait an hour, camp until dawn, or forage. |
+| `h` | Search the party's cell for secret places, which takes as long as a forage. |
+| `n` | Write a note of up to 500 characters. From their view it goes in the party's diary, and from yours it's a secret. |
+| `u` | Undo a step, as far back as the start. |
+| `p`, `G` | Show the players' view, or go back to yours. |
+| `o` | Export the diary of the view that's showing, to `players-diary.md` or `master-diary.md` in the folder. |
+| `r` | Tell the party where it really is (your view only). |
+| `l` | Give them a lead to a place that they haven't seen (your view only). Their map shows its symbol and a `?`. |
+| `i`, `g` | Change supplies, or list and remove groups (your view only). |
+| `m`, arrows, PgUp, PgDn | Zoom the map, pan it, or scroll the log. |
+| Esc | Close a list or the help, drop a note, or clear a notice. |
+| `?`, `q` | Explain the keys and the map's marks, or quit. |
+
+On your map, the cells that are blank on theirs are dim. From about 130 columns, you see their map beside the true one. [NOTES.md](NOTES.md) has the finer rules.
+
+### Encounters
+If an encounter interrupts an order, both views name the order and its key for as long as it can be carried on. That key finishes it. Another order that takes time drops it, with the hours already spent, and so does `r`.
+
+### Making for a landmark
+A march is **making for** a landmark if, as it begins, the party isn't veering and can see a landmark in the next cell in the direction ordered. It's the true cell that counts, wherever they drew the landmark. Such a march makes no roll for getting lost and goes straight, whatever dusk, fog or an encounter does on the way. It takes the usual hours, and impassable ground still stops them.
+
+In place of the roll, your log has the secret `On course (making for NAME).`, unless their terrain has no `lost`. A site, a found secret, a lead and a landmark that's farther off or out of sight are no such help.
+
+## How a journey is saved
+The save is `journey.json` in the journey's folder. It's written within a fifth of a second of each step, and when you quit. A new journey is refused in a folder that has one, and only one terminal can have a journey open.
+
+If a save fails, play goes on and it's tried again. Both views have a warning that says why, until it works. If you quit before then, the program says that the journey wasn't saved, and exits with 1.
+
+- **If you move or rename the folder** while the journey is open, the journey follows it, even into the trash. It goes on being saved there, and nothing warns you. Links inside the folder aren't followed.
+- **If you delete the save** while the journey is open, the next step, export or quit saves the whole journey again. If you delete the folder, you have to make it again first.
+- **If you copy a different save into the folder,** even a backup of the same journey, it's left alone, and yours isn't saved until you move the copy away. A save is different unless it's byte for byte what the program last read or wrote. The program looks just before each save, so a copy that lands during a save isn't noticed, and may be overwritten. To be safe, quit before you copy one in.
+- **If you export beside a copied save,** `o` works as usual, and replaces the diary that's there. It doesn't export into a folder that was deleted and made again with a different save.
+- **If a journey was saved before marches could make for landmarks,** it keeps its past, and follows that rule from its first step that's new or different. An old march that you undo and order again still rolls as it did, even if you quit in between. To have it make for the landmark, take any other step first, such as a note.
+
+## Your terminal
+A key that's pressed with Alt does nothing at all, and that includes Alt-Esc and Ctrl-Alt-C. A terminal sends Alt as Esc and then the key, so Esc and a second key within about 50 ms count as Alt, and neither does anything.
+
+If your terminal doesn't mark a paste, a pasted line break acts as Enter. It ends the note, and the rest of the paste acts as keys.
+
+If your terminal has only 16 colors, the cells that are blank on their map are black on yours, and the rest are filled with their terrain's color.
 
 ## How far to trust it
 **Proved,** for any map, tables and dice. The rules below share these gaps:

@@ -2,7 +2,38 @@
 import json
 import server/scenarios { CommandResult, run_command }
 import ./testing/machine {
-  new_journey, play_sitting, press, quit, save_path, start, the_save, with_sample,
+  master_diary, new_journey, play_sitting, players_diary, press, quit, reopen, save_path, start,
+  the_save, with_sample,
+}
+
+test "the first journey in README.md goes as it's shown there" with scenarios {
+  with_sample(() => {
+    program = start("trip --map map.txt --tables tables.txt --seed 3")
+    for (keys, shown) in [
+      ("", "GAME MASTER ONLY"),
+      ("", "Day 1, 06:00"),
+      ("", "At 4,8, road."),
+      ("dxde", "At 7,8, forest."),
+      ("e", "They veer right"),
+      ("", "Interrupted! Press e to carry on with the march northeast."),
+      ("e", "At 8,8, forest."),
+      ("", "They think 8,7: 1 cell off."),
+      ("p", "PLAYERS' VIEW"),
+      ("", "Our reckoning: 1N 3.5E"),
+      ("o", "Wrote players-diary.md."),
+      ("Go", "Wrote master-diary.md."),
+    ] {
+      press(program, keys, shown)
+    }
+
+    press(reopen(program), "", "At 8,8, forest.")
+    expect players_diary() is some(theirs)
+      and theirs.contains("- 20:00 (1N 3.5E) We march northeast: forest.")
+      and not theirs.contains("veer")
+    expect master_diary() is some(hers)
+      and hers.contains("- 16:00 (7,8) **Secret:** They veer right (30% lost, rolled 12).")
+      and hers.contains("- 20:00 (8,8, believing 8,7) We march northeast: forest.")
+  })
 }
 
 test "q quits, and Ctrl-C isn't a success" with scenarios {

@@ -1,6 +1,7 @@
-// The whole game again, written plainly from NOTES.md, for the real one to be compared with. It
-// shares only the parsed files, the dice and the wording of a position. It makes its rolls in the
-// same order, so it also notices a change that would rewrite the past of saved journeys.
+// The whole game again, written plainly from README.md and NOTES.md, for the real one to be
+// compared with. It shares only the parsed files, the dice and the wording of a position. It makes
+// its rolls in the same order, so it also notices a change that would rewrite the past of saved
+// journeys.
 import random { Rng }
 import ./campaign/campaign { Campaign }
 import ./campaign/groups { Group }
