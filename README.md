@@ -105,36 +105,40 @@ If your terminal doesn't mark a paste, a pasted line break acts as Enter. It end
 If your terminal has only 16 colors, the cells that are blank on their map are black on yours, and the rest are filled with their terrain's color.
 
 ## How far to trust it
-**Proved,** for any map, tables and dice. The rules below share these gaps:
-- The proofs start from your files as they were read, and from an order once it's given. They say nothing of a step that panics. Which order a key gives, and whose view is showing, are only tested.
-- What the party is told is proved to be true. That everything they should be told reaches their diary, map and reckoning is only tested.
-- The wording of both diaries, with the amounts and directions in their lines, is only tested. So is turning the maps and diaries into a screen or a file.
+A rule that's **proved** holds for any map, tables and dice. One that's **only tested** has held in the examples and random journeys that were tried, and could still fail in another.
 
-The rules:
+### What is proved
+The proofs start from your files as they were read, and from an order once it's given. They say nothing of a step that panics, which means that the program stops at a bug of its own.
+
 - **What they see.** A look around shows just the terrain, places and groups that are really there, as far as the terrain, weather and night allow. Each is in the direction that it seems to lie. It never shows a secret place that they haven't found, or a site or stealthy group in another cell. It describes a group only by its looks.
 - **What they're told.** These are all true when the party is told of them: what's in sight, the ground that they enter or are stopped by, a place that they reach or find, a lead's directions, a group that they meet, the weather, and where you tell them they are. A secret entry in your log changes neither what they know nor their diary.
 - **Where they put it.** They believe that each march went the way they meant it to. Only reaching a place that they've seen before, or being told where they are, changes that belief. Each diary entry is placed where they believe they are. The terrain, places and marks on their map are counted from there, and so is the position in each "We see" or "We sight".
 - **Their map keeps still.** Looking around moves no place that they've drawn, and redraws no cell but their own, unless they've reached a known place or been told where they are since their last march. A blocked march does redraw the cell that they meant to enter, and players may still work out a veer from what they see.
 - **Landmarks.** A march that's making for a landmark doesn't roll for getting lost. If it's finished, even after an interruption, they're in the landmark's cell, unless they can't enter it. Your secret entry is for that cell's first landmark in the map's table. Any other march rolls once, unless they're already veering or their terrain has no `lost`. So a place that they can't see never decides whether it rolls.
-- **Journeys saved before the landmark rule.** A march can only go by the old rule if the old save had that same march at that step. That the journey keeps its past, and takes up the new rule at its first different step, is only tested.
-- **Searching.** A search takes the forage hours and rolls one d100, whatever is in the cell. It finds just the secret places there whose `find` is that roll or more. They become sites, and the party is told just their names, in the map's order. Finding leaves the party's cell, veer and supplies alone. Nothing but a search that finds something ever changes a place. That a failed search looks the same with or without a secret is only tested.
-- **Leads.** Directions are the true way from the party to the place, whatever the veer, and are drawn on their map from where they believe they are. A lead stays there until they see the place or hear of it again. Giving one changes nothing that they know but their leads, and they never take their position from one. The list that you choose from, and the position in their line "We hear of", are only tested.
-- **Notes.** A note that you keep in your view is secret: it changes neither what they know nor their diary. A note or a lead leaves the time, the dice, a veer and an interrupted order as they were. Typing a note is only tested.
-- **Encounters.** In each hour, a group is met once if the party enters its cell, once if it then enters the party's, and at no other time. So staying together in one cell isn't a new encounter, but a group that follows them into the next is met again. A group in the starting cell is met once, and an order that takes no time meets nobody. An encounter stops the order in that hour. How groups move, and their meetings with each other, are only tested.
-- **Time.** An order takes the hours that your tables give. If it's interrupted, the same order takes just the hours that are left, on the same course. As the hours pass, the party only moves in the last hour of a march, by one cell, into terrain that it can enter. Telling them where they are, changing a supply and removing a group take no time and roll no dice. Telling them where they are also ends a veer, and drops an interrupted order. When a veer begins, and its other endings, are only tested.
-- **Supplies.** As the hours pass, the party eats once at each dusk. A meal uses a full ration of each supply, or else all that's left, and then they're marked as going short. No other hour changes the supplies, but for the last of a forage. What a forage finds is only tested, and so is that starting an order, such as making camp, uses nothing up.
-- **The key that carries on.** The key that's picked for an interrupted order is the one that the table of keys has for that order. Showing the reminder is only tested.
+- **Journeys saved before the landmark rule.** A march can only go by the old rule if the old save had that same march at that step.
+- **Searching.** A search takes the forage hours and rolls one d100, whatever is in the cell. It finds just the secret places there whose `find` is that roll or more. They become sites, and the party is told just their names, in the map's order. Finding leaves the party's cell, veer and supplies alone. Nothing but a search that finds something ever changes a place.
+- **Leads.** Directions are the true way from the party to the place, whatever the veer, and are drawn on their map from where they believe they are. A lead stays there until they see the place or hear of it again. Giving one changes nothing that they know but their leads, and they never take their position from one.
+- **Notes.** A note that you keep in your view is secret: it changes neither what they know nor their diary. A note or a lead leaves the time, the dice, a veer and an interrupted order as they were.
+- **Encounters.** In each hour, a group is met once if the party enters its cell, once if it then enters the party's, and at no other time. So staying together in one cell isn't a new encounter, but a group that follows them into the next is met again. A group in the starting cell is met once, and an order that takes no time meets nobody. An encounter stops the order in that hour.
+- **Time.** An order takes the hours that your tables give. If it's interrupted, the same order takes just the hours that are left, on the same course. As the hours pass, the party only moves in the last hour of a march, by one cell, into terrain that it can enter. Telling them where they are, changing a supply and removing a group take no time and roll no dice. Telling them where they are also ends a veer, and drops an interrupted order.
+- **Supplies.** As the hours pass, the party eats once at each dusk. A meal uses a full ration of each supply, or else all that's left, and then they're marked as going short. No other hour changes the supplies, but for the last of a forage.
+- **The key that carries on.** The key that's picked for an interrupted order is the one that the table of keys has for that order.
 - **Undo.** Giving any order and undoing it leaves the whole journey as it was: time, supplies, dice, weather, groups, the party's map and both diaries.
 
-**Enforced by the compiler.** The code that draws the players' map, panels and diary is in src/players, which can't import the true map, the groups or the dice. The banner, its notices, the reminder of an interrupted order, the warning that a journey isn't saved, the help and the box for a note are outside it. A step can't read the clock or any dice but the journey's, so one that's undone or replayed goes the same way again. The program can only read the two files that you name, and use the journey's folder.
+### What the compiler enforces
+- The code that draws the players' map, panels and diary is in src/players, which can't import the true map, the groups or the dice. The banner, its notices, the reminder of an interrupted order, the warning that a journey isn't saved, the help and the box for a note are outside it.
+- A step can't read the clock or any dice but the journey's, so one that's undone or replayed goes the same way again.
+- The program can only read the two files that you name, and use the journey's folder.
 
-**Checked as it runs.** Each order is checked to be possible, so a supply can't be taken below nothing, and a saved journey that has an impossible one is refused.
+### What is checked as it runs
+Each order is checked to be possible, so a supply can't be taken below nothing, and a saved journey that has an impossible order is refused.
 
-**Only tested**
-- Random journeys are compared, step by step, with a plain second version of the rules in src/model.tests. That covers weather, veering, making for landmarks, foraging, searching, leads, notes, how groups move and meet, the party's map and every line of their diary.
-- The players' screen after each key, with its notices and help, and their exported diary stay the same when your notes, unfound secrets or unseen land change (leads aside), or when the party veers in featureless country. Nothing of your view is left in theirs.
-- Reading your files, the screens and keys, exporting, and saving through signals, kills and failing disks.
-- Keys with Alt do nothing, in either view or any dialog.
-- In random sittings where saves are copied in or deleted, and the folder is deleted or made again, no different save is overwritten, and quitting either leaves the journey saved or warns. Renaming the folder is tested too.
-- With 16 colors, symbols and marks contrast with their backgrounds, going by the usual colors of xterm and Linux's console.
-- A script plays 5,000 steps on a map of 500 by 500 with 200 wandering groups, in a few seconds, and then 800 notes, leads and searches, and 5,000 marches between landmarks. Routes are worked out at each start, so 200 long ones on such a map add up to half a minute.
+### What is only tested
+- **Files, keys and screens.** Reading your files is only tested. So are which order a key gives, whose view is showing, typing a note, the list of leads that you choose from, and showing the reminder of an interrupted order.
+- **The diaries and maps.** The wording of both diaries is only tested, with the amounts and directions in their lines and the position in "We hear of". So is turning the maps and diaries into a screen or a file, and that everything the party should be told reaches their diary, map and reckoning.
+- **The rest of the rules.** Random journeys are compared, step by step, with a plain second version of the game in src/model.tests, down to the party's map and every line of their diary. That comparison and other tests are the only check on the weather, when a veer begins, how it ends other than by `r`, what a forage finds, how groups move, and their meetings with each other. The same goes for the rule that starting an order, such as making camp, uses nothing up.
+- **Secrets on the screen.** Tests check that the players' screen after each key, with its notices and help, and their exported diary stay the same when your notes, unfound secrets or unseen land change (leads aside), or when the party veers in featureless country. They also check that a failed search looks the same with or without a secret, and that nothing of your view is left in theirs.
+- **Saving.** Tests save through signals, kills and failing disks, and rename the folder. In random sittings where saves are copied in or deleted, and the folder is deleted or made again, no different save is overwritten, and quitting either leaves the journey saved or warns.
+- **Journeys saved before the landmark rule.** Tests check that such a journey keeps its past, and takes up the new rule at its first different step.
+- **Terminals.** Tests check that keys with Alt do nothing, in either view or any dialog. They also check that with 16 colors, symbols and marks contrast with their backgrounds, going by the usual colors of xterm and Linux's console.
+- **Large journeys.** A script plays 5,000 steps on a map of 500 by 500 with 200 wandering groups, in a few seconds, and then 800 notes, leads and searches, and 5,000 marches between landmarks. Routes are worked out at each start, so 200 long ones on such a map add up to half a minute.
